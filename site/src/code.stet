@@ -1,0 +1,91 @@
+// The player's code: all the reasons that they've given, and what those require of them.
+import ./dilemma { Dilemma, Track }
+import ./reason { Reason }
+
+// The first reason is the article's principle, and the rest are exceptions to it, oldest first.
+pub data Article { reasons: List<Reason> }
+
+// A place in the code. Clause 0 of an article is its principle, and clause 1 its first exception.
+pub data Citation { article: Size, clause: Size }
+
+// An earlier article outranks a later one. Within an article, the newest exception ranks highest.
+pub spec fn outranks(a: Citation, b: Citation) -> Bool {
+  a.article < b.article or (a.article == b.article and a.clause > b.clause)
+}
+
+// What a code requires in one dilemma, and which of its reasons says so.
+pub data Verdict { spare: Track, citation: Citation, reason: Reason }
+
+pub type Code { pub readonly articles: List<Article> }
+
+pub fn Code.new() -> Code {
+  claim every at: Citation { result.reason_at(at) is none }
+
+  Code { articles: [] }
+}
+
+pub fn Code.reason_at(self, at: Citation) -> Reason? {
+  article = try @articles.get(at.article)
+  article.reasons.get(at.clause)
+}
+
+// The load that the clause at this place says to spare, if there is such a clause and it says.
+pub spec fn Code.says(self, at: Citation, dilemma: Dilemma) -> Track? {
+  if @reason_at(at) is some(reason) { reason.spares(dilemma) } else { none }
+}
+
+// The verdict quotes a clause that's really there, and no clause that outranks it has an opinion.
+pub spec fn Code.requires(self, dilemma: Dilemma, verdict: Verdict) -> Bool {
+  @reason_at(verdict.citation) == verdict.reason
+    and verdict.reason.spares(dilemma) == verdict.spare
+    and every at: Citation {
+      if outranks(at, verdict.citation) { @says(at, dilemma) is none }
+    }
+}
+
+pub spec fn Code.is_silent(self, dilemma: Dilemma) -> Bool {
+  every at: Citation { @says(at, dilemma) is none }
+}
+
+pub fn Code.verdict(self, dilemma: Dilemma) -> Verdict? {
+  claim match result {
+    some(verdict) => @requires(dilemma, verdict)
+    none => @is_silent(dilemma)
+  }
+
+  for number, article in @articles {
+    for clause, reason in reverse article.reasons {
+      if reason.spares(dilemma) is some(spare) {
+        return Verdict { spare, citation: Citation { article: number, clause }, reason }
+      }
+    }
+  }
+
+  none
+}
+
+pub fn Code.has(self, reason: Reason) -> Bool {
+  @articles.any(article => article.reasons.has(reason))
+}
+
+// Writes down the reason for a choice, and returns where it went. If the code required the other
+// choice, that's an exception to the article that did. Otherwise it's a new article, at the end.
+pub fn Code.adopt(edit self, reason: Reason, dilemma: Dilemma, spared: Track) -> Citation {
+  proved require reason.spares(dilemma) == spared
+
+  // The code gains this reason, and loses or gains nothing else.
+  claim (old self).reason_at(result) is none and @reason_at(result) == reason
+  claim every at: Citation { at == result or @reason_at(at) == (old self).reason_at(at) }
+
+  // Nobody is left with a code that condemns the very choice they've just explained.
+  claim @verdict(dilemma) is some(verdict) and verdict.spare == spared
+
+  if @verdict(dilemma) is some(verdict) and verdict.spare != spared {
+    number = verdict.citation.article
+    @articles[number].reasons.push(reason)
+    return Citation { article: number, clause: @articles[number].reasons.size - 1 }
+  }
+
+  @articles.push(Article { reasons: [reason] })
+  Citation { article: @articles.size - 1, clause: 0 }
+}
