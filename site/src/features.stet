@@ -22,7 +22,7 @@ pub fn is_changed(before: Dilemma, after: Dilemma, feature: Feature) -> Bool {
   }
 }
 
-fn load_distance(a: Load, b: Load) -> Int {
+pub fn load_distance(a: Load, b: Load) -> Int {
   claim 0 <= result <= 6
   claim (result == 0) == (a == b)
 
