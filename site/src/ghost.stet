@@ -1,0 +1,101 @@
+// How the ghost finds the follow-ups that would embarrass a code with the fewest changes.
+import ./code { Code }
+import ./dilemma { Dilemma }
+import ./features { distance }
+import ./reason { Idea, Reason, ideas_favoring }
+import ./variations { variations }
+
+// With more changes than this, nobody would recognize the earlier case, so the ghost gives up.
+pub const reach: u8 = 3
+
+// `source` is the position of the earlier case that this one was made from.
+pub data FollowUp { dilemma: Dilemma, source: Size }
+
+// Whether this reason already overrode all of these objections at once, in an earlier case.
+pub fn has_faced(reason: Reason, objections: [Idea], earlier: Dilemma) -> Bool {
+  spared = reason.spares(earlier) else return false
+  objections.all(idea => idea.favors(earlier, spared.other()))
+}
+
+// A trap is a new case where the code dooms a load that has at least as many ideas on its side as
+// the one that it spares, and the deciding reason has never had to face all of those at once.
+pub fn is_trap(code: Code, seen: [Dilemma], dilemma: Dilemma) -> Bool {
+  claim if result {
+    every earlier in seen { not dilemma.repeats(earlier) }
+  }
+
+  claim if result {
+    code.verdict(dilemma) is some(verdict)
+      and ideas_favoring(dilemma, verdict.spare.other()).size
+        >= ideas_favoring(dilemma, verdict.spare).size
+  }
+
+  verdict = code.verdict(dilemma) else return false
+  objections = ideas_favoring(dilemma, verdict.spare.other())
+  objections.size >= ideas_favoring(dilemma, verdict.spare).size
+    and not seen.any(
+      earlier => dilemma.repeats(earlier) or has_faced(verdict.reason, objections, earlier)
+    )
+}
+
+// No trap at all can be made from any earlier case with fewer changes than this.
+pub spec fn has_no_trap_under(code: Code, seen: [Dilemma], changes: Int) -> Bool {
+  every dilemma: Dilemma {
+    every earlier in seen {
+      distance(earlier, dilemma) >= changes or not is_trap(code, seen, dilemma)
+    }
+  }
+}
+
+pub spec fn is_nearest_trap(code: Code, seen: [Dilemma], follow_up: FollowUp) -> Bool {
+  follow_up.source < seen.size
+    and is_trap(code, seen, follow_up.dilemma)
+    and has_no_trap_under(code, seen, distance(seen[follow_up.source], follow_up.dilemma))
+}
+
+fn traps_at(code: Code, seen: [Dilemma], changes: u8) -> List<FollowUp> {
+  claim every trap in result {
+    trap.source < seen.size
+      and is_trap(code, seen, trap.dilemma)
+      and distance(seen[trap.source], trap.dilemma) == changes
+  }
+
+  claim if result.is_empty() {
+    every dilemma: Dilemma {
+      every earlier in seen {
+        distance(earlier, dilemma) != changes or not is_trap(code, seen, dilemma)
+      }
+    }
+  }
+
+  var traps = List<FollowUp>()
+  for source, earlier in seen {
+    invariant if traps.is_empty() {
+      every dilemma: Dilemma {
+        every done in seen[..source] {
+          distance(done, dilemma) != changes or not is_trap(code, seen, dilemma)
+        }
+      }
+    }
+
+    found = variations(earlier, changes).filter(dilemma => is_trap(code, seen, dilemma))
+    traps.extend(found.map(dilemma => FollowUp { dilemma, source }))
+  }
+
+  traps
+}
+
+// The traps that tie for the fewest changes. There are none only if none is within reach.
+pub fn nearest_traps(code: Code, seen: [Dilemma]) -> List<FollowUp> {
+  claim every trap in result { is_nearest_trap(code, seen, trap) }
+  claim if result.is_empty() { has_no_trap_under(code, seen, reach + 1) }
+
+  for changes in 1..reach + 1 {
+    invariant has_no_trap_under(code, seen, changes)
+
+    traps = traps_at(code, seen, changes)
+    if not traps.is_empty() { return traps }
+  }
+
+  []
+}

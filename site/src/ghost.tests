@@ -1,0 +1,61 @@
+import ./dilemma { Load, Owner, Track }
+import ./samples { accordions, classic, lunch, promised_lunch }
+
+fn code_of(idea: Idea, dilemma: Dilemma) -> Code {
+  var code = Code()
+  reason = Reason { ideas: [idea] }
+  _ = code.adopt(reason, dilemma, reason.spares(dilemma) else panic("the idea is silent"))
+  code
+}
+
+const precious = Load { ..lunch, is_promised: true, is_irreplaceable: true }
+
+test "a code that says nothing can't be embarrassed" {
+  expect nearest_traps(Code(), [classic]).is_empty()
+}
+
+test "a trap needs as many ideas against the verdict as for it" {
+  code = code_of(:number, classic)
+
+  // The accordions have four ideas on their side. A promised lunch has four too.
+  expect is_trap(code, [classic], promised_lunch)
+  expect not is_trap(code, [classic], Dilemma {
+    ..promised_lunch,
+    lower: Load { ..accordions, is_irreplaceable: true },
+  })
+}
+
+test "objections that a reason has already faced don't make another trap" {
+  code = code_of(:number, classic)
+  faced = Dilemma { ..classic, upper: precious }
+  more_accordions = Dilemma { ..faced, lower: Load { ..accordions, amount: :ten } }
+  expect is_trap(code, [classic], more_accordions)
+  expect not is_trap(code, [classic, faced], more_accordions)
+  expect not is_trap(code, [classic, faced], faced.mirrored())
+}
+
+test "the nearest traps for a lover of lunch each change one feature" {
+  traps = nearest_traps(code_of(:appetite, classic), [classic])
+  expect traps
+    .map(trap => trap.dilemma)
+    .has(Dilemma { ..classic, lower: Load { ..accordions, is_promised: true } })
+  expect traps.all(trap => distance(classic, trap.dilemma) == 1)
+}
+
+// Music has faced the worst that can be said for a lunch, under each owner that matters.
+fn worst_cases(heading: Track) -> List<Dilemma> {
+  tuba = Load { thing: :tuba, is_trespassing: true }
+  [Owner.you, Owner.foreman, Owner.lender].map(owner => Dilemma {
+    upper: Load { ..precious, amount: :ten, owner },
+    lower: tuba,
+    heading,
+  })
+}
+
+test "the ghost finds the last way in, and gives up once there's none" {
+  code = code_of(:music, classic)
+  traps = nearest_traps(code, worst_cases(:lower))
+  expect traps.map(trap => trap.dilemma) == worst_cases(:upper)
+  expect traps.map(trap => trap.source) == [0, 1, 2]
+  expect nearest_traps(code, worst_cases(:lower) + worst_cases(:upper)).is_empty()
+}

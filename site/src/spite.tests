@@ -1,0 +1,13 @@
+import ./ghost
+import ./reason { Reason }
+import ./samples { classic, promised_lunch }
+
+test "someone who counts heads is first shown a promise, and the ghost rubs that in" {
+  var code = Code()
+  _ = code.adopt(Reason { ideas: [:number] }, classic, :lower)
+  trap = favorite(code, [classic], ghost.nearest_traps(code, [classic]))
+  expect trap == FollowUp { dilemma: promised_lunch, source: 0 }
+
+  verdict = code.verdict(promised_lunch) else panic("the code is silent")
+  expect sorest_point(promised_lunch, verdict, [classic]) == :promises
+}
