@@ -50,6 +50,11 @@ pub const max_ideas = 3
 // "Spare the load that" has all of these ideas true of it.
 pub data Reason { ideas: List<Idea> }
 
+// The ideas are kept in one order, so that the same ideas always make the same reason.
+pub fn Reason.of(ideas: [Idea]) -> Reason {
+  Reason { ideas: Idea.all.filter(idea => ideas.has(idea)) }
+}
+
 pub fn Reason.fits(self, dilemma: Dilemma, track: Track) -> Bool {
   claim result == every idea in @ideas { idea.fits(dilemma, track) }
 
