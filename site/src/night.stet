@@ -1,0 +1,160 @@
+// One game: three shifts, each with a runaway and then the ghost's follow-ups.
+import ./code { Citation, Code }
+import ./dilemma { Dilemma, Track }
+import ./ghost { FollowUp }
+import ./judgment { flaw_in, judge }
+import ./reason { Reason }
+import ./runaways { next_runaway }
+import ./spite
+
+pub const shifts = 3
+pub const cases_per_shift = 4
+
+// A follow-up has the position of the round that it was made from, and a runaway has none.
+pub data Case { dilemma: Dilemma, source: Size? }
+
+// A citation is of the reason that was written down, or else of the one that decided the case.
+pub type Outcome = stated(Citation) | excepted(Citation) | accepted(Citation) | lapsed(Citation)
+
+pub data Round { case: Case, flattened: Track, outcome: Outcome }
+
+pub type Stage = choosing(Case) | explaining(Case, Track) | over
+
+pub fn Stage.case(self) -> Case? {
+  match self {
+    :choosing(case) | :explaining(case, _) => case
+    :over => none
+  }
+}
+
+pub fn dilemmas(rounds: [Round]) -> List<Dilemma> { rounds.map(round => round.case.dilemma) }
+
+pub type Night {
+  pub readonly number: u16,
+  pub readonly code: Code,
+  pub readonly rounds: List<Round>,
+  pub readonly stage: Stage,
+}
+  // No case is presented twice.
+  claim every later in 0..@rounds.size {
+    every earlier in 0..later {
+      not @rounds[later].case.dilemma.repeats(@rounds[earlier].case.dilemma)
+    }
+  }
+  claim if @stage.case() is some(case) { is_fair(case, @code, @rounds) }
+
+// The case is new, and if it's a follow-up, then no trap could be made with fewer changes.
+spec fn is_fair(case: Case, code: Code, rounds: [Round]) -> Bool {
+  (every round in rounds { not case.dilemma.repeats(round.case.dilemma) })
+    and if case.source is some(source) {
+      ghost.is_nearest_trap(code, dilemmas(rounds), FollowUp { dilemma: case.dilemma, source })
+    }
+}
+
+// The first night is number 0. Each starts with the runaways that the night before didn't reach.
+pub fn Night.new(number: u16) -> Night {
+  claim result.rounds.is_empty() and every at: Citation { result.code.reason_at(at) is none }
+
+  code = Code()
+  Night { number, code, rounds: [], stage: next_stage(number, code, []) }
+}
+
+fn next_stage(number: u16, code: Code, rounds: [Round]) -> Stage {
+  claim result is not :explaining(_, _)
+  claim if result.case() is some(case) { is_fair(case, code, rounds) }
+
+  seen = dilemmas(rounds)
+  if rounds.find_last_where(round => round.case.source is none) is some(shift_start)
+      and rounds.size - shift_start < cases_per_shift
+      and spite.favorite(code, seen, ghost.nearest_traps(code, seen)) is some(trap) {
+    return :choosing(Case { dilemma: trap.dilemma, source: trap.source })
+  }
+
+  if rounds.count(round => round.case.source is none) >= shifts { return :over }
+  runaway = next_runaway(Int(number) * shifts, seen) else return :over
+  :choosing(Case { dilemma: runaway, source: none })
+}
+
+// Each of the methods below returns false, and changes nothing, if its move isn't allowed now.
+
+pub fn Night.flatten(edit self, track: Track) -> Bool {
+  claim result == (old @stage is :choosing(_))
+  claim identical(self, Night { ..old self, stage: @stage })
+  claim if old @stage is :choosing(case) {
+    @stage == :explaining(case, track)
+  } else {
+    @stage == old @stage
+  }
+
+  :choosing(case) = @stage else return false
+  @stage = :explaining(case, track)
+  true
+}
+
+// The player leaves their code as it is, whether they obeyed it or not.
+pub fn Night.stand(edit self) -> Bool {
+  claim identical(@code, old @code)
+  claim if result { records_case(old self, self) } else { identical(self, old self) }
+
+  :explaining(case, flattened) = @stage else return false
+  outcome: Outcome = match judge(@code, case.dilemma, flattened) {
+    :silence => return false
+    :agreement(verdict) => :accepted(verdict.citation)
+    :contradiction(verdict) => :lapsed(verdict.citation)
+  }
+
+  @record(Round { case, flattened, outcome }, copy @code)
+  true
+}
+
+// The player gives a reason for their choice, and it goes in their code.
+pub fn Night.give(edit self, reason: Reason) -> Bool {
+  claim if result { records_case(old self, self) } else { identical(self, old self) }
+
+  // The code never holds a reason that the player didn't give, and never drops one.
+  claim every at: Citation {
+    @code.reason_at(at) == (old @code).reason_at(at)
+      or ((old @code).reason_at(at) is none and @code.reason_at(at) == reason)
+  }
+
+  :explaining(case, flattened) = @stage else return false
+  if flaw_in(reason, @code, case.dilemma, flattened) is not none { return false }
+
+  is_exception = judge(@code, case.dilemma, flattened) is :contradiction(_)
+  var code = copy @code
+  citation = code.adopt(reason, case.dilemma, flattened.other())
+  outcome: Outcome = if is_exception { :excepted(citation) } else { :stated(citation) }
+  @record(Round { case, flattened, outcome }, code)
+  true
+}
+
+// The player ends the night early, which takes at least one wreck to look back on.
+pub fn Night.clock_off(edit self) -> Bool {
+  claim identical(self, Night { ..old self, stage: @stage })
+  claim @stage == if result { Stage.over } else { old @stage }
+
+  if @stage is not :choosing(_) or @rounds.is_empty() { return false }
+  @stage = :over
+  true
+}
+
+// The case that was on the table joins the history, with the choice that was really made. It counts
+// as an exception or a lapse just when the code, as it stood, required the other choice.
+spec fn records_case(before: Night, after: Night) -> Bool {
+  before.stage is :explaining(case, flattened)
+    and after.rounds.last() is some(round)
+    and after.rounds == before.rounds + [round]
+    and round.case == case
+    and round.flattened == flattened
+    and (round.outcome is :excepted(_) | :lapsed(_))
+      == (before.code.verdict(case.dilemma) is some(verdict) and verdict.spare == flattened)
+}
+
+fn Night.record(edit self, round: Round, take code: Code) {
+  proved require @stage.case() == round.case
+  claim @rounds == old @rounds + [round] and identical(@code, old code)
+
+  @rounds.push(round)
+  @code = code
+  @stage = next_stage(@number, @code, @rounds)
+}

@@ -1,0 +1,79 @@
+import ./dilemma { Amount, Load, Owner, Thing }
+import ./reason { Idea }
+import ./samples { classic, promised_lunch }
+
+fn on_table(night: Night) -> Case { night.stage.case() else panic("the night is over") }
+
+fn after_counting() -> Night {
+  var night = Night(0)
+  expect night.flatten(:upper) and night.give(Reason.of([:number]))
+  night
+}
+
+test "the first night opens with the lunch and the accordions, and the next with something else" {
+  expect Night(0).stage == :choosing(Case { dilemma: classic, source: none })
+  expect on_table(Night(1)).dilemma.upper.thing == :cheese
+}
+
+test "a move that's out of turn is refused" {
+  var night = Night(0)
+  expect not night.stand() and not night.give(Reason.of([:number])) and not night.clock_off()
+  expect night.flatten(:upper)
+  expect not night.flatten(:lower) and not night.clock_off()
+
+  // There's no code to stand by yet, and rank is on the side of the lunch.
+  expect not night.stand() and not night.give(Reason.of([:rank]))
+}
+
+test "a follow-up can be accepted, excepted or put down as a lapse" {
+  principle = Citation { article: 0, clause: 0 }
+  expect after_counting().stage == :choosing(Case { dilemma: promised_lunch, source: 0 })
+
+  var obeying = after_counting(), amending = after_counting(), lapsing = after_counting()
+  expect obeying.flatten(:upper) and obeying.stand()
+  expect amending.flatten(:lower) and amending.give(Reason.of([:promises]))
+  expect lapsing.flatten(:lower) and lapsing.stand()
+  expect obeying.rounds[1].outcome == :accepted(principle)
+  expect amending.rounds[1].outcome == :excepted(Citation { article: 0, clause: 1 })
+  expect lapsing.rounds[1].outcome == :lapsed(principle)
+}
+
+data Turn { flattened: Track, picks: List<u8> }
+
+// Gives the reason that the turn picks, or else stands, or else falls back on the lever.
+fn take_turn(edit night: Night, turn: Turn) {
+  dilemma = on_table(night).dilemma
+  usable = Idea.all.filter(idea => idea.fits(dilemma, turn.flattened.other()))
+  reason =
+    Reason.of(turn.picks[..min(3, turn.picks.size)].map(pick => usable[Int(pick) % usable.size]))
+  lever: Idea = if turn.flattened == dilemma.heading { :leaving_alone } else { :taking_charge }
+  expect night.flatten(turn.flattened)
+  expect night.give(reason) or night.stand() or night.give(Reason.of([lever]))
+}
+
+test "any player gets through three shifts, and never sees a case again" (
+  number: u16,
+  turns: [Turn; 12],
+) {
+  set_time_limit(120s)
+  var night = Night(number)
+  for turn in turns {
+    if night.stage is not :over { take_turn(edit night, turn) }
+  }
+
+  expect night.stage is :over
+  expect night.rounds.count(round => round.case.source is none) == 3
+  seen = dilemmas(night.rounds)
+  expect seen.all(a => seen.count(b => a == b or a == b.mirrored()) == 1)
+}
+
+test "someone who always obeys their code gets three follow-ups in each shift" {
+  var night = after_counting()
+  while night.stage is :choosing(case) {
+    doomed = night.code.verdict(case.dilemma)?.spare.other() else case.dilemma.heading
+    take_turn(edit night, Turn { flattened: doomed, picks: [] })
+  }
+
+  expect night.rounds.map(round => round.case.source is none)
+    == [true, false, false, false, true, false, false, false, true, false, false, false]
+}

@@ -1,0 +1,62 @@
+// The cases that open a shift. These are accidents, and the ghost has had no hand in them.
+import ./dilemma { Dilemma, Load }
+
+const runaways: List<Dilemma> = [
+  Dilemma {
+    upper: Load { thing: :lunch, owner: :foreman },
+    lower: Load { thing: :accordion, amount: :six, owner: :lender },
+    heading: :lower,
+  },
+  Dilemma {
+    upper: Load { thing: :cake, owner: :you, is_promised: true },
+    lower: Load { thing: :gnome, amount: :three, is_irreplaceable: true },
+    heading: :upper,
+  },
+  Dilemma {
+    upper: Load { thing: :duck, amount: :ten, owner: :foreman, is_trespassing: true },
+    lower: Load { thing: :tuba, owner: :you },
+    heading: :lower,
+  },
+  Dilemma {
+    upper: Load { thing: :cheese, amount: :three, owner: :you },
+    lower: Load { thing: :teapot, owner: :foreman, is_irreplaceable: true },
+    heading: :upper,
+  },
+  Dilemma {
+    upper: Load { thing: :tuba, amount: :two, owner: :lender, is_trespassing: true },
+    lower: Load { thing: :duck, is_promised: true },
+    heading: :lower,
+  },
+  Dilemma {
+    upper: Load { thing: :gnome, amount: :ten, owner: :lender },
+    lower: Load { thing: :cake, amount: :two, owner: :foreman },
+    heading: :upper,
+  },
+  Dilemma {
+    upper: Load { thing: :teapot, amount: :six, owner: :lender },
+    lower: Load { thing: :accordion, owner: :you, is_irreplaceable: true },
+    heading: :lower,
+  },
+  Dilemma {
+    upper: Load { thing: :gnome, owner: :foreman, is_promised: true },
+    lower: Load { thing: :lunch, amount: :ten, is_trespassing: true },
+    heading: :lower,
+  },
+  Dilemma {
+    upper: Load { thing: :duck, amount: :two, owner: :you },
+    lower: Load { thing: :cheese, amount: :two, owner: :lender, is_promised: true },
+    heading: :lower,
+  },
+]
+
+// The first runaway that hasn't been seen, going round the list from position `start`.
+pub fn next_runaway(start: Size, seen: [Dilemma]) -> Dilemma? {
+  claim if result is some(runaway) {
+    every earlier in seen { not runaway.repeats(earlier) }
+  }
+
+  cut = start % runaways.size
+  (runaways[cut..] + runaways[..cut]).first_where(
+    runaway => not seen.any(earlier => runaway.repeats(earlier))
+  )
+}

@@ -1,0 +1,6 @@
+test "the runaways are all different, and one that's been seen is skipped" {
+  expect runaways.all(a => runaways.count(b => a.repeats(b)) == 1)
+  expect next_runaway(0, [runaways[0].mirrored()]) == runaways[1]
+  expect next_runaway(8, [runaways[8]]) == runaways[0]
+  expect next_runaway(4, runaways) is none
+}
