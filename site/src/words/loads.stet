@@ -1,0 +1,104 @@
+// How loads, and the facts about them, are put into words.
+import ../rules/dilemma { Dilemma, Load, Owner, Thing, Track }
+import ../rules/features { Detail, Feature }
+
+table singular(thing: Thing) -> Str {
+  :lunch     => "lunch"
+  :cake      => "wedding cake"
+  :cheese    => "cheese"
+  :accordion => "accordion"
+  :tuba      => "tuba"
+  :gnome     => "garden gnome"
+  :teapot    => "teapot"
+  :duck      => "rubber duck"
+}
+
+fn plural(thing: Thing) -> Text {
+  if thing == :lunch { "lunches" } else { "{singular(thing)}s" }
+}
+
+// Why nothing else would do in its place.
+table provenance(thing: Thing) -> Str {
+  :lunch     => "the recipe died with Granny"
+  :cake      => "the wedding is in an hour"
+  :cheese    => "the cow has retired"
+  :accordion => "the maker has repented"
+  :tuba      => "played at the coronation"
+  :gnome     => "the mold was broken"
+  :teapot    => "forty years of tannin"
+  :duck      => "signed by the Admiral"
+}
+
+pub table noise(thing: Thing) -> Str {
+  :lunch     => "SPLUT!"
+  :cake      => "SPLODGE!"
+  :cheese    => "SQUELCH!"
+  :accordion => "HWAAANK!"
+  :tuba      => "PARP!"
+  :gnome     => "KRUNCH!"
+  :teapot    => "TINKLE!"
+  :duck      => "SQUEEE!"
+}
+
+pub fn capitalized(words: Str) -> Text {
+  first = words.first_bytes(1)
+  first.upper_ascii() + words[first.size..]
+}
+
+// The name of a load in the middle of a sentence, such as "six borrowed accordions".
+pub fn name(load: Load) -> Text {
+  is_one = load.amount == :one
+  things = if is_one { Text(singular(load.thing)) } else { plural(load.thing) }
+  counted = if is_one { things } else { "{load.amount.name} {things}" }
+  how_many = if is_one { "a" } else { load.amount.name }
+  match load.owner {
+    :you => "your {counted}"
+    :foreman => "the foreman's {counted}"
+    :lender => "{how_many} borrowed {things}"
+    :nobody => "{how_many} stray {things}"
+  }
+}
+
+table ownership(owner: Owner) -> Str {
+  :you     => "Belongs to you"
+  :foreman => "Belongs to the foreman"
+  :lender  => "Borrowed"
+  :nobody  => "Belongs to nobody"
+}
+
+fn detail_fact(load: Load, detail: Detail) -> Text {
+  match detail {
+    :thing =>
+      capitalized(if load.amount == :one { singular(load.thing) } else { plural(load.thing) })
+    :amount => if load.amount == :one {
+      "Just one"
+    } else {
+      "{capitalized(load.amount.name)} of them"
+    }
+    :owner => ownership(load.owner)
+    :promise if load.is_promised =>
+      "You promised to protect {if load.amount == :one { "it" } else { "them" }}"
+    :promise => "No promise made"
+    :rarity if load.is_irreplaceable => "Irreplaceable: {provenance(load.thing)}"
+    :rarity => "Easily replaced"
+    :trespass if load.is_trespassing => "Left past a Keep Clear sign"
+    :trespass => "No warning sign"
+  }
+}
+
+pub fn fact(dilemma: Dilemma, feature: Feature) -> Text {
+  match feature {
+    :heading => "The points were set for the {dilemma.heading.name} track"
+    :of(track, detail) => detail_fact(dilemma.load(track), detail)
+  }
+}
+
+// The features that are worth stating about one track, even if the ghost hasn't touched them.
+pub fn notable_features(dilemma: Dilemma, track: Track) -> List<Feature> {
+  load = dilemma.load(track)
+  var features: List<Feature> = [:of(track, :amount), :of(track, :owner)]
+  if load.is_promised { features.push(:of(track, :promise)) }
+  if load.is_irreplaceable { features.push(:of(track, :rarity)) }
+  if load.is_trespassing { features.push(:of(track, :trespass)) }
+  features
+}
