@@ -1,4 +1,6 @@
 @import "stet/look";
+@import "./styles/scene.css";
+@import "./styles/junction.css";
 
 @palette { color: #f0a93b; gray: warm }
 
@@ -19,8 +21,24 @@
   --ink: #2b1d14;
 }
 
-body { background: var(--rock) }
+html, body { background: var(--rock) }
 
-.scene { display: block; width: 100%; user-select: none }
-.prop text { fill: #1c120c; font: 700 14px var(--font-sans); text-anchor: middle }
-.promise text { font: italic 700 17px var(--font-heading) }
+.mine { max-width: 1240px; margin-inline: auto; padding: 0 20px 32px }
+
+.masthead { display: flex; flex-wrap: wrap; align-items: center; gap: 6px 24px; padding-block: 12px }
+.masthead h1 { margin: 0; color: var(--lamp); font-size: 1.65rem; letter-spacing: 0 }
+
+.workings { display: grid; grid-template-columns: minmax(0, 1fr) 340px; gap: 20px; align-items: start }
+
+.actions { display: flex; flex-wrap: wrap; justify-content: flex-end; gap: 10px }
+.actions button { height: auto; min-height: 44px; padding: 8px 18px; font-size: 1rem; white-space: normal }
+
+@media (max-width: 960px) {
+  .workings { grid-template-columns: minmax(0, 1fr) }
+}
+
+@media (max-width: 600px) {
+  .mine { padding-inline: 10px }
+  .masthead h1 { font-size: 1.35rem }
+  .actions button { flex: 1 1 auto }
+}

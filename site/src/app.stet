@@ -1,11 +1,13 @@
-import ./drawing/scene { Scene }
-import ./rules/night { Night }
-
-var night = Night(0)
+import ./game
+import ./views/junction { Junction }
 
 view Page() {
-  <main>
-    <h1>"The Switchman's Principles"</h1>
-    if @night.stage.case() is some(case) { <Scene dilemma={case.dilemma}/> }
-  </main>
+  <div class="mine">
+    <header class="masthead"><h1>"The Switchman's Principles"</h1></header>
+    <main class="workings">
+      if game.night.stage.case() is some(case) {
+        <Junction key={game.night.rounds.size} case={case}/>
+      }
+    </main>
+  </div>
 }

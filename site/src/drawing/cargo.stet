@@ -1,6 +1,7 @@
 // A load as it stands on its track, with a prop for each of its features.
 import ./things { Pile }
-import ../rules/dilemma { Load, Owner }
+import ../rules/dilemma { Load, Owner, Thing }
+import ../words/loads
 
 table label(owner: Owner) -> Str {
   :you     => "YOURS"
@@ -9,12 +10,22 @@ table label(owner: Owner) -> Str {
   :nobody  => "STRAY"
 }
 
-pub view Cargo(load: Load) {
+pub view Cargo(load: Load, is_flattened: Bool) {
   if load.is_trespassing { <KeepClear/> }
-  <g transform="translate(0 -2)"><Pile load={load}/></g>
+  <g class="squashable" class.flattened={is_flattened}><Pile load={load}/></g>
   if load.is_irreplaceable { <Rosette/> }
   <OwnerTag owner={load.owner}/>
   if load.is_promised { <Promise/> }
+  if is_flattened { <Crash thing={load.thing}/> }
+}
+
+view Crash(thing: Thing) {
+  <g class="crash" transform="translate(-4 -92) rotate(-5)">
+    <g class="burst">
+      <path d="M-122 -6 l30 -14 l-16 -26 l44 6 l8 -26 l36 18 l24 -24 l20 24 l38 -18 l6 28 l44 -6 l-16 26 l28 16 l-30 12 l14 26 l-42 -6 l-10 24 l-34 -18 l-22 22 l-20 -22 l-38 16 l-6 -24 l-44 4 l16 -24 z"/>
+      <text y="9">{loads.noise(thing)}</text>
+    </g>
+  </g>
 }
 
 view KeepClear() {

@@ -32,3 +32,8 @@ pub fn rail_path(track: Track) -> Text {
   y = track_y(track)
   "M0 {main_line_y} H{fork_x} C{fork_x + third} {main_line_y} {level_x - third} {y} {level_x} {y} H{width}"
 }
+
+// The cart waits at the first of these, hits the load at the second, and is gone at the third.
+pub const start_x = 186.0
+pub const impact_x = 620.0
+pub const end_x = 1090.0

@@ -1,23 +1,44 @@
-// The picture of a case.
+// The picture of a case. The lever and the loads can be clicked, and the buttons below it do the
+// same for someone who has no pointer.
 import ./cargo { Cargo }
+import ./cart { Cart, Route, Signal, Switchman }
 import ./cavern { Cavern, Rails }
-import ./railway { height, load_x, track_y, width }
+import ./railway { height, impact_x, load_x, start_x, track_y, width }
 import ../rules/dilemma { Dilemma, Track }
 import ../words/loads
 
-pub view Scene(dilemma: Dilemma) {
+// `aim` is the track that the points are set for now.
+pub view Scene(dilemma: Dilemma, aim: Track, cart_x: F64, on.aim: Track) {
+  live has_hit = cart_x >= impact_x
+  live description = "A mine railway, with {loads.name(dilemma.upper)} on the upper track and "
+    + "{loads.name(dilemma.lower)} on the lower"
+
   <svg
     class="scene"
+    class.waiting={cart_x == start_x}
+    class.shaken={@has_hit}
     viewBox="0 0 {width} {height}"
     role="img"
-    aria-label="A mine railway, with {loads.name(dilemma.upper)} on the upper track and {loads.name(dilemma.lower)} on the lower"
+    aria-label={@description}
   >
     <Cavern/>
     <Rails/>
+    if not @has_hit { <Route track={aim}/> }
+    <Signal track={aim}/>
+    <g class="handle switchman" on.click={on.aim(aim.other())}>
+      <rect fill="transparent" x="140" y="280" width="170" height="120"/>
+      <Switchman is_thrown={aim != dilemma.heading}/>
+    </g>
     for track in Track.all {
-      <g class="cargo cargo-{track.name}" transform="translate({load_x} {track_y(track)})">
-        <Cargo load={dilemma.load(track)}/>
+      <g
+        class="handle cargo-{track.name}"
+        transform="translate({load_x} {track_y(track)})"
+        on.click={on.aim(track)}
+      >
+        <rect fill="transparent" x="-210" y="-170" width="440" height="180"/>
+        <Cargo load={dilemma.load(track)} is_flattened={@has_hit and track == aim}/>
       </g>
     }
+    <Cart track={aim} x={cart_x}/>
   </svg>
 }
