@@ -1,6 +1,8 @@
 @import "stet/look";
 @import "./styles/scene.css";
 @import "./styles/junction.css";
+@import "./styles/answer.css";
+@import "./styles/codex.css";
 
 @palette { color: #f0a93b; gray: warm }
 

@@ -1,4 +1,5 @@
 import ./game
+import ./views/codex { Codex }
 import ./views/junction { Junction }
 
 view Page() {
@@ -8,6 +9,7 @@ view Page() {
       if game.night.stage.case() is some(case) {
         <Junction key={game.night.rounds.size} case={case}/>
       }
+      <aside><Codex night={game.night} title="Your code"/></aside>
     </main>
   </div>
 }

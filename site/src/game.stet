@@ -1,7 +1,10 @@
 // The night that's being played.
 import ./rules/dilemma { Track }
 import ./rules/night { Night }
+import ./rules/reason { Reason }
 
 pub var night = Night(0)
 
 pub fn flatten(track: Track) -> Bool { @night.flatten(track) }
+pub fn stand() { _ = @night.stand() }
+pub fn give(reason: Reason) { _ = @night.give(reason) }

@@ -23,12 +23,7 @@ pub view Choice(dilemma: Dilemma, aim: Track, is_rolling: Bool, on.aim: Track, o
       <Icon name={icons.split}/>
       if aim == dilemma.heading { "Throw the lever" } else { "Put the lever back" }
     </button>
-    // The second half of a double click on the last case's button mustn't decide this one.
-    <button
-      class="primary"
-      disabled={is_rolling}
-      on.click={if event.click_count < 2 { on.release() }}
-    >
+    <button class="primary" disabled={is_rolling} on.click={on.release()}>
       "Flatten {loads.name(dilemma.load(aim))}"
     </button>
   </div>

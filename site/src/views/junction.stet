@@ -1,4 +1,5 @@
 // One case, from the moment it's presented until the player has answered for it.
+import ./answer { Answer }
 import ./choice { Choice }
 import ../drawing/railway { end_x, start_x }
 import ../drawing/scene { Scene }
@@ -45,6 +46,8 @@ pub view Junction(case: Case) {
         on.aim={@points = value}
         on.release={release()}
       />
+    } else {
+      <Answer dilemma={case.dilemma} flattened={@aim}/>
     }
   </section>
 }

@@ -1,0 +1,82 @@
+import test_tabs { css }
+import ../playing { flatten, give, open_at_promised_lunch, open_game }
+
+with test_tabs
+
+test "the ideas on offer are those that are true of the spared load" {
+  tab = open_game()
+  flatten(tab, "lower")
+  expect tab.texts(css(".idea strong"))
+    == ["Leaving things alone", "Rank", "Appetite", "Fair warning"]
+  expect tab.texts(css(".shared strong")) == ["Fair warning"]
+  expect tab.is_disabled("Write it in my code") and tab.count(css(".draft button")) == 1
+}
+
+test "a reason is assembled from up to three ideas, and is written in the code as it was shown" {
+  tab = open_game()
+  flatten(tab, "upper")
+  for idea in ["Music", "Number", "Taking charge"] { tab.click(idea) }
+  expect tab.is_disabled("Ownership")
+
+  tab.click("Taking charge")
+  sentence = "Spare the load that outnumbers the other and that can be played."
+  expect tab.texts(css(".sentence")) == [sentence] and not tab.is_disabled("Ownership")
+
+  tab.click("Write it in my code")
+  expect tab.texts(css(".clause > *"))
+    == ["Article I", sentence, "Case 1, after flattening the foreman's lunch"]
+}
+
+test "a reason that fits both loads is refused until it's narrowed" {
+  tab = open_game()
+  flatten(tab, "upper")
+  tab.click("Fair warning")
+  expect tab.texts(css(".caution")) == ["That fits both loads. Add an idea that tells them apart."]
+  expect tab.is_disabled("Write it in my code")
+  tab.click("Number")
+  expect tab.count(css(".caution")) == 0 and not tab.is_disabled("Write it in my code")
+}
+
+test "an exception goes under its article, after a warning if it would overturn an earlier choice" {
+  tab = open_at_promised_lunch()
+  flatten(tab, "lower")
+  expect tab.count(css("[aria-pressed=true].idea")) == 0
+  tab.click("Appetite")
+  expect tab.texts(css(".caution")) == ["This would turn your code against your choice in case 1."]
+  tab.click("Promises")
+  expect tab.count(css(".caution")) == 0
+
+  tab.click("Add the exception")
+  expect tab.texts(css(".exception > *")) == [
+    "Exception 1",
+    "Above that, spare the load that I promised to protect and that can be eaten.",
+    "Case 2, after flattening six borrowed accordions",
+  ]
+}
+
+test "accepting a result or admitting a lapse leaves the code alone, even with a reason half made" {
+  tab = open_at_promised_lunch()
+  flatten(tab, "lower")
+  tab.click("Promises")
+  tab.click("Admit a lapse")
+  flatten(tab, "upper")
+  tab.click("Accept the result")
+  expect tab.texts(css(".clause p")) == ["Spare the load that outnumbers the other."]
+}
+
+test "a further reason has to be a new one, and becomes the next article" {
+  tab = open_at_promised_lunch()
+  flatten(tab, "upper")
+  tab.click("Add a further reason")
+  tab.click("Number")
+  expect tab.texts(css(".caution")) == ["That's in your code already."]
+  give(tab, ["Number", "Music"])
+  expect tab.texts(css(".clause h3")) == ["Article I", "Article II"]
+}
+
+test "a double click on an answer doesn't choose in the next case" {
+  tab = open_at_promised_lunch()
+  flatten(tab, "upper")
+  tab.double_click("Accept the result")
+  expect not tab.is_disabled("Throw the lever")
+}

@@ -1,0 +1,45 @@
+// The player's code, written out on paper.
+import ../rules/code { Citation }
+import ../rules/hindsight
+import ../rules/night { Night }
+import ../rules/reason { Reason }
+import ../words/law
+import ../words/loads
+
+// `cited` is the clause that the ghost is pointing at.
+pub view Codex(night: Night, title: Str, cited: Citation? = none) {
+  <section class="codex" aria-label={title}>
+    <h2>{title}</h2>
+    if night.code.articles.is_empty() {
+      <p class="unwritten">
+        "Nothing yet. Each reason that you give is written here, and used against you."
+      </p>
+    } else {
+      for number, article in night.code.articles key number {
+        <ol>
+          for clause, reason in article.reasons key clause {
+            at = Citation { article: number, clause }
+            <Clause night={night} at={at} reason={reason} is_cited={cited == at}/>
+          }
+        </ol>
+      }
+      <p class="small-print">
+        "Earlier articles outrank later ones, and within an article the newest exception ranks "
+        "highest. A case is decided by the highest line that fits one load and not the other."
+      </p>
+    }
+  </section>
+}
+
+view Clause(night: Night, at: Citation, reason: Reason, is_cited: Bool) {
+  <li class="clause" class.exception={at.clause > 0} class.cited={is_cited}>
+    <h3>{law.heading(at)}</h3>
+    <p>{law.sentence(reason, at.clause > 0)}</p>
+    if hindsight.origin(at, night.rounds) is some(position) {
+      round = night.rounds[position]
+      <small>
+        "Case {position + 1}, after flattening {loads.name(round.case.dilemma.load(round.flattened))}"
+      </small>
+    }
+  </li>
+}
