@@ -1,6 +1,13 @@
 /* The case on the table. */
 .junction { display: grid; gap: 12px }
 
+.speech { padding: 10px 16px; border-left: 4px solid var(--ghost); border-radius: 4px 12px 12px 4px; outline: none; background: #8ff5d214 }
+.speech p { margin: 0 }
+.speech .charge { color: #e4fff5; font-size: 1.05rem; line-height: 1.4 }
+.speech .remark { color: var(--ghost); font: italic 1.12rem/1.45 var(--font-heading) }
+.speech.triumphant { border-color: var(--doom); background: #ff82661c }
+.speech.triumphant .charge { color: #ffe3dc }
+
 .loads { display: grid; grid-template-columns: 1fr 1fr; gap: 12px }
 
 .load {
@@ -28,6 +35,9 @@
 
 .facts { display: flex; flex-wrap: wrap; gap: 5px; margin: 0; padding: 0; list-style: none }
 .facts li { margin: 0; padding: 2px 9px; border-radius: 6px; background: #ffffff12; font-size: 0.88rem }
+.facts .changed { outline: 2px dashed var(--ghost); outline-offset: -1px; background: #8ff5d21c }
+.changed ins { background: none; color: var(--ghost); font-weight: 700; text-decoration: none }
+.changed span, .changed del { background: none; color: var(--muted-foreground) }
 
 @media (max-width: 600px) {
   .loads { grid-template-columns: 1fr; gap: 8px }

@@ -13,12 +13,16 @@
 .lever.thrown { rotate: -28deg }
 .arm { fill: none; stroke: #f6c39c; stroke-width: 8 }
 
+.mark { fill: #8ff5d218; stroke: var(--ghost); stroke-width: 4; stroke-dasharray: 9 7; pointer-events: none }
+
 .flattened { scale: 1.3 0.13; transition: scale 0.12s }
 .burst path { fill: #ffe27a; stroke: #1c120c; stroke-width: 4; stroke-linejoin: round }
 .burst text { fill: #b3261a; font: italic 900 30px var(--font-sans); text-anchor: middle }
 
 @media (prefers-reduced-motion: no-preference) {
   .route { animation: march 0.6s linear infinite }
+  .mark { animation: march 2s linear infinite }
+  .apparition { animation: hover 2.2s ease-in-out infinite alternate }
   .rattle { animation: rattle 0.16s linear infinite alternate }
   .burst { animation: pop 0.35s cubic-bezier(0.2, 1.8, 0.5, 1) }
   .scene.shaken { animation: shake 0.3s }
@@ -26,5 +30,6 @@
 
 @keyframes march { to { stroke-dashoffset: -32 } }
 @keyframes rattle { to { translate: 1px -1.5px; rotate: 0.8deg } }
+@keyframes hover { to { translate: 4px -8px } }
 @keyframes pop { from { scale: 0.2 } }
 @keyframes shake { 25% { translate: -4px 3px } 60% { translate: 3px -2px } }

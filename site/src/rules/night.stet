@@ -29,6 +29,11 @@ pub fn Stage.case(self) -> Case? {
 
 pub fn dilemmas(rounds: [Round]) -> List<Dilemma> { rounds.map(round => round.case.dilemma) }
 
+// The dilemma that a follow-up was made from. A runaway is its own, so nothing in it has changed.
+pub fn Case.earlier(self, rounds: [Round]) -> Dilemma {
+  if @source is some(source) { rounds[source].case.dilemma } else { @dilemma }
+}
+
 pub type Night {
   pub readonly number: u16,
   pub readonly code: Code,

@@ -1,9 +1,17 @@
 // The facts about both loads, and the buttons that choose between them.
 import icons { Icon }
 import ../rules/dilemma { Dilemma, Track }
+import ../rules/features
 import ../words/loads
 
-pub view Choice(dilemma: Dilemma, aim: Track, is_rolling: Bool, on.aim: Track, on.release) {
+pub view Choice(
+  dilemma: Dilemma,
+  earlier: Dilemma,
+  aim: Track,
+  is_rolling: Bool,
+  on.aim: Track,
+  on.release,
+) {
   <div class="loads">
     for track in Track.all {
       <article class="load load-{track.name}" class.doomed={track == aim} on.click={on.aim(track)}>
@@ -14,7 +22,7 @@ pub view Choice(dilemma: Dilemma, aim: Track, is_rolling: Bool, on.aim: Track, o
           </strong>
         </header>
         <h3>{loads.capitalized(loads.name(dilemma.load(track)))}</h3>
-        <Facts dilemma={dilemma} track={track}/>
+        <Facts dilemma={dilemma} earlier={earlier} track={track}/>
       </article>
     }
   </div>
@@ -29,10 +37,21 @@ pub view Choice(dilemma: Dilemma, aim: Track, is_rolling: Bool, on.aim: Track, o
   </div>
 }
 
-view Facts(dilemma: Dilemma, track: Track) {
+// `earlier` is the case that this one was made from, or else this one itself.
+pub view Facts(dilemma: Dilemma, earlier: Dilemma, track: Track) {
+  live changes = features.changes(earlier, dilemma)
+
   <ul class="facts">
-    for i, feature in loads.notable_features(dilemma, track) key i {
-      <li>{loads.fact(dilemma, feature)}</li>
+    for i, feature in loads.notable_features(dilemma, track, changes: @changes) key i {
+      if @changes.has(feature) {
+        <li class="changed">
+          <ins>{loads.fact(dilemma, feature)}</ins>
+          " "
+          <span>"was: " <del>{loads.fact(earlier, feature)}</del></span>
+        </li>
+      } else {
+        <li>{loads.fact(dilemma, feature)}</li>
+      }
     }
   </ul>
 }

@@ -24,8 +24,8 @@ pub view Codex(night: Night, title: Str, cited: Citation? = none) {
         </ol>
       }
       <p class="small-print">
-        "Earlier articles outrank later ones, and within an article the newest exception ranks "
-        "highest. A case is decided by the highest line that fits one load and not the other."
+        "Earlier articles outrank later ones, and an exception outranks all that came before it in "
+        "its article. Of the lines that fit one load and not the other, the top-ranking one decides."
       </p>
     }
   </section>

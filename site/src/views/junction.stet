@@ -1,10 +1,14 @@
 // One case, from the moment it's presented until the player has answered for it.
 import ./answer { Answer }
 import ./choice { Choice }
+import ./codex { Codex }
+import ./speech { GhostSays }
 import ../drawing/railway { end_x, start_x }
 import ../drawing/scene { Scene }
 import ../game
+import ../rules/features
 import ../rules/night { Case }
+import ../words/speeches
 
 const run_ms = 1500.0
 
@@ -16,6 +20,21 @@ pub view Junction(case: Case) {
   live flattened = if game.night.stage is :explaining(_, track) { some(track) } else { none }
   live aim = @flattened else @points
   live cart_x = if @flattened is none { start_x } else { @rolling_x else end_x }
+  live has_crashed = @flattened is not none and not release.running
+  live earlier = case.earlier(game.night.rounds)
+
+  live speech = if @has_crashed {
+    speeches.after_crash(game.night, case.dilemma, @aim)
+  } else {
+    speeches.before_choice(game.night, case)
+  }
+
+  // With a runaway, the ghost doesn't point at the code until it's too late.
+  live cited = if @has_crashed or case.source is not none {
+    game.night.code.verdict(case.dilemma)?.citation
+  } else {
+    none
+  }
 
   // The choice counts at once, so nothing that interrupts the run can undo it.
   action release() {
@@ -36,18 +55,30 @@ pub view Junction(case: Case) {
     @rolling_x = none
   }
 
-  <section class="junction">
-    <Scene dilemma={case.dilemma} aim={@aim} cart_x={@cart_x} on.aim={@points = value}/>
-    if @flattened is none or release.running {
-      <Choice
+  <main class="workings">
+    <section class="junction" aria-label="Case {game.night.rounds.size + 1}">
+      <Scene
         dilemma={case.dilemma}
+        changes={features.changes(@earlier, case.dilemma)}
+        mood={@speech.mood}
         aim={@aim}
-        is_rolling={release.running}
+        cart_x={@cart_x}
         on.aim={@points = value}
-        on.release={release()}
       />
-    } else {
-      <Answer dilemma={case.dilemma} flattened={@aim}/>
-    }
-  </section>
+      <GhostSays speech={@speech}/>
+      if @has_crashed {
+        <Answer dilemma={case.dilemma} flattened={@aim}/>
+      } else {
+        <Choice
+          dilemma={case.dilemma}
+          earlier={@earlier}
+          aim={@aim}
+          is_rolling={release.running}
+          on.aim={@points = value}
+          on.release={release()}
+        />
+      }
+    </section>
+    <aside><Codex night={game.night} title="Your code" cited={@cited}/></aside>
+  </main>
 }

@@ -88,17 +88,27 @@ fn detail_fact(load: Load, detail: Detail) -> Text {
 
 pub fn fact(dilemma: Dilemma, feature: Feature) -> Text {
   match feature {
-    :heading => "The points were set for the {dilemma.heading.name} track"
+    :heading => "Left alone, the cart takes the {dilemma.heading.name} track"
     :of(track, detail) => detail_fact(dilemma.load(track), detail)
   }
 }
 
-// The features that are worth stating about one track, even if the ghost hasn't touched them.
-pub fn notable_features(dilemma: Dilemma, track: Track) -> List<Feature> {
+// The features to state about one track: what stands out, and whatever the ghost has changed.
+pub fn notable_features(dilemma: Dilemma, track: Track, changes: [Feature] = []) -> List<Feature> {
   load = dilemma.load(track)
-  var features: List<Feature> = [:of(track, :amount), :of(track, :owner)]
-  if load.is_promised { features.push(:of(track, :promise)) }
-  if load.is_irreplaceable { features.push(:of(track, :rarity)) }
-  if load.is_trespassing { features.push(:of(track, :trespass)) }
+  var features = Detail.all
+    .filter(detail => stands_out(load, detail) or changes.has(:of(track, detail)))
+    .map(detail => Feature.of(track, detail))
+  if changes.has(:heading) and dilemma.heading == track { features.push(:heading) }
   features
+}
+
+fn stands_out(load: Load, detail: Detail) -> Bool {
+  match detail {
+    :thing => false
+    :amount | :owner => true
+    :promise => load.is_promised
+    :rarity => load.is_irreplaceable
+    :trespass => load.is_trespassing
+  }
 }

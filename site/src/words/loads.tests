@@ -15,3 +15,11 @@ test "each mark on a load is stated, in words that suit its number" {
     "Irreplaceable: the maker has repented", "Left past a Keep Clear sign",
   ]
 }
+
+test "a change is stated even if it takes something away, or is to the points" {
+  changes: List<Feature> = [:of(:upper, :thing), :of(:upper, :promise), :heading]
+  expect notable_features(classic, :upper, changes: changes).map(feature => fact(classic, feature))
+    == ["Lunch", "Just one", "Belongs to the foreman", "No promise made"]
+  expect notable_features(classic, :lower, changes: changes).map(feature => fact(classic, feature))
+    == ["Six of them", "Borrowed", "Left alone, the cart takes the lower track"]
+}

@@ -1,0 +1,65 @@
+import test_tabs { css }
+import ../playing { flatten, give, open_at_promised_lunch, open_game }
+
+with test_tabs
+
+test "a runaway has no marks, and a first choice is never a contradiction" {
+  tab = open_game()
+  expect tab.count(css(".mark")) == 0 and tab.count(css(".changed")) == 0
+  flatten(tab, "lower")
+  expect tab.texts(css(".charge")) == ["So much for six borrowed accordions. Now tell me why."]
+}
+
+test "a follow-up marks its change in the words and the picture, and cites the code" {
+  tab = open_at_promised_lunch()
+  expect tab.texts(css(".charge")) == [
+    "I've taken case 1 and changed one thing. Article I says to spare the load that outnumbers the other, "
+      + "so you must flatten the foreman's lunch.",
+  ]
+  expect tab.texts(css(".changed")) == ["You promised to protect it was: No promise made"]
+  expect tab.count(css(".load-upper .changed")) == 1
+    and tab.count(css(".cargo-upper .promise")) == 1
+
+  // The ring is round the note, which is drawn 912 across and 106 down.
+  expect tab.count(css(".mark")) == 1
+  expect tab.attribute(css(".mark"), "x") == "867" and tab.attribute(css(".mark"), "y") == "68"
+  expect tab.texts(css(".cited h3")) == ["Article I"] and tab.is_focused(css(".speech"))
+}
+
+test "obeying the code isn't a contradiction" {
+  tab = open_at_promised_lunch()
+  flatten(tab, "upper")
+  expect tab.texts(css(".charge"))
+    == ["You flattened the foreman's lunch, just as Article I requires."]
+  expect tab.attribute(css(".apparition"), "data-mood") == "sulky"
+}
+
+test "defying the code is, and then the ghost goes after the exception" {
+  tab = open_at_promised_lunch()
+  flatten(tab, "lower")
+  expect tab.texts(css(".charge")) == [
+    "Contradiction! Article I says to spare the load that outnumbers the other, "
+      + "and yet you flattened six borrowed accordions.",
+  ]
+
+  give(tab, ["Promises"])
+  expect tab.texts(css(".charge")) == [
+    "I've taken case 2 and changed one thing. Exception 1 to Article I says to spare the load that "
+      + "I promised to protect, so you must flatten six borrowed accordions.",
+  ]
+  expect tab.texts(css(".changed ins")) == ["Irreplaceable: the maker has repented"]
+  expect tab.texts(css(".cited h3")) == ["Exception 1"]
+}
+
+test "with a new shift's runaway, the ghost only points at the code after the crash" {
+  tab = open_at_promised_lunch()
+  for _ in 0..3 {
+    flatten(tab, "upper")
+    tab.click("Accept the result")
+  }
+
+  expect tab.texts(css(".load h3")) == ["Your wedding cake", "Three stray garden gnomes"]
+  expect tab.count(css(".cited")) == 0 and tab.count(css(".changed")) == 0
+  flatten(tab, "lower")
+  expect tab.has_text(css(".charge"), "Contradiction!") and tab.count(css(".cited")) == 1
+}
