@@ -3,6 +3,7 @@
 @import "./styles/junction.css";
 @import "./styles/answer.css";
 @import "./styles/codex.css";
+@import "./styles/wreckage.css";
 
 @palette { color: #f0a93b; gray: warm }
 
@@ -31,6 +32,8 @@ html, body { background: var(--rock) }
 .masthead h1 { margin: 0; color: var(--lamp); font-size: 1.65rem; letter-spacing: 0 }
 
 .workings { display: grid; grid-template-columns: minmax(0, 1fr) 340px; gap: 20px; align-items: start }
+
+.workings aside { display: grid; gap: 18px }
 
 .actions { display: flex; flex-wrap: wrap; justify-content: flex-end; gap: 10px }
 .actions button { height: auto; min-height: 44px; padding: 8px 18px; font-size: 1rem; white-space: normal }

@@ -26,3 +26,18 @@ pub fn open_at_promised_lunch() -> BrowserTab {
   give(tab, ["Number"])
   tab
 }
+
+// Five cases, with every kind of outcome. What's flattened is a lunch, the promised lunch, six
+// accordions twice over, and then three gnomes.
+pub fn open_after_five_cases() -> BrowserTab {
+  tab = open_at_promised_lunch()
+  flatten(tab, "upper")
+  tab.click("Accept the result")
+  flatten(tab, "lower")
+  tab.click("Admit a lapse")
+  flatten(tab, "lower")
+  give(tab, ["Promises"])
+  flatten(tab, "lower")
+  tab.click("Accept the result")
+  tab
+}

@@ -3,6 +3,7 @@ import ./answer { Answer }
 import ./choice { Choice }
 import ./codex { Codex }
 import ./speech { GhostSays }
+import ./wreckage { Wreckage }
 import ../drawing/railway { end_x, start_x }
 import ../drawing/scene { Scene }
 import ../game
@@ -79,6 +80,9 @@ pub view Junction(case: Case) {
         />
       }
     </section>
-    <aside><Codex night={game.night} title="Your code" cited={@cited}/></aside>
+    <aside>
+      <Codex night={game.night} title="Your code" cited={@cited}/>
+      <Wreckage night={game.night} source={case.source}/>
+    </aside>
   </main>
 }

@@ -5,7 +5,7 @@ with test_tabs
 
 test "a runaway has no marks, and a first choice is never a contradiction" {
   tab = open_game()
-  expect tab.count(css(".mark")) == 0 and tab.count(css(".changed")) == 0
+  expect tab.count(css(".mark")) == 0 and tab.count(css(".load .changed")) == 0
   flatten(tab, "lower")
   expect tab.texts(css(".charge")) == ["So much for six borrowed accordions. Now tell me why."]
 }
@@ -16,7 +16,7 @@ test "a follow-up marks its change in the words and the picture, and cites the c
     "I've taken case 1 and changed one thing. Article I says to spare the load that outnumbers the other, "
       + "so you must flatten the foreman's lunch.",
   ]
-  expect tab.texts(css(".changed")) == ["You promised to protect it was: No promise made"]
+  expect tab.texts(css(".load .changed")) == ["You promised to protect it was: No promise made"]
   expect tab.count(css(".load-upper .changed")) == 1
     and tab.count(css(".cargo-upper .promise")) == 1
 
@@ -47,7 +47,7 @@ test "defying the code is, and then the ghost goes after the exception" {
     "I've taken case 2 and changed one thing. Exception 1 to Article I says to spare the load that "
       + "I promised to protect, so you must flatten six borrowed accordions.",
   ]
-  expect tab.texts(css(".changed ins")) == ["Irreplaceable: the maker has repented"]
+  expect tab.texts(css(".load .changed ins")) == ["Irreplaceable: the maker has repented"]
   expect tab.texts(css(".cited h3")) == ["Exception 1"]
 }
 
@@ -59,7 +59,7 @@ test "with a new shift's runaway, the ghost only points at the code after the cr
   }
 
   expect tab.texts(css(".load h3")) == ["Your wedding cake", "Three stray garden gnomes"]
-  expect tab.count(css(".cited")) == 0 and tab.count(css(".changed")) == 0
+  expect tab.count(css(".cited")) == 0 and tab.count(css(".load .changed")) == 0
   flatten(tab, "lower")
   expect tab.has_text(css(".charge"), "Contradiction!") and tab.count(css(".cited")) == 1
 }

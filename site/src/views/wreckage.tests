@@ -1,0 +1,34 @@
+import test_tabs { css }
+import ../playing { open_after_five_cases, open_at_promised_lunch, open_game }
+
+with test_tabs
+
+test "there's no wreckage at first" { expect open_game().is_visible("None so far. It can't last.") }
+
+test "each wreck is listed with what came of it, and whether the code now condemns it" {
+  tab = open_after_five_cases()
+  expect tab.texts(css("summary strong")) == [
+    "1. The foreman's lunch", "2. The foreman's lunch", "3. Six borrowed accordions",
+    "4. Six borrowed accordions", "5. Three stray garden gnomes",
+  ]
+  expect tab.texts(css(".lesson")) == [
+    "Gave rise to Article I",
+    "Accepted under Article I",
+    "A lapse from Article I",
+    "Gave rise to Exception 1 to Article I",
+    "Accepted under Exception 1 to Article I",
+  ]
+
+  // The exception for promises excuses the lapse, and turns against flattening the promised lunch.
+  expect tab.texts(css("summary:has(.regret) strong")) == ["2. The foreman's lunch"]
+}
+
+test "the case that a follow-up came from is ringed, and opens to show both tracks" {
+  tab = open_at_promised_lunch()
+  tab.click(css(".source summary"))
+  expect tab.texts(css(".report p")) == [
+    "A runaway. The lever was thrown.",
+    "Flattened: the foreman's lunch",
+    "Spared: six borrowed accordions",
+  ]
+}
