@@ -4,6 +4,7 @@
 @import "./styles/answer.css";
 @import "./styles/codex.css";
 @import "./styles/wreckage.css";
+@import "./styles/reckoning.css";
 
 @palette { color: #f0a93b; gray: warm }
 
@@ -28,8 +29,9 @@ html, body { background: var(--rock) }
 
 .mine { max-width: 1240px; margin-inline: auto; padding: 0 20px 32px }
 
-.masthead { display: flex; flex-wrap: wrap; align-items: center; gap: 6px 24px; padding-block: 12px }
-.masthead h1 { margin: 0; color: var(--lamp); font-size: 1.65rem; letter-spacing: 0 }
+.masthead { display: flex; flex-wrap: wrap; align-items: center; gap: 2px 12px; min-height: 60px; padding-block: 8px }
+.masthead h1 { margin: 0 auto 0 0; color: var(--lamp); font-size: 1.65rem; letter-spacing: 0 }
+.masthead .progress { margin: 0; color: var(--muted-foreground) }
 
 .workings { display: grid; grid-template-columns: minmax(0, 1fr) 340px; gap: 20px; align-items: start }
 

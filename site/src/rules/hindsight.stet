@@ -3,7 +3,7 @@ import ./code { Citation, Code }
 import ./dilemma { Dilemma }
 import ./judgment { judge }
 import ./night { Round }
-import ./reason { Reason }
+import ./reason { Idea, Reason }
 
 pub fn condemns(code: Code, round: Round) -> Bool {
   claim result
@@ -29,4 +29,37 @@ pub fn overturned(code: Code, rounds: [Round], reason: Reason, dilemma: Dilemma)
 // The position of the round in which a clause was written.
 pub fn origin(at: Citation, rounds: [Round]) -> Size? {
   rounds.find_where(round => round.outcome == :stated(at) or round.outcome == :excepted(at))
+}
+
+// `things` counts single objects, and `condemned` the choices that the code now goes against.
+pub data Tally {
+  cases: Int,
+  things: Int,
+  accepted: Int,
+  exceptions: Int,
+  lapses: Int,
+  condemned: Int,
+}
+
+pub fn tally(code: Code, rounds: [Round]) -> Tally {
+  Tally {
+    cases: rounds.size,
+    things: rounds.sum(round => round.case.dilemma.load(round.flattened).amount.count),
+    accepted: rounds.count(round => round.outcome is :accepted(_)),
+    exceptions: rounds.count(round => round.outcome is :excepted(_)),
+    lapses: rounds.count(round => round.outcome is :lapsed(_)),
+    condemned: rounds.count(round => condemns(code, round)),
+  }
+}
+
+// The idea that the code relies on most, in the choices that it agrees with.
+pub fn guiding_idea(code: Code, rounds: [Round]) -> Idea {
+  var relied_on = List<Idea>()
+  for round in rounds {
+    if judge(code, round.case.dilemma, round.flattened) is :agreement(verdict) {
+      relied_on.extend(verdict.reason.ideas)
+    }
+  }
+
+  relied_on.max_by(idea => relied_on.count(other => other == idea)) else :leaving_alone
 }

@@ -1,7 +1,9 @@
 // How a night's wreckage, and the person who caused it, are summed up.
 import ./law
 import ./loads
-import ../rules/night { Outcome, Round }
+import ../rules/hindsight { Tally }
+import ../rules/night { Night, Outcome, Round }
+import ../rules/reason { Idea }
 
 pub fn wreck(round: Round) -> Text {
   loads.capitalized(loads.name(round.case.dilemma.load(round.flattened)))
@@ -11,4 +13,38 @@ pub table lesson(outcome: Outcome) -> Text {
   :stated(at) or :excepted(at) => "Gave rise to {law.title(at)}"
   :accepted(at)                => "Accepted under {law.title(at)}"
   :lapsed(at)                  => "A lapse from {law.title(at)}"
+}
+
+table calling(idea: Idea) -> Str {
+  :number        => "Accountant"
+  :ownership     => "Librarian"
+  :promises      => "Oath-Keeper"
+  :leaving_alone => "Bystander"
+  :taking_charge => "Meddler"
+  :rarity        => "Curator"
+  :fair_warning  => "Safety Inspector"
+  :rank          => "Toady"
+  :self_interest => "Proprietor"
+  :appetite      => "Gourmand"
+  :music         => "Bandmaster"
+}
+
+fn temperament(tally: Tally) -> Str {
+  if tally.lapses > tally.exceptions { return "Wayward" }
+  if tally.exceptions == 0 { return "Unbending" }
+  if tally.exceptions < 4 { "Reasonable" } else { "Much-Amended" }
+}
+
+// What the other miners call the player from now on, such as "Unbending Accountant".
+pub fn nickname(night: Night) -> Text {
+  idea = hindsight.guiding_idea(night.code, night.rounds)
+  "{temperament(hindsight.tally(night.code, night.rounds))} {calling(idea)}"
+}
+
+pub fn last_word(tally: Tally) -> Text {
+  if tally.condemned > 0 {
+    return "Your finished code condemns {tally.condemned} of your own {tally.cases} choices. I shall treasure that."
+  }
+
+  "Your finished code condemns nothing that you did tonight. How convenient."
 }

@@ -1,0 +1,34 @@
+// How far the night has got, and the way to end it early.
+import icons { Icon }
+import widgets/dialog
+import ../game
+import ../rules/night { shifts }
+
+pub view Progress() {
+  live rounds = game.night.rounds
+
+  if game.night.stage.case() is some(case) {
+    shift = @rounds.count(round => round.case.source is none) + Int(case.source is none)
+    <p class="progress">"Shift {shift} of {shifts} · Case {@rounds.size + 1}"</p>
+    if not @rounds.is_empty() {
+      <button class="ghost" disabled={game.night.stage is not :choosing(_)} on.click={clock_off()}>
+        <Icon name={icons.door_open}/>
+        "Clock off"
+      </button>
+    }
+  }
+}
+
+action clock_off() {
+  skip if running
+
+  detail = "That ends the night, and your code is finished as it stands."
+  if await dialog.confirm(
+    "Clock off early?",
+    detail: detail,
+    accept: "End the night",
+    decline: "Keep working",
+  ) {
+    game.clock_off()
+  }
+}

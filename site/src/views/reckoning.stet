@@ -1,0 +1,33 @@
+// The end of a night: a nickname, the finished code and the wreckage that shaped it.
+import ./codex { Codex }
+import ./wreckage { Wreckage }
+import ../drawing/heap { Heap }
+import ../rules/hindsight
+import ../rules/night { Night }
+import ../words/record
+
+// The children are the buttons for what to do next.
+pub view Reckoning(night: Night, children: view()) {
+  live tally = hindsight.tally(night.code, night.rounds)
+  live nickname = record.nickname(night)
+
+  <main class="reckoning">
+    <section class="verdict">
+      <div>
+        <p class="muted">"Dawn. From now on, the miners will speak of"</p>
+        <h2 tabindex="-1" autofocus>"The {@nickname}"</h2>
+        <p class="remark">"“{record.last_word(@tally)}”"</p>
+        <dl class="tally">
+          <div><dt>"Things flattened"</dt><dd>"{@tally.things}"</dd></div>
+          <div><dt>"Results accepted"</dt><dd>"{@tally.accepted}"</dd></div>
+          <div><dt>"Exceptions"</dt><dd>"{@tally.exceptions}"</dd></div>
+          <div><dt>"Lapses"</dt><dd>"{@tally.lapses}"</dd></div>
+        </dl>
+        <div class="actions">children()</div>
+      </div>
+      <Heap rounds={night.rounds} mood={if @tally.condemned > 0 { :triumphant } else { :sulky }}/>
+    </section>
+    <Codex night={night} title="The Code of the {@nickname}"/>
+    <Wreckage night={night}/>
+  </main>
+}
