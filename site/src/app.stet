@@ -11,7 +11,7 @@ view Page() {
       <Progress/>
     </header>
     if game.night.stage.case() is some(case) {
-      <Junction key={game.night.rounds.size} case={case}/>
+      <Junction key="{game.night.number}-{game.night.rounds.size}" case={case}/>
     } else {
       <Reckoning night={game.night}>
         <button class="primary" on.click={game.start_next_night()}>"Work another night"</button>

@@ -1,12 +1,21 @@
-// The night that's being played.
-import ./rules/dilemma { Track }
-import ./rules/night { Night }
-import ./rules/reason { Reason }
+// The night that's being played. It's saved at every move, and is the same in every tab.
+import storage
+import ./rules/logbook { Logbook, Move }
 
-pub var night = Night(0)
+live saved = storage.slot("switchman.logbook", "0")
+live logbook = Logbook.read(@saved.value) else Logbook(0)
 
-pub fn flatten(track: Track) -> Bool { @night.flatten(track) }
-pub fn stand() { _ = @night.stand() }
-pub fn give(reason: Reason) { _ = @night.give(reason) }
-pub fn clock_off() { _ = @night.clock_off() }
-pub fn start_next_night() { @night = Night(@night.number +% 1) }
+pub live night = @logbook.night
+
+pub fn play(move: Move) {
+  var next = copy @logbook
+  if next.play(move) { save(next) }
+}
+
+pub fn start_next_night() { save(Logbook(@night.number +% 1)) }
+
+// If another tab has just moved, then this move was meant for a case that's gone, and is dropped.
+fn save(logbook: Logbook) {
+  (shown, next) = (copy @saved.value, logbook.text())
+  @saved.change(it => if it == shown { it = copy next })
+}

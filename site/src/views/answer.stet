@@ -19,7 +19,7 @@ pub view Answer(dilemma: Dilemma, flattened: Track) {
   if @judgment is :agreement(_) and not @wants_further_reason {
     <div class="actions">
       <button on.click={@wants_further_reason = true}>"Add a further reason"</button>
-      <button class="primary" on.click={game.stand()}>"Accept the result"</button>
+      <button class="primary" on.click={game.play(:stand)}>"Accept the result"</button>
     </div>
   } else {
     <IdeaPicker dilemma={dilemma} spared={flattened.other()} picked={edit @picked}/>
@@ -27,11 +27,11 @@ pub view Answer(dilemma: Dilemma, flattened: Track) {
       <Draft reason={@reason} dilemma={dilemma} flaw={@flaw} is_exception={@is_exception}/>
       <div class="actions">
         if @judgment is not :silence {
-          <button on.click={game.stand()}>
+          <button on.click={game.play(:stand)}>
             if @is_exception { "Admit a lapse" } else { "Just accept it" }
           </button>
         }
-        <button class="primary" disabled={@flaw is not none} on.click={game.give(@reason)}>
+        <button class="primary" disabled={@flaw is not none} on.click={game.play(:give(@reason))}>
           if @is_exception { "Add the exception" } else { "Write it in my code" }
         </button>
       </div>

@@ -41,9 +41,8 @@ pub view Junction(case: Case) {
   action release() {
     skip if running
 
-    if not game.flatten(@points) or Window.matches_media("(prefers-reduced-motion: reduce)") {
-      return
-    }
+    game.play(:flatten(@points))
+    if Window.matches_media("(prefers-reduced-motion: reduce)") { return }
 
     @rolling_x = start_x
     began = await Window.next_frame()

@@ -29,6 +29,6 @@ action clock_off() {
     accept: "End the night",
     decline: "Keep working",
   ) {
-    game.clock_off()
+    game.play(:clock_off)
   }
 }

@@ -1,0 +1,59 @@
+// A night is saved and shared as the player's moves, and is rebuilt by playing them again. So no
+// saved text or link can make up a case, a verdict or a code that the rules wouldn't have.
+import ./dilemma { Track }
+import ./night { Night }
+import ./reason { Idea, Reason }
+
+pub type Move = flatten(Track) | give(Reason) | stand | clock_off
+
+pub type Logbook { pub readonly night: Night, moves: List<Move> }
+
+pub fn Logbook.new(number: u16) -> Logbook { Logbook { night: Night(number), moves: [] } }
+
+// Returns false, and changes nothing, if the move isn't allowed now.
+pub fn Logbook.play(edit self, move: Move) -> Bool {
+  is_allowed = match move {
+    :flatten(track) => @night.flatten(track)
+    :give(reason) => @night.give(reason)
+    :stand => @night.stand()
+    :clock_off => @night.clock_off()
+  }
+
+  if is_allowed { @moves.push(move) }
+  is_allowed
+}
+
+// The night's number and then its moves, as in "0-upper-number.music-lower-stand-off".
+pub fn Logbook.text(self) -> Text {
+  (["{@night.number}"] + @moves.map(move => word_for(move))).join("-")
+}
+
+pub fn Logbook.read(text: Str) -> Logbook? {
+  (number, moves) = text.cut('-')
+  var logbook = Logbook(try u16.of(try number.to_int()))
+  words = moves else return logbook
+  for word in words.split('-') {
+    if not logbook.play(try move_for(word)) { return none }
+  }
+
+  logbook
+}
+
+fn word_for(move: Move) -> Text {
+  match move {
+    :flatten(track) => track.name
+    :give(reason) => reason.ideas.map(idea => idea.name).join(".")
+    :stand => "stand"
+    :clock_off => "off"
+  }
+}
+
+fn move_for(word: Str) -> Move? {
+  if word == "stand" { return :stand }
+  if word == "off" { return :clock_off }
+  if Track.from_name(word) is some(track) { return :flatten(track) }
+
+  var ideas = List<Idea>()
+  for name in word.split('.') { ideas.push(try Idea.from_name(name)) }
+  :give(Reason { ideas })
+}
