@@ -1,22 +1,44 @@
+import router
+import site
 import widgets/dialog
+import widgets/toasts
 import ./game
 import ./views/junction { Junction }
 import ./views/progress { Progress }
 import ./views/reckoning { Reckoning }
+import ./views/sharing { ShareButton, SharedNight }
+
+const config = site.Config { base: "./" }
 
 view Page() {
+  live shared = router.query("night")
+
   <div class="mine">
     <header class="masthead">
       <h1>"The Switchman's Principles"</h1>
-      <Progress/>
+      if @shared is none { <Progress/> }
     </header>
-    if game.night.stage.case() is some(case) {
+    if @shared is some(text) {
+      <SharedNight text={text}/>
+    } else if game.night.stage.case() is some(case) {
       <Junction key="{game.night.number}-{game.night.rounds.size}" case={case}/>
     } else {
       <Reckoning night={game.night}>
-        <button class="primary" on.click={game.start_next_night()}>"Work another night"</button>
+        <button class="primary" on.click={start_over()}>"Work another night"</button>
+        <ShareButton/>
       </Reckoning>
     }
     <dialog.ConfirmDialog/>
+    <toasts.ToastList/>
   </div>
+}
+
+action start_over() {
+  skip if running
+
+  detail =
+    "You'll start with a blank code and new runaways. To keep this night, copy its link first."
+  if await dialog.confirm("Clear the tracks?", detail: detail, accept: "Start the night") {
+    game.start_next_night()
+  }
 }

@@ -3,8 +3,7 @@ import storage
 import ./rules/logbook { Logbook, Move }
 
 live saved = storage.slot("switchman.logbook", "0")
-live logbook = Logbook.read(@saved.value) else Logbook(0)
-
+pub live logbook = Logbook.read(@saved.value) else Logbook(0)
 pub live night = @logbook.night
 
 pub fn play(move: Move) {
@@ -12,7 +11,9 @@ pub fn play(move: Move) {
   if next.play(move) { save(next) }
 }
 
-pub fn start_next_night() { save(Logbook(@night.number +% 1)) }
+pub fn start_next_night() {
+  if @night.stage is :over { save(Logbook(@night.number +% 1)) }
+}
 
 // If another tab has just moved, then this move was meant for a case that's gone, and is dropped.
 fn save(logbook: Logbook) {

@@ -25,6 +25,11 @@
 .tally dt { color: var(--muted-foreground); font-size: 0.88rem; font-weight: 400 }
 .tally dd { margin: 0; font: 700 2.2rem/1.1 var(--font-heading) }
 
+.uncopied { flex: 1 1 100% }
+.notice { margin: 0 0 12px; padding: 10px 16px; border-radius: 10px; background: #8ff5d214; color: var(--ghost) }
+.lost { padding-block: 15vh; text-align: center }
+.lost .actions { justify-content: center; margin-top: 20px }
+
 @media (max-width: 760px) {
   .reckoning, .verdict { grid-template-columns: minmax(0, 1fr) }
   .verdict { padding: 18px; background: radial-gradient(circle at 50% 80%, #7a5630, #33241d 46%, var(--timber)) }

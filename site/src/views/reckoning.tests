@@ -46,6 +46,7 @@ test "someone who never touches the lever gets through twelve cases, and then st
   expect tab.has_text(css(".remark"), "condemns nothing")
 
   tab.click("Work another night")
+  tab.click("Start the night")
   expect tab.texts(css(".load h3")) == ["Your three cheeses", "The foreman's teapot"]
   expect tab.count(css(".clause")) == 0 and tab.count(css("summary")) == 0
 }

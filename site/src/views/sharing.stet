@@ -1,0 +1,51 @@
+// Sending a finished night to a friend, and looking at one that a friend has sent.
+import browser
+import icons { Icon }
+import router
+import widgets/toasts
+import ./reckoning { Reckoning }
+import ../game
+import ../rules/logbook { Logbook }
+
+pub view ShareButton() {
+  // The link is only shown if the browser won't copy it.
+  var uncopied: Text? = none
+
+  action copy_link() {
+    skip if running
+
+    link = "{window.origin}{router.url.cut('#').0.cut('?').0}?night={game.logbook.text()}"
+    if await Clipboard.write(link) {
+      toasts.show("Link copied. Let them argue.", kind: :success)
+    } else {
+      @uncopied = link
+    }
+  }
+
+  <button on.click={copy_link()}><Icon name={icons.link}/>"Copy a link for a friend"</button>
+  if @uncopied is some(link) {
+    <label class="uncopied">
+      "This browser wouldn't copy it, so here it is" <input readonly value={link}/>
+    </label>
+  }
+}
+
+// Looking at someone else's night never touches the one that's saved here.
+pub view SharedNight(text: Str) {
+  live night = Logbook.read(text)?.night
+
+  if @night is some(night) and night.stage is :over {
+    <p class="notice">"This is a friend's night at the switch, just as they saw it."</p>
+    <Reckoning night={night}><OwnGame/></Reckoning>
+  } else {
+    <main class="lost">
+      <h2>"This link has been run over"</h2>
+      <p>"It doesn't describe a finished night. Ask your friend to copy it again."</p>
+      <div class="actions"><OwnGame/></div>
+    </main>
+  }
+}
+
+view OwnGame() {
+  <button class="primary" on.click={router.push("?")}>"Take the lever yourself"</button>
+}

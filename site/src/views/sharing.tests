@@ -1,0 +1,36 @@
+import test_tabs { css, open_tab }
+import ../playing { open_after_five_cases, open_at_promised_lunch }
+
+with test_tabs
+
+test "a friend who follows the link sees the same reckoning, and can then play their own night" {
+  tab = open_after_five_cases()
+  tab.click("Clock off")
+  tab.click("End the night")
+  tab.click("Copy a link for a friend")
+  query = (tab.copied() else "").cut('?').1 else panic("the link has no query")
+  expect query == "night=0-upper-number-upper-stand-lower-stand-lower-promises-lower-stand-off"
+
+  friend = open_tab("/?{query}", browser: "friend")
+  for part in [css(".verdict h2"), css(".tally dd"), css(".clause"), css("summary")] {
+    expect friend.texts(part) == tab.texts(part)
+  }
+
+  friend.click("Take the lever yourself")
+  expect friend.is_visible("Shift 1 of 3 · Case 1")
+}
+
+test "looking at a friend's night leaves your own as it was" {
+  tab = open_at_promised_lunch()
+  tab.visit("/?night=0-lower-rank-off")
+  expect tab.texts(css(".verdict h2")) == ["The Unbending Toady"]
+    and not tab.is_visible("Clock off")
+  tab.click("Take the lever yourself")
+  expect tab.is_visible("Shift 1 of 3 · Case 2")
+}
+
+test "a link that's damaged or cut short says so" {
+  for text in ["0-upper-numb", "0-upper-number", "nonsense"] {
+    expect open_tab("/?night={text}").is_visible("This link has been run over")
+  }
+}
