@@ -19,3 +19,4 @@
 .clause small { color: #6b5238; font-size: 0.86rem; font-style: italic }
 .clause.exception { margin-left: 6px; padding-left: 12px; border-left: 2px solid #8d2b1a; border-radius: 0 4px 4px 0 }
 .clause.cited { background: #7fe6c480 }
+.clause.overtaken p { color: #6b5238; text-decoration: line-through #8d2b1a99 }

@@ -68,6 +68,23 @@ pub fn Code.has(self, reason: Reason) -> Bool {
   @articles.any(article => article.reasons.has(reason))
 }
 
+// Where the reason at this place is given again with a higher rank, which leaves it nothing to do.
+pub fn Code.overtaker(self, at: Citation) -> Citation? {
+  claim if result is some(higher) {
+    outranks(higher, at) and @reason_at(higher) == @reason_at(at)
+  }
+
+  reason = try @reason_at(at)
+  for number, article in @articles {
+    if article.reasons.find_last_where(other => other == reason) is some(clause) {
+      highest = Citation { article: number, clause }
+      return if highest == at { none } else { highest }
+    }
+  }
+
+  none
+}
+
 // Writes down the reason for a choice, and returns where it went. If the code required the other
 // choice, that's an exception to the article that did. Otherwise it's a new article, at the end.
 pub fn Code.adopt(edit self, reason: Reason, dilemma: Dilemma, spared: Track) -> Citation {

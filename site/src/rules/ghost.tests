@@ -59,3 +59,16 @@ test "the ghost finds the last way in, and gives up once there's none" {
   expect traps.map(trap => trap.source) == [0, 1, 2]
   expect nearest_traps(code, worst_cases(:lower) + worst_cases(:upper)).is_empty()
 }
+
+test "the ghost makes two changes when no single one would do" {
+  // It takes one change to bring in an instrument, and another to give the gnome a case.
+  plain = Dilemma { upper: Load { thing: :gnome }, lower: Load { thing: :duck }, heading: :lower }
+  traps = nearest_traps(code_of(:music, classic), [plain])
+  expect traps.map(trap => trap.dilemma).has(Dilemma {
+    ..plain,
+    upper: Load { thing: :gnome, owner: :you },
+    lower: Load { thing: :tuba },
+  })
+
+  expect traps.all(trap => distance(plain, trap.dilemma) == 2)
+}

@@ -80,3 +80,15 @@ test "a double click on an answer doesn't choose in the next case" {
   tab.double_click("Accept the result")
   expect not tab.is_disabled("Throw the lever")
 }
+
+test "a reason that's given again, with a higher rank, is struck out where it stood" {
+  tab = open_at_promised_lunch()
+  flatten(tab, "lower")
+  give(tab, ["Promises"])
+  expect tab.count(css(".overtaken")) == 0
+
+  flatten(tab, "upper")
+  give(tab, ["Number"])
+  expect tab.texts(css(".overtaken h3")) == ["Article I"]
+  expect tab.texts(css(".overtaken small")) == ["Given again as Exception 2 to Article I"]
+}

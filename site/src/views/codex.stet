@@ -32,10 +32,19 @@ pub view Codex(night: Night, title: Str, cited: Citation? = none) {
 }
 
 view Clause(night: Night, at: Citation, reason: Reason, is_cited: Bool) {
-  <li class="clause" class.exception={at.clause > 0} class.cited={is_cited}>
+  live overtaker = night.code.overtaker(at)
+
+  <li
+    class="clause"
+    class.exception={at.clause > 0}
+    class.cited={is_cited}
+    class.overtaken={@overtaker is not none}
+  >
     <h3>{law.heading(at)}</h3>
     <p>{law.sentence(reason, at.clause > 0)}</p>
-    if hindsight.origin(at, night.rounds) is some(position) {
+    if @overtaker is some(higher) {
+      <small>"Given again as {law.title(higher)}"</small>
+    } else if hindsight.origin(at, night.rounds) is some(position) {
       round = night.rounds[position]
       <small>
         "Case {position + 1}, after flattening {loads.name(round.case.dilemma.load(round.flattened))}"
