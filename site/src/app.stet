@@ -1,8 +1,10 @@
+import icons { Icon }
 import router
 import site
 import widgets/dialog
 import widgets/toasts
 import ./game
+import ./sound
 import ./views/junction { Junction }
 import ./views/progress { Progress }
 import ./views/reckoning { Reckoning }
@@ -16,7 +18,10 @@ view Page() {
   <div class="mine">
     <header class="masthead">
       <h1>"The Switchman's Principles"</h1>
-      if @shared is none { <Progress/> }
+      if @shared is none {
+        <Progress/>
+        <SoundButton/>
+      }
     </header>
     if @shared is some(text) {
       <SharedNight text={text}/>
@@ -31,6 +36,17 @@ view Page() {
     <dialog.ConfirmDialog/>
     <toasts.ToastList/>
   </div>
+}
+
+view SoundButton() {
+  <button
+    class="ghost"
+    aria-pressed={if sound.is_on { "true" } else { "false" }}
+    on.click={sound.toggle()}
+  >
+    <Icon name={if sound.is_on { icons.volume_2 } else { icons.volume_x }}/>
+    "Sound"
+  </button>
 }
 
 action start_over() {

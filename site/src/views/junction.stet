@@ -4,14 +4,13 @@ import ./choice { Choice }
 import ./codex { Codex }
 import ./speech { GhostSays }
 import ./wreckage { Wreckage }
-import ../drawing/railway { end_x, start_x }
+import ../drawing/railway { end_x, impact_x, start_x }
 import ../drawing/scene { Scene }
 import ../game
 import ../rules/features
 import ../rules/night { Case }
+import ../sound
 import ../words/speeches
-
-const run_ms = 1500.0
 
 pub view Junction(case: Case) {
   // Where the player has set the points, which they can change until they let the cart go.
@@ -42,17 +41,22 @@ pub view Junction(case: Case) {
     skip if running
 
     game.play(:flatten(@points))
-    if Window.matches_media("(prefers-reduced-motion: reduce)") { return }
-
-    @rolling_x = start_x
-    began = await Window.next_frame()
-    loop {
-      part = (await Window.next_frame() - began) / run_ms
-      if part >= 1.0 { break }
-      @rolling_x = start_x + (end_x - start_x) * part * (0.4 + 0.6 * part)
-    }
-
+    sound.warm_up()
+    is_animated = not Window.matches_media("(prefers-reduced-motion: reduce)")
+    if is_animated { await roll(start_x, impact_x, 900.0) }
+    sound.crash(case.dilemma.load(@aim).thing)
+    if is_animated { await roll(impact_x, end_x, 700.0) }
     @rolling_x = none
+  }
+
+  fn roll(from: F64, to: F64, milliseconds: F64) {
+    @rolling_x = from
+    began = await Window.next_frame()
+    var part = 0.0
+    while part < 1.0 {
+      part = min((await Window.next_frame() - began) / milliseconds, 1.0)
+      @rolling_x = from + (to - from) * part
+    }
   }
 
   <main class="workings">
