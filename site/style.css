@@ -27,7 +27,8 @@
 
 html, body { background: var(--rock) }
 
-.mine { max-width: 1240px; margin-inline: auto; padding: 0 20px 32px }
+/* The page narrows on a short screen, so that the picture leaves room for the buttons below it. */
+.mine { max-width: clamp(1080px, 228vh - 540px, 1440px); margin-inline: auto; padding: 0 20px 32px }
 
 .masthead { display: flex; flex-wrap: wrap; align-items: center; gap: 2px 12px; min-height: 60px; padding-block: 8px }
 .masthead h1 { margin: 0 auto 0 0; color: var(--lamp); font-size: 1.65rem; letter-spacing: 0 }
@@ -46,6 +47,8 @@ html, body { background: var(--rock) }
 
 @media (max-width: 600px) {
   .mine { padding-inline: 10px }
-  .masthead h1 { font-size: 1.35rem }
+  .masthead h1 { flex-basis: 100%; font-size: 1.35rem }
+  .masthead .progress { margin-right: auto }
+  .masthead button { padding-inline: 4px }
   .actions button { flex: 1 1 auto }
 }

@@ -1,4 +1,5 @@
-import test_tabs { css, open_tab }
+import test_tabs { css, open_tab, wait }
+import ./playing { flatten, open_after_five_cases, open_game }
 
 with test_tabs
 
@@ -7,4 +8,31 @@ test "the first picture has one lunch on the upper track and six accordions on t
   expect tab.count(css(".cargo-upper [data-thing=lunch]")) == 1
   expect tab.count(css(".cargo-lower [data-thing=accordion]")) == 6
   expect tab.texts(css(".owner")) == ["FOREMAN'S", "BORROWED"]
+}
+
+test "a case can be played with the keyboard alone" {
+  tab = open_game()
+  for key in ["tab", "enter", "tab", "enter"] { tab.press(key) }
+  wait(3s)
+  expect tab.is_focused(css(".speech")) and tab.count(css(".cargo-upper .flattened")) == 1
+
+  tab.press("tab")
+  tab.press("space")
+  tab.press_in("Write it in my code", "enter")
+  expect tab.texts(css(".clause p")) == ["Spare the load that outnumbers the other."]
+}
+
+test "every screen fits a narrow phone" {
+  tab = open_after_five_cases()
+  tab.resize(340, 700)
+  expect not tab.overflows_horizontally(css("html"))
+  flatten(tab, "upper")
+  expect not tab.overflows_horizontally(css("html"))
+  tab.visit("/?night=0-upper-number-lower-promises-off")
+  expect tab.is_visible("The wreckage") and not tab.overflows_horizontally(css("html"))
+}
+
+test "pressing things at random never breaks the page" {
+  set_time_limit(120s)
+  open_game().run_random_steps(100)
 }

@@ -21,7 +21,8 @@
 
 .load.doomed { border-color: var(--doom) }
 
-.load header {
+.load .where {
+  margin: 0;
   display: flex;
   justify-content: space-between;
   color: var(--muted-foreground);
@@ -31,7 +32,7 @@
 }
 
 .load.doomed .fate { color: var(--doom) }
-.load h3 { margin: 2px 0 8px; font-size: 1.25rem }
+.load h2 { margin: 2px 0 8px; font: 700 1.35rem/1.25 var(--font-heading) }
 
 .facts { display: flex; flex-wrap: wrap; gap: 5px; margin: 0; padding: 0; list-style: none }
 .facts li { margin: 0; padding: 2px 9px; border-radius: 6px; background: #ffffff12; font-size: 0.88rem }
@@ -40,5 +41,7 @@
 .changed span, .changed del { background: none; color: var(--muted-foreground) }
 
 @media (max-width: 600px) {
+  .junction { gap: 8px }
   .loads { grid-template-columns: 1fr; gap: 8px }
+  .speech .charge { font-size: 0.98rem }
 }

@@ -1,5 +1,5 @@
 /* The list of cases that are over. */
-.wreckage h2 { margin: 0 0 6px; color: var(--lamp); font-size: 1.2rem }
+.wreckage h2 { margin: 0 0 6px; color: var(--lamp); font: 700 1.35rem var(--font-heading) }
 .wreckage p { margin: 0 }
 .wreckage ol { display: grid; gap: 5px; margin: 0; padding: 0; list-style: none }
 .wreckage ol > li { margin: 0; border-radius: 8px; background: var(--timber) }

@@ -25,6 +25,7 @@ pub view Scene(
     + "{loads.name(dilemma.lower)} on the lower"
 
   <svg
+    id="scene"
     class="scene"
     class.waiting={cart_x == start_x}
     class.shaken={@has_hit}
@@ -36,13 +37,14 @@ pub view Scene(
     <Rails/>
     if not @has_hit { <Route track={aim}/> }
     <Signal track={aim}/>
-    <g class="handle switchman" on.click={on.aim(aim.other())}>
+    <g class="handle switchman" role="presentation" on.click={on.aim(aim.other())}>
       <rect fill="transparent" x="140" y="280" width="170" height="120"/>
       <Switchman is_thrown={aim != dilemma.heading}/>
     </g>
     for track in Track.all {
       <g
         class="handle cargo-{track.name}"
+        role="presentation"
         transform="translate({load_x} {track_y(track)})"
         on.click={on.aim(track)}
       >

@@ -16,9 +16,14 @@ pub view Answer(dilemma: Dilemma, flattened: Track) {
   live reason = Reason.of(@picked)
   live flaw = flaw_in(@reason, game.night.code, dilemma, flattened)
 
+  fn open_ideas() {
+    @wants_further_reason = true
+    Window.focus("ideas")
+  }
+
   if @judgment is :agreement(_) and not @wants_further_reason {
     <div class="actions">
-      <button on.click={@wants_further_reason = true}>"Add a further reason"</button>
+      <button on.click={open_ideas()}>"Add a further reason"</button>
       <button class="primary" on.click={game.play(:stand)}>"Accept the result"</button>
     </div>
   } else {
@@ -49,7 +54,7 @@ view IdeaPicker(dilemma: Dilemma, spared: Track, edit picked: List<Idea>) {
     if @picked.has(idea) { @picked.retain(other => other != idea) } else { @picked.push(idea) }
   }
 
-  <fieldset class="ideas">
+  <fieldset id="ideas" class="ideas" tabindex="-1">
     <legend>
       "Why spare {loads.name(dilemma.load(spared))}? "
       <small>"Pick up to {max_ideas} ideas. Each one you add makes the rule narrower."</small>

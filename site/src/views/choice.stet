@@ -14,16 +14,21 @@ pub view Choice(
 ) {
   <div class="loads">
     for track in Track.all {
-      <article class="load load-{track.name}" class.doomed={track == aim} on.click={on.aim(track)}>
-        <header>
+      <div
+        role="presentation"
+        class="load load-{track.name}"
+        class.doomed={track == aim}
+        on.click={on.aim(track)}
+      >
+        <p class="where">
           <span>"{loads.capitalized(track.name)} track"</span>
           <strong class="fate">
             if track == aim { "In the cart's path" } else { "Safe" }
           </strong>
-        </header>
-        <h3>{loads.capitalized(loads.name(dilemma.load(track)))}</h3>
+        </p>
+        <h2>{loads.capitalized(loads.name(dilemma.load(track)))}</h2>
         <Facts dilemma={dilemma} earlier={earlier} track={track}/>
-      </article>
+      </div>
     }
   </div>
   <div class="actions">

@@ -36,12 +36,16 @@ pub view Junction(case: Case) {
     none
   }
 
+  // On a small screen, the last answer was given with the picture scrolled away.
+  task show_from_top { Window.scroll("html", 0, 0) }
+
   // The choice counts at once, so nothing that interrupts the run can undo it.
   action release() {
     skip if running
 
     game.play(:flatten(@points))
     sound.warm_up()
+    Window.scroll_into_view("scene")
     is_animated = not Window.matches_media("(prefers-reduced-motion: reduce)")
     if is_animated { await roll(start_x, impact_x, 900.0) }
     sound.crash(case.dilemma.load(@aim).thing)

@@ -4,11 +4,11 @@ with test_tabs
 
 test "the lever moves the cart's path from one load to the other, and back" {
   tab = open_tab("/")
-  expect tab.texts(css(".doomed h3")) == ["Six borrowed accordions"]
+  expect tab.texts(css(".doomed h2")) == ["Six borrowed accordions"]
   expect tab.attribute(css(".route"), "data-track") == "lower"
 
   tab.click("Throw the lever")
-  expect tab.texts(css(".doomed h3")) == ["The foreman's lunch"]
+  expect tab.texts(css(".doomed h2")) == ["The foreman's lunch"]
   expect tab.attribute(css(".route"), "data-track") == "upper"
   expect tab.count(css(".lever.thrown")) == 1
 

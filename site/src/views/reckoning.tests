@@ -47,6 +47,6 @@ test "someone who never touches the lever gets through twelve cases, and then st
 
   tab.click("Work another night")
   tab.click("Start the night")
-  expect tab.texts(css(".load h3")) == ["Your three cheeses", "The foreman's teapot"]
+  expect tab.texts(css(".load h2")) == ["Your three cheeses", "The foreman's teapot"]
   expect tab.count(css(".clause")) == 0 and tab.count(css("summary")) == 0
 }

@@ -58,7 +58,7 @@ test "with a new shift's runaway, the ghost only points at the code after the cr
     tab.click("Accept the result")
   }
 
-  expect tab.texts(css(".load h3")) == ["Your wedding cake", "Three stray garden gnomes"]
+  expect tab.texts(css(".load h2")) == ["Your wedding cake", "Three stray garden gnomes"]
   expect tab.count(css(".cited")) == 0 and tab.count(css(".load .changed")) == 0
   flatten(tab, "lower")
   expect tab.has_text(css(".charge"), "Contradiction!") and tab.count(css(".cited")) == 1
