@@ -1,5 +1,5 @@
 // The cases that open a shift. These are accidents, and the ghost has had no hand in them.
-import ./dilemma { Dilemma, Load }
+import ./dilemma { Dilemma, Load, Thing }
 
 const runaways: List<Dilemma> = [
   Dilemma {
@@ -56,7 +56,16 @@ pub fn next_runaway(start: Size, seen: [Dilemma]) -> Dilemma? {
   }
 
   cut = start % runaways.size
-  (runaways[cut..] + runaways[..cut]).first_where(
-    runaway => not seen.any(earlier => runaway.repeats(earlier))
-  )
+  lap = start / runaways.size
+  in_turn = (runaways[cut..] + runaways[..cut]).map(runaway => restocked(runaway, lap))
+  in_turn.first_where(runaway => not seen.any(earlier => runaway.repeats(earlier)))
+}
+
+// Each time round the list, the loads are made of different things.
+fn restocked(runaway: Dilemma, lap: Size) -> Dilemma {
+  Dilemma { ..runaway, upper: swapped(runaway.upper, lap), lower: swapped(runaway.lower, lap) }
+}
+
+fn swapped(load: Load, lap: Size) -> Load {
+  Load { ..load, thing: Thing.all[(Int(load.thing) + lap) % Thing.all.size] }
 }

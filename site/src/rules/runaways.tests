@@ -4,3 +4,8 @@ test "the runaways are all different, and one that's been seen is skipped" {
   expect next_runaway(8, [runaways[8]]) == runaways[0]
   expect next_runaway(4, runaways) is none
 }
+
+test "no runaway comes round again for twenty-four nights" {
+  all = List.filled_by(72, start => next_runaway(start, []) else panic("there's none"))
+  expect all.all(a => all.count(b => a.repeats(b)) == 1)
+}
