@@ -1,4 +1,4 @@
-import test_tabs { css }
+import test_tabs { css, wait }
 import ../playing { flatten, give, open_at_promised_lunch, open_game }
 
 with test_tabs
@@ -62,4 +62,27 @@ test "with a new shift's runaway, the ghost only points at the code after the cr
   expect tab.count(css(".cited")) == 0 and tab.count(css(".load .changed")) == 0
   flatten(tab, "lower")
   expect tab.has_text(css(".charge"), "Contradiction!") and tab.count(css(".cited")) == 1
+}
+
+test "a follow-up that goes back past the last case is marked against the one that it came from" {
+  tab = open_game()
+  saved = "0-upper-number-lower-promises-upper-number-upper-stand-upper-stand-lower-promises"
+  tab.store(:local, "switchman.logbook", "\"{saved}\"")
+  wait(1s)
+  expect tab.has_text(css(".charge"), "I've taken case 5 and changed one thing.")
+  expect tab.texts(css(".source summary strong")) == ["5. Your wedding cake"]
+  expect tab.texts(css(".load .changed")) == ["Left past a Keep Clear sign was: No warning sign"]
+  expect tab.count(css(".cargo-upper .keep-clear")) == 1 and tab.count(css(".keep-clear")) == 1
+  expect tab.count(css(".cargo-lower .rosette")) == 1 and tab.count(css(".rosette")) == 1
+}
+
+test "where the code is silent there's no contradiction, and the reason becomes a new article" {
+  tab = open_game()
+  saved = "0-upper-music-upper-stand-upper-stand-upper-stand"
+  tab.store(:local, "switchman.logbook", "\"{saved}\"")
+  wait(1s)
+  flatten(tab, "upper")
+  expect tab.has_text(css(".charge"), "Your code says nothing about this case")
+  give(tab, ["Rarity"])
+  expect tab.texts(css(".clause h3")) == ["Article I", "Article II"]
 }

@@ -1,3 +1,4 @@
+import ../rules/features
 import ../rules/samples { accordions, classic, lunch }
 
 expect name(lunch) == "the foreman's lunch"
@@ -22,4 +23,13 @@ test "a change is stated even if it takes something away, or is to the points" {
     == ["Lunch", "Just one", "Belongs to the foreman", "No promise made"]
   expect notable_features(classic, :lower, changes: changes).map(feature => fact(classic, feature))
     == ["Six of them", "Borrowed", "Left alone, the cart takes the lower track"]
+}
+
+test "every change is stated exactly once, in words that differ" (before: Dilemma, after: Dilemma) {
+  changes = features.changes(before, after)
+  stated = Track.all.flat_map(track => notable_features(after, track, changes: changes))
+  for change in changes {
+    expect stated.count(feature => feature == change) == 1
+    expect fact(before, change) != fact(after, change)
+  }
 }
