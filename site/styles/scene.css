@@ -20,8 +20,8 @@
 .burst text { fill: #b3261a; font: italic 900 30px var(--font-sans); text-anchor: middle }
 
 @media (prefers-reduced-motion: no-preference) {
-  .route { animation: march 0.6s linear infinite }
-  .mark { animation: march 2s linear infinite }
+  .route { animation: march 0.6s linear 10 }
+  .mark { animation: glimmer 1s ease-in-out infinite alternate }
   .apparition { animation: hover 2.2s ease-in-out infinite alternate }
   .rattle { animation: rattle 0.16s linear infinite alternate }
   .burst { animation: pop 0.35s cubic-bezier(0.2, 1.8, 0.5, 1) }
@@ -29,6 +29,7 @@
 }
 
 @keyframes march { to { stroke-dashoffset: -32 } }
+@keyframes glimmer { to { opacity: 0.55 } }
 @keyframes rattle { to { translate: 1px -1.5px; rotate: 0.8deg } }
 @keyframes hover { to { translate: 4px -8px } }
 @keyframes pop { from { scale: 0.2 } }
