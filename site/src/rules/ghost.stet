@@ -1,5 +1,5 @@
 // How the ghost finds the follow-ups that would embarrass a code with the fewest changes.
-import ./code { Code }
+import ./code { Code, Verdict }
 import ./dilemma { Dilemma }
 import ./features { distance }
 import ./reason { Idea, Reason, ideas_favoring }
@@ -24,10 +24,9 @@ pub fn is_trap(code: Code, seen: [Dilemma], dilemma: Dilemma) -> Bool {
     every earlier in seen { not dilemma.repeats(earlier) }
   }
 
-  claim if result {
-    code.verdict(dilemma) is some(verdict)
-      and ideas_favoring(dilemma, verdict.spare.other()).size
-        >= ideas_favoring(dilemma, verdict.spare).size
+  claim match code.verdict(dilemma) {
+    some(verdict) => result == embarrasses(verdict, seen, dilemma)
+    none => not result
   }
 
   verdict = code.verdict(dilemma) else return false
@@ -36,6 +35,12 @@ pub fn is_trap(code: Code, seen: [Dilemma], dilemma: Dilemma) -> Bool {
     and not seen.any(
       earlier => dilemma.repeats(earlier) or has_faced(verdict.reason, objections, earlier)
     )
+}
+
+spec fn embarrasses(verdict: Verdict, seen: [Dilemma], dilemma: Dilemma) -> Bool {
+  objections = ideas_favoring(dilemma, verdict.spare.other())
+  objections.size >= ideas_favoring(dilemma, verdict.spare).size
+    and every earlier in seen { not has_faced(verdict.reason, objections, earlier) }
 }
 
 // No trap at all can be made from any earlier case with fewer changes than this.

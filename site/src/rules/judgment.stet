@@ -36,6 +36,14 @@ pub type Flaw = empty | too_long | jumbled | untrue | true_of_both | nothing_new
 pub fn flaw_in(reason: Reason, code: Code, dilemma: Dilemma, flattened: Track) -> Flaw? {
   claim if result is none { reason.spares(dilemma) == flattened.other() }
 
+  // Any new reason of a fair length is taken, if it does pick out the load that was spared.
+  claim if reason.spares(dilemma) == flattened.other()
+      and reason == Reason.of(reason.ideas)
+      and reason.ideas.size <= max_ideas
+      and not code.has(reason) {
+    result is none
+  }
+
   if reason.ideas.is_empty() { return :empty }
   if reason.ideas.size > max_ideas { return :too_long }
   if reason != Reason.of(reason.ideas) { return :jumbled }

@@ -98,6 +98,8 @@ pub fn Night.flatten(edit self, track: Track) -> Bool {
 
 // The player leaves their code as it is, whether they obeyed it or not.
 pub fn Night.stand(edit self) -> Bool {
+  claim result
+    == (old @stage is :explaining(case, _) and (old @code).verdict(case.dilemma) is not none)
   claim identical(@code, old @code)
   claim if result { records_case(old self, self) } else { identical(self, old self) }
 
@@ -114,6 +116,9 @@ pub fn Night.stand(edit self) -> Bool {
 
 // The player gives a reason for their choice, and it goes in their code.
 pub fn Night.give(edit self, reason: Reason) -> Bool {
+  claim result
+    == (old @stage is :explaining(case, flattened)
+      and flaw_in(reason, old @code, case.dilemma, flattened) is none)
   claim if result { records_case(old self, self) } else { identical(self, old self) }
 
   // The code never holds a reason that the player didn't give, and never drops one.
@@ -135,6 +140,7 @@ pub fn Night.give(edit self, reason: Reason) -> Bool {
 
 // The player ends the night early, which takes at least one wreck to look back on.
 pub fn Night.clock_off(edit self) -> Bool {
+  claim result == (old @stage is :choosing(_) and not @rounds.is_empty())
   claim identical(self, Night { ..old self, stage: @stage })
   claim @stage == if result { Stage.over } else { old @stage }
 
