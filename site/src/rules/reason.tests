@@ -1,4 +1,4 @@
-import ./dilemma { Load }
+import ./dilemma { Load, Thing }
 import ./samples { accordions, classic, lunch }
 
 expect ideas_favoring(classic, :upper) == [:leaving_alone, :rank, :appetite]
@@ -28,3 +28,10 @@ test "equal numbers favor neither load" {
   tied = Dilemma { ..classic, lower: Load { ..accordions, amount: :one } }
   expect Reason { ideas: [:number] }.spares(tied) is none
 }
+
+fn things_that_fit(idea: Idea) -> List<Thing> {
+  Thing.all.filter(thing => idea.fits(Dilemma { ..classic, upper: Load { thing } }, :upper))
+}
+
+expect things_that_fit(:appetite) == [:lunch, :cake, :cheese]
+expect things_that_fit(:music) == [:accordion, :tuba]

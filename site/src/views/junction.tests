@@ -10,7 +10,7 @@ test "the lever moves the cart's path from one load to the other, and back" {
   tab.click("Throw the lever")
   expect tab.texts(css(".doomed h2")) == ["The foreman's lunch"]
   expect tab.attribute(css(".route"), "data-track") == "upper"
-  expect tab.count(css(".lever.thrown")) == 1
+  expect tab.count(css(".lever.thrown")) == 1 and tab.count(css(".arrow.upper")) == 1
 
   tab.click("Put the lever back")
   expect tab.is_visible("Flatten six borrowed accordions") and tab.count(css(".lever.thrown")) == 0

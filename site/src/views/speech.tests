@@ -16,6 +16,7 @@ test "a follow-up marks its change in the words and the picture, and cites the c
     "I've taken case 1 and changed one thing. Article I says to spare the load that outnumbers the other, "
       + "so you must flatten the foreman's lunch.",
   ]
+  expect tab.has_text(css(".remark"), "You gave your word.")
   expect tab.texts(css(".load .changed")) == ["You promised to protect it was: No promise made"]
   expect tab.count(css(".load-upper .changed")) == 1
     and tab.count(css(".cargo-upper .promise")) == 1
@@ -72,6 +73,7 @@ test "a follow-up that goes back past the last case is marked against the one th
   expect tab.has_text(css(".charge"), "I've taken case 5 and changed one thing.")
   expect tab.texts(css(".source summary strong")) == ["5. Your wedding cake"]
   expect tab.texts(css(".load .changed")) == ["Left past a Keep Clear sign was: No warning sign"]
+  expect tab.texts(css(".owner")) == ["YOURS", "STRAY"]
   expect tab.count(css(".cargo-upper .keep-clear")) == 1 and tab.count(css(".keep-clear")) == 1
   expect tab.count(css(".cargo-lower .rosette")) == 1 and tab.count(css(".rosette")) == 1
 }

@@ -32,3 +32,10 @@ test "the case that a follow-up came from is ringed, and opens to show both trac
     "Spared: six borrowed accordions",
   ]
 }
+
+test "a follow-up keeps its marks in the wreckage" {
+  tab = open_after_five_cases()
+  tab.click(css("li:nth-child(2) summary"))
+  expect tab.has_text(css("li:nth-child(2) .report"), "Made from case 1. The lever was thrown.")
+  expect tab.texts(css("li:nth-child(2) .report ins")) == ["You promised to protect it"]
+}
