@@ -96,6 +96,7 @@ pub fn nearest_traps(code: Code, seen: [Dilemma]) -> List<FollowUp> {
   claim if result.is_empty() { has_no_trap_under(code, seen, reach + 1) }
 
   for changes in 1..reach + 1 {
+    // Every smaller number of changes has been tried in full, so the first trap found is a nearest.
     invariant has_no_trap_under(code, seen, changes)
 
     traps = traps_at(code, seen, changes)

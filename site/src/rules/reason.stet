@@ -78,6 +78,7 @@ pub fn Reason.spares(self, dilemma: Dilemma) -> Track? {
 pub proof fn every_choice_has_a_reason(dilemma: Dilemma, spared: Track) {
   claim any idea: Idea { idea.favors(dilemma, spared) }
 
+  // The lever was either thrown or left alone, and each of those is an idea.
   prove Idea.leaving_alone.favors(dilemma, spared) or Idea.taking_charge.favors(dilemma, spared)
 }
 
