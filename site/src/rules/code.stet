@@ -85,17 +85,42 @@ pub fn Code.overtaker(self, at: Citation) -> Citation? {
   none
 }
 
-// Writes down the reason for a choice, and returns where it went. If the code required the other
-// choice, that's an exception to the article that did. Otherwise it's a new article, at the end.
+// Where the reason for a choice belongs. If the code required the other choice, it's the newest
+// exception to the article that did. Otherwise it's a new article, at the end.
+pub spec fn Code.is_place_for(self, at: Citation, dilemma: Dilemma, spared: Track) -> Bool {
+  if @verdict(dilemma) is some(defied) and defied.spare != spared {
+    at.article == defied.citation.article and at.clause == @articles[at.article].reasons.size
+  } else {
+    at.article == @articles.size and at.clause == 0
+  }
+}
+
+// This is the earlier code with one more reason, and with nothing else lost, gained or moved.
+pub spec fn Code.extends(self, earlier: Code, added: Citation, reason: Reason) -> Bool {
+  earlier.reason_at(added) is none
+    and @reason_at(added) == reason
+    and every at: Citation { at == added or @reason_at(at) == earlier.reason_at(at) }
+}
+
+// Writes down the reason for a choice, and returns where it went.
 pub fn Code.adopt(edit self, reason: Reason, dilemma: Dilemma, spared: Track) -> Citation {
   proved require reason.spares(dilemma) == spared
 
-  // The code gains this reason, and loses or gains nothing else.
-  claim (old self).reason_at(result) is none and @reason_at(result) == reason
-  claim every at: Citation { at == result or @reason_at(at) == (old self).reason_at(at) }
+  claim @extends(old self, result, reason)
+  claim (old self).is_place_for(result, dilemma, spared)
 
   // Nobody is left with a code that condemns the very choice they've just explained.
   claim @verdict(dilemma) is some(verdict) and verdict.spare == spared
+
+  // What the code had already decided only changes if the player defied it, and even then not if
+  // it was decided by an article above the one that they defied.
+  claim every other: Dilemma {
+    if (old self).verdict(other) is some(settled) and @verdict(other) != settled {
+      (old self).verdict(dilemma) is some(defied)
+        and defied.spare != spared
+        and defied.citation.article <= settled.citation.article
+    }
+  }
 
   if @verdict(dilemma) is some(verdict) and verdict.spare != spared {
     number = verdict.citation.article
