@@ -18,6 +18,14 @@ pub type Outcome = stated(Citation) | excepted(Citation) | accepted(Citation) | 
 
 pub data Round { case: Case, flattened: Track, outcome: Outcome }
 
+// The place in the code that was filled in this round, if a reason was given.
+pub spec fn Round.wrote(self) -> Citation? {
+  match @outcome {
+    :stated(at) | :excepted(at) => at
+    :accepted(_) | :lapsed(_) => none
+  }
+}
+
 pub type Stage = choosing(Case) | explaining(Case, Track) | over
 
 pub fn Stage.case(self) -> Case? {
@@ -47,6 +55,18 @@ pub type Night {
     }
   }
   claim if @stage.case() is some(case) { is_fair(case, @code, @rounds) }
+
+  // Every line of the code was written in some round.
+  claim every at: Citation {
+    @code.reason_at(at) is none or any round in @rounds { round.wrote() == at }
+  }
+
+  // Every line that was written is still there, and speaks for the choice that it was given for.
+  claim every round in @rounds {
+    if round.wrote() is some(at) {
+      @code.says(at, round.case.dilemma) == round.flattened.other()
+    }
+  }
 
 // The case is new, and if it's a follow-up, then no trap could be made with fewer changes.
 spec fn is_fair(case: Case, code: Code, rounds: [Round]) -> Bool {
@@ -103,6 +123,13 @@ pub fn Night.stand(edit self) -> Bool {
   claim identical(@code, old @code)
   claim if result { records_case(old self, self) } else { identical(self, old self) }
 
+  // The round cites the line that decided the case.
+  claim if result {
+    @rounds.last() is some(round)
+      and round.outcome is :accepted(at) | :lapsed(at)
+      and @code.verdict(round.case.dilemma)?.citation == at
+  }
+
   :explaining(case, flattened) = @stage else return false
   outcome: Outcome = match judge(@code, case.dilemma, flattened) {
     :silence => return false
@@ -120,6 +147,16 @@ pub fn Night.give(edit self, reason: Reason) -> Bool {
     == (old @stage is :explaining(case, flattened)
       and flaw_in(reason, old @code, case.dilemma, flattened) is none)
   claim if result { records_case(old self, self) } else { identical(self, old self) }
+
+  // The reason goes in where it belongs, the round cites it, and the code then agrees with the
+  // choice.
+  claim if result {
+    @rounds.last() is some(round)
+      and round.wrote() is some(at)
+      and @code.extends(old @code, at, reason)
+      and (old @code).is_place_for(at, round.case.dilemma, round.flattened.other())
+      and @code.verdict(round.case.dilemma)?.spare == round.flattened.other()
+  }
 
   // The code never holds a reason that the player didn't give, and never drops one.
   claim every at: Citation {
@@ -153,6 +190,7 @@ pub fn Night.clock_off(edit self) -> Bool {
 // as an exception or a lapse just when the code, as it stood, required the other choice.
 spec fn records_case(before: Night, after: Night) -> Bool {
   before.stage is :explaining(case, flattened)
+    and after.number == before.number
     and after.rounds.last() is some(round)
     and after.rounds == before.rounds + [round]
     and round.case == case
@@ -163,7 +201,15 @@ spec fn records_case(before: Night, after: Night) -> Bool {
 
 fn Night.record(edit self, round: Round, take code: Code) {
   proved require @stage.case() == round.case
-  claim @rounds == old @rounds + [round] and identical(@code, old code)
+  proved require if round.wrote() is some(at) {
+    code.reason_at(at) is some(reason)
+      and code.extends(@code, at, reason)
+      and reason.spares(round.case.dilemma) == round.flattened.other()
+  } else {
+    identical(code, @code)
+  }
+
+  claim @rounds == old @rounds + [round] and identical(@code, old code) and @number == old @number
 
   @rounds.push(round)
   @code = code
