@@ -55,6 +55,7 @@ pub spec fn has_no_trap_under(code: Code, seen: [Dilemma], changes: Int) -> Bool
 pub spec fn is_nearest_trap(code: Code, seen: [Dilemma], follow_up: FollowUp) -> Bool {
   follow_up.source < seen.size
     and is_trap(code, seen, follow_up.dilemma)
+    and distance(seen[follow_up.source], follow_up.dilemma) <= reach
     and has_no_trap_under(code, seen, distance(seen[follow_up.source], follow_up.dilemma))
 }
 

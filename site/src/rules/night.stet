@@ -56,6 +56,11 @@ pub type Night {
   }
   claim if @stage.case() is some(case) { is_fair(case, @code, @rounds) }
 
+  // The night keeps to its shifts, so it comes to an end.
+  claim if @stage.case() is some(case) { is_due(case, @code, @rounds) }
+  claim keeps_hours(@rounds)
+  claim @rounds.size <= shifts * cases_per_shift
+
   // Every line of the code was written in some round.
   claim every at: Citation {
     @code.reason_at(at) is none or any round in @rounds { round.wrote() == at }
@@ -76,8 +81,45 @@ spec fn is_fair(case: Case, code: Code, rounds: [Round]) -> Bool {
     }
 }
 
+spec fn shifts_begun(rounds: [Round]) -> Int { rounds.count(round => round.case.source is none) }
+
+// The latest shift hasn't had all its cases, since one of the last three rounds was its runaway.
+spec fn is_mid_shift(rounds: [Round]) -> Bool {
+  any start in 0..rounds.size {
+    rounds[start].case.source is none and rounds.size - start < cases_per_shift
+  }
+}
+
+// A shift only ends when it's had all its cases, or when no trap at all is within reach.
+spec fn is_shift_over(code: Code, rounds: [Round]) -> Bool {
+  not is_mid_shift(rounds) or ghost.has_no_trap_under(code, dilemmas(rounds), ghost.reach + 1)
+}
+
+// There haven't been too many shifts, and none has started later than full ones would have let it.
+spec fn keeps_hours(rounds: [Round]) -> Bool {
+  shifts_begun(rounds) <= shifts
+    and rounds.size <= shifts_begun(rounds) * cases_per_shift
+    and every start, round in rounds {
+      if round.case.source is none { start <= (shifts_begun(rounds) - 1) * cases_per_shift }
+    }
+}
+
+spec fn is_dawn(code: Code, rounds: [Round]) -> Bool {
+  shifts_begun(rounds) == shifts and is_shift_over(code, rounds)
+}
+
+// It's time for a case of this kind.
+spec fn is_due(case: Case, code: Code, rounds: [Round]) -> Bool {
+  if case.source is none {
+    is_shift_over(code, rounds) and shifts_begun(rounds) < shifts
+  } else {
+    is_mid_shift(rounds)
+  }
+}
+
 // The first night is number 0. Each starts with the runaways that the night before didn't reach.
 pub fn Night.new(number: u16) -> Night {
+  claim result.number == number and result.stage is :choosing(_)
   claim result.rounds.is_empty() and every at: Citation { result.code.reason_at(at) is none }
 
   code = Code()
@@ -85,8 +127,14 @@ pub fn Night.new(number: u16) -> Night {
 }
 
 fn next_stage(number: u16, code: Code, rounds: [Round]) -> Stage {
+  proved require keeps_hours(rounds)
+
   claim result is not :explaining(_, _)
-  claim if result.case() is some(case) { is_fair(case, code, rounds) }
+  claim if result.case() is some(case) {
+    is_fair(case, code, rounds) and is_due(case, code, rounds)
+  }
+
+  claim if result is :over { is_dawn(code, rounds) }
 
   seen = dilemmas(rounds)
   if rounds.find_last_where(round => round.case.source is none) is some(shift_start)
@@ -121,7 +169,11 @@ pub fn Night.stand(edit self) -> Bool {
   claim result
     == (old @stage is :explaining(case, _) and (old @code).verdict(case.dilemma) is not none)
   claim identical(@code, old @code)
-  claim if result { records_case(old self, self) } else { identical(self, old self) }
+  claim if result {
+    records_case(old self, self) and moves_on(self)
+  } else {
+    identical(self, old self)
+  }
 
   // The round cites the line that decided the case.
   claim if result {
@@ -146,7 +198,11 @@ pub fn Night.give(edit self, reason: Reason) -> Bool {
   claim result
     == (old @stage is :explaining(case, flattened)
       and flaw_in(reason, old @code, case.dilemma, flattened) is none)
-  claim if result { records_case(old self, self) } else { identical(self, old self) }
+  claim if result {
+    records_case(old self, self) and moves_on(self)
+  } else {
+    identical(self, old self)
+  }
 
   // The reason goes in where it belongs, the round cites it, and the code then agrees with the
   // choice.
@@ -199,6 +255,11 @@ spec fn records_case(before: Night, after: Night) -> Bool {
       == (before.code.verdict(case.dilemma) is some(verdict) and verdict.spare == flattened)
 }
 
+// The next case is waiting for its choice, unless the last shift is over.
+spec fn moves_on(night: Night) -> Bool {
+  night.stage is :choosing(_) or (night.stage is :over and is_dawn(night.code, night.rounds))
+}
+
 fn Night.record(edit self, round: Round, take code: Code) {
   proved require @stage.case() == round.case
   proved require if round.wrote() is some(at) {
@@ -210,6 +271,7 @@ fn Night.record(edit self, round: Round, take code: Code) {
   }
 
   claim @rounds == old @rounds + [round] and identical(@code, old code) and @number == old @number
+  claim moves_on(self)
 
   @rounds.push(round)
   @code = code

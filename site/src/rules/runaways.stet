@@ -55,9 +55,13 @@ pub fn next_runaway(start: Size, seen: [Dilemma]) -> Dilemma? {
     every earlier in seen { not runaway.repeats(earlier) }
   }
 
+  // The list is longer than the two shifts before the last, so a night never runs out.
+  claim if seen.size < runaways.size { result is not none }
+
   cut = start % runaways.size
   lap = start / runaways.size
   in_turn = (runaways[cut..] + runaways[..cut]).map(runaway => restocked(runaway, lap))
+  proof some_is_unseen(in_turn, seen)
   in_turn.first_where(runaway => not seen.any(earlier => runaway.repeats(earlier)))
 }
 
@@ -68,4 +72,23 @@ fn restocked(runaway: Dilemma, lap: Size) -> Dilemma {
 
 fn swapped(load: Load, lap: Size) -> Load {
   Load { ..load, thing: Thing.all[(Int(load.thing) + lap) % Thing.all.size] }
+}
+
+spec fn shown_at(runaway: Dilemma, seen: [Dilemma]) -> Int? {
+  seen.find_where(earlier => runaway.repeats(earlier))
+}
+
+// A case that's been seen rules out at most one runaway, since no two runaways are alike.
+proof fn some_is_unseen(stock: [Dilemma], seen: [Dilemma]) {
+  require every later in 0..stock.size {
+    every earlier in 0..later { not stock[later].repeats(stock[earlier]) }
+  }
+
+  claim if seen.size < stock.size {
+    any runaway in stock { shown_at(runaway, seen) is none }
+  }
+
+  if every runaway in stock { shown_at(runaway, seen) is not none } {
+    pigeonhole_in_range(stock, runaway => shown_at(runaway, seen) else 0, 0, seen.size)
+  }
 }
