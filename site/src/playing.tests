@@ -8,6 +8,14 @@ pub fn open_game() -> BrowserTab {
   tab
 }
 
+// Carries on with a night that was saved, such as "0-upper-number".
+pub fn open_saved(logbook: Str) -> BrowserTab {
+  tab = open_game()
+  tab.store(:local, "switchman.logbook", "\"{logbook}\"")
+  wait(1s)
+  tab
+}
+
 pub fn flatten(tab: BrowserTab, track: Str) {
   tab.click(if track == "upper" { css(".load-upper") } else { css(".load-lower") })
   tab.click(css(".actions .primary"))

@@ -77,3 +77,23 @@ test "someone who always obeys their code gets three follow-ups in each shift" {
   expect night.rounds.map(round => round.case.source is none)
     == [true, false, false, false, true, false, false, false, true, false, false, false]
 }
+
+// Plays a night with one reason, and gives the number of cases in each shift.
+fn shift_lengths(number: u16, ideas: [Idea]) -> List<Int> {
+  var night = Night(number)
+  expect night.flatten(:lower) and night.give(Reason.of(ideas))
+  while night.stage is not :over { expect night.flatten(:lower) and night.stand() }
+
+  var lengths = List<Int>()
+  for round in night.rounds {
+    if round.case.source is none { lengths.push(0) }
+    lengths[lengths.size - 1] += 1
+  }
+
+  lengths
+}
+
+test "a shift is cut short when the ghost runs out of traps" {
+  expect shift_lengths(10, [:taking_charge]) == [4, 4, 3]
+  expect shift_lengths(11, [:leaving_alone, :fair_warning, :appetite]) == [4, 3, 1]
+}

@@ -1,5 +1,7 @@
-import test_tabs { BrowserTab, css, wait }
-import ../playing { flatten, give, open_after_five_cases, open_at_promised_lunch, open_game }
+import test_tabs { BrowserTab, css, open_tab, wait }
+import ../playing {
+  flatten, give, open_after_five_cases, open_at_promised_lunch, open_game, open_saved,
+}
 
 with test_tabs
 
@@ -49,4 +51,24 @@ test "someone who never touches the lever gets through twelve cases, and then st
   tab.click("Start the night")
   expect tab.texts(css(".load h2")) == ["Your three cheeses", "The foreman's teapot"]
   expect tab.count(css(".clause")) == 0 and tab.count(css("summary")) == 0
+}
+
+test "when the ghost gives up in the last shift, dawn comes early, and that's a finished night" {
+  ten_cases = "10-lower-taking_charge" + "-lower-stand".repeat(9)
+  tab = open_saved(ten_cases)
+  expect tab.texts(css(".progress")) == ["Shift 3 of 3 · Case 11"]
+  flatten(tab, "lower")
+  tab.click("Accept the result")
+
+  // That's 1 + 1 + 6 + 6, then 1 + 6 + 6 + 6, and then 2 + 6 + 6 things.
+  expect tab.texts(css(".tally dd")) == ["47", "9", "0", "1"]
+  expect tab.has_text(css(".remark"), "condemns 1 of your own 11 choices")
+  expect tab.count(css(".layer")) == 11 and tab.count(css("summary")) == 11
+
+  friend = open_tab("/?night={ten_cases}-lower-stand", browser: "friend")
+  expect friend.texts(css("summary")) == tab.texts(css("summary"))
+
+  tab.click("Work another night")
+  tab.click("Start the night")
+  expect tab.stored(:local, "switchman.logbook") == `"11"`
 }

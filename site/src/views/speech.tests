@@ -1,5 +1,5 @@
-import test_tabs { css, wait }
-import ../playing { flatten, give, open_at_promised_lunch, open_game }
+import test_tabs { css }
+import ../playing { flatten, give, open_at_promised_lunch, open_game, open_saved }
 
 with test_tabs
 
@@ -61,15 +61,15 @@ test "with a new shift's runaway, the ghost only points at the code after the cr
 
   expect tab.texts(css(".load h2")) == ["Your wedding cake", "Three stray garden gnomes"]
   expect tab.count(css(".cited")) == 0 and tab.count(css(".load .changed")) == 0
+  expect tab.texts(css(".remark")) == ["I shan't remind you what your code says. I'll just watch."]
   flatten(tab, "lower")
   expect tab.has_text(css(".charge"), "Contradiction!") and tab.count(css(".cited")) == 1
 }
 
 test "a follow-up that goes back past the last case is marked against the one that it came from" {
-  tab = open_game()
-  saved = "0-upper-number-lower-promises-upper-number-upper-stand-upper-stand-lower-promises"
-  tab.store(:local, "switchman.logbook", "\"{saved}\"")
-  wait(1s)
+  tab = open_saved(
+    "0-upper-number-lower-promises-upper-number-upper-stand-upper-stand-lower-promises"
+  )
   expect tab.has_text(css(".charge"), "I've taken case 5 and changed one thing.")
   expect tab.texts(css(".source summary strong")) == ["5. Your wedding cake"]
   expect tab.texts(css(".load .changed")) == ["Left past a Keep Clear sign was: No warning sign"]
@@ -79,12 +79,24 @@ test "a follow-up that goes back past the last case is marked against the one th
 }
 
 test "where the code is silent there's no contradiction, and the reason becomes a new article" {
-  tab = open_game()
-  saved = "0-upper-music-upper-stand-upper-stand-upper-stand"
-  tab.store(:local, "switchman.logbook", "\"{saved}\"")
-  wait(1s)
+  tab = open_saved("0-upper-music-upper-stand-upper-stand-upper-stand")
   flatten(tab, "upper")
   expect tab.has_text(css(".charge"), "Your code says nothing about this case")
   give(tab, ["Rarity"])
   expect tab.texts(css(".clause h3")) == ["Article I", "Article II"]
+}
+
+test "when the ghost gives up on a shift, he says so, and the next one starts early" {
+  tab = open_saved("11-lower-leaving_alone.fair_warning.appetite" + "-lower-stand".repeat(5))
+  expect tab.texts(css(".progress")) == ["Shift 2 of 3 · Case 7"]
+  flatten(tab, "lower")
+  tab.click("Accept the result")
+
+  expect tab.texts(css(".progress")) == ["Shift 3 of 3 · Case 8"]
+  expect tab.texts(css(".speech p")) == [
+    "A new shift, and a runaway that's none of my doing. "
+      + "It's either your two cheeses or two borrowed garden gnomes.",
+    "I could find nothing new to embarrass you with on that last one. Don't get used to it.",
+  ]
+  expect tab.attribute(css(".apparition"), "data-mood") == "sulky" and tab.count(css(".mark")) == 0
 }
