@@ -9,10 +9,14 @@ pub fn open_game() -> BrowserTab {
 }
 
 // Carries on with a night that was saved, such as "0-upper-number".
+pub fn resume(tab: BrowserTab, logbook: Str) {
+  tab.store(:local, "switchman.logbook", "\"{logbook}\"")
+  tab.reload()
+}
+
 pub fn open_saved(logbook: Str) -> BrowserTab {
   tab = open_game()
-  tab.store(:local, "switchman.logbook", "\"{logbook}\"")
-  wait(1s)
+  resume(tab, logbook)
   tab
 }
 
