@@ -65,6 +65,14 @@ pub fn Code.verdict(self, dilemma: Dilemma) -> Verdict? {
 }
 
 pub fn Code.has(self, reason: Reason) -> Bool {
+  claim result == any at: Citation { @reason_at(at) == reason }
+
+  prove every number, article in @articles {
+    every clause, given in article.reasons {
+      @reason_at(Citation { article: number, clause }) == given
+    }
+  }
+
   @articles.any(article => article.reasons.has(reason))
 }
 
@@ -72,6 +80,15 @@ pub fn Code.has(self, reason: Reason) -> Bool {
 pub fn Code.overtaker(self, at: Citation) -> Citation? {
   claim if result is some(higher) {
     outranks(higher, at) and @reason_at(higher) == @reason_at(at)
+  }
+
+  claim if result is none and @reason_at(at) is some(given) {
+    every higher: Citation { not outranks(higher, at) or @reason_at(higher) != given }
+  }
+
+  // A line that's struck out is never held against the player.
+  claim if result is not none {
+    every dilemma: Dilemma { @verdict(dilemma)?.citation != at }
   }
 
   reason = try @reason_at(at)

@@ -36,13 +36,13 @@ pub type Flaw = empty | too_long | jumbled | untrue | true_of_both | nothing_new
 pub fn flaw_in(reason: Reason, code: Code, dilemma: Dilemma, flattened: Track) -> Flaw? {
   claim if result is none { reason.spares(dilemma) == flattened.other() }
 
-  // Any new reason of a fair length is taken, if it does pick out the load that was spared.
-  claim if reason.spares(dilemma) == flattened.other()
+  // A reason of a fair length that picks out the spared load is taken, and no other is. The only
+  // one that's refused is already in a code that agrees with the choice.
+  claim (result is none)
+    == (reason.spares(dilemma) == flattened.other()
       and reason == Reason.of(reason.ideas)
-      and reason.ideas.size <= max_ideas
-      and not code.has(reason) {
-    result is none
-  }
+      and 1 <= reason.ideas.size <= max_ideas
+      and not (code.has(reason) and code.verdict(dilemma)?.spare == flattened.other()))
 
   if reason.ideas.is_empty() { return :empty }
   if reason.ideas.size > max_ideas { return :too_long }
@@ -53,4 +53,17 @@ pub fn flaw_in(reason: Reason, code: Code, dilemma: Dilemma, flattened: Track) -
   // A reason that was outranked can be given again, to raise it above the one that was defied.
   if code.has(reason) and judge(code, dilemma, flattened) is :agreement(_) { return :nothing_new }
   none
+}
+
+// Nobody is stuck for an answer, or forced to admit a lapse. Unless the code already agrees with a
+// choice, some single idea is taken as a reason for it.
+pub proof fn some_reason_is_taken(code: Code, dilemma: Dilemma, flattened: Track) {
+  require code.verdict(dilemma)?.spare != flattened.other()
+  claim any idea: Idea {
+    flaw_in(Reason { ideas: [idea] }, code, dilemma, flattened) is none
+  }
+
+  // The lever was either thrown or left alone, and each of those is an idea.
+  lever: Idea = if flattened == dilemma.heading { :leaving_alone } else { :taking_charge }
+  prove flaw_in(Reason { ideas: [lever] }, code, dilemma, flattened) is none
 }

@@ -52,6 +52,8 @@ pub data Reason { ideas: List<Idea> }
 
 // The ideas are kept in one order, so that the same ideas always make the same reason.
 pub fn Reason.of(ideas: [Idea]) -> Reason {
+  claim every idea: Idea { result.ideas.has(idea) == ideas.has(idea) }
+
   Reason { ideas: Idea.all.filter(idea => ideas.has(idea)) }
 }
 
