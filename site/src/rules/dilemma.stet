@@ -43,4 +43,15 @@ pub fn Dilemma.mirrored(self) -> Dilemma {
 }
 
 // Turning a dilemma upside down doesn't make it a new one.
-pub fn Dilemma.repeats(self, other: Dilemma) -> Bool { self == other or self == other.mirrored() }
+pub fn Dilemma.repeats(self, other: Dilemma) -> Bool {
+  // The cart is heading for the same load, and the same load is on the other track.
+  claim result == every track: Track {
+    every its_track: Track {
+      if (track == @heading) == (its_track == other.heading) {
+        @load(track) == other.load(its_track)
+      }
+    }
+  }
+
+  self == other or self == other.mirrored()
+}

@@ -1,6 +1,6 @@
 // How the ghost finds the follow-ups that would embarrass a code with the fewest changes.
 import ./code { Code, Verdict }
-import ./dilemma { Dilemma }
+import ./dilemma { Dilemma, Track }
 import ./features { distance }
 import ./reason { Idea, Reason, ideas_favoring }
 import ./variations { variations }
@@ -13,6 +13,11 @@ pub data FollowUp { dilemma: Dilemma, source: Size }
 
 // Whether this reason already overrode all of these objections at once, in an earlier case.
 pub fn has_faced(reason: Reason, objections: [Idea], earlier: Dilemma) -> Bool {
+  claim result == any doomed: Track {
+    reason.spares(earlier) == doomed.other()
+      and every idea in objections { idea.favors(earlier, doomed) }
+  }
+
   spared = reason.spares(earlier) else return false
   objections.all(idea => idea.favors(earlier, spared.other()))
 }
@@ -105,4 +110,11 @@ pub fn nearest_traps(code: Code, seen: [Dilemma]) -> List<FollowUp> {
   }
 
   []
+}
+
+// The ghost always has something to say against the verdict in a trap.
+pub proof fn a_trap_has_an_objection(code: Code, seen: [Dilemma], dilemma: Dilemma) {
+  require is_trap(code, seen, dilemma)
+  claim code.verdict(dilemma) is some(verdict)
+    and any idea: Idea { idea.favors(dilemma, verdict.spare.other()) }
 }

@@ -35,11 +35,14 @@ pub fn Idea.fits(self, dilemma: Dilemma, track: Track) -> Bool {
 
 // An idea favors a load if it's true of that one and not of the other.
 pub fn Idea.favors(self, dilemma: Dilemma, track: Track) -> Bool {
+  claim result == every either: Track { @fits(dilemma, either) == (either == track) }
+
   @fits(dilemma, track) and not @fits(dilemma, track.other())
 }
 
 pub fn ideas_favoring(dilemma: Dilemma, track: Track) -> List<Idea> {
   claim every idea: Idea { result.has(idea) == idea.favors(dilemma, track) }
+  claim result.size == Idea.all.count(idea => idea.favors(dilemma, track))
 
   Idea.all.filter(idea => idea.favors(dilemma, track))
 }
