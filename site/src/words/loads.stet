@@ -95,6 +95,11 @@ pub fn fact(dilemma: Dilemma, feature: Feature) -> Text {
 
 // The features to state about one track: what stands out, and whatever the ghost has changed.
 pub fn notable_features(dilemma: Dilemma, track: Track, changes: [Feature] = []) -> List<Feature> {
+  // Each change is stated on its own track's card. A change to the points goes where they now lead.
+  claim every change in changes {
+    result.has(change) == (track == if change is :of(owner, _) { owner } else { dilemma.heading })
+  }
+
   load = dilemma.load(track)
   var features = Detail.all
     .filter(detail => stands_out(load, detail) or changes.has(:of(track, detail)))

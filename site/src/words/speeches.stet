@@ -104,6 +104,11 @@ fn follow_up(night: Night, dilemma: Dilemma, source: Size) -> Speech {
 }
 
 pub fn after_crash(night: Night, dilemma: Dilemma, flattened: Track) -> Speech {
+  // He cries contradiction, and gloats, just when the code required the other choice.
+  spec is_defied = night.code.verdict(dilemma)?.spare == flattened
+  claim result.charge.starts_with("Contradiction!") == is_defied
+  claim (result.mood == :triumphant) == is_defied
+
   wreck = loads.name(dilemma.load(flattened))
   match judge(night.code, dilemma, flattened) {
     :silence if night.rounds.is_empty() => Speech {
