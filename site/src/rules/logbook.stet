@@ -7,11 +7,18 @@ import ./reason { Idea, Reason }
 pub type Move = flatten(Track) | give(Reason) | stand | clock_off
 
 pub type Logbook { pub readonly night: Night, moves: List<Move> }
+  // The code has every reason that's among the moves, and no other.
+  claim every reason: Reason { @night.code.has(reason) == @moves.has(:give(reason)) }
 
 pub fn Logbook.new(number: u16) -> Logbook { Logbook { night: Night(number), moves: [] } }
 
 // Returns false, and changes nothing, if the move isn't allowed now.
 pub fn Logbook.play(edit self, move: Move) -> Bool {
+  claim if result { @moves == old @moves + [move] } else { identical(self, old self) }
+  claim if result and move is :flatten(track) {
+    @night.stage is :explaining(_, hit) and hit == track
+  }
+
   is_allowed = match move {
     :flatten(track) => @night.flatten(track)
     :give(reason) => @night.give(reason)

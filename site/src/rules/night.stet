@@ -56,6 +56,11 @@ pub type Night {
   }
   claim if @stage.case() is some(case) { is_fair(case, @code, @rounds) }
 
+  // A follow-up in the wreckage was made from a case before it.
+  claim every position, round in @rounds {
+    if round.case.source is some(source) { source < position }
+  }
+
   // The night keeps to its shifts, so it comes to an end.
   claim if @stage.case() is some(case) { is_due(case, @code, @rounds) }
   claim keeps_hours(@rounds)
