@@ -12,6 +12,10 @@ import ./views/sharing { ShareButton, SharedNight }
 
 const config = site.Config { base: "./" }
 
+// There's no undo, so a night is only cut short or cleared away after a yes.
+claim before game.play(move) { move != :clock_off or dialog.confirm returned true }
+claim before game.start_next_night() { dialog.confirm returned true }
+
 view Page() {
   live shared = router.query("night")
 

@@ -1,5 +1,5 @@
 import test_tabs { css, open_tab, wait }
-import ./playing { flatten, give, open_at_promised_lunch, open_game }
+import ./playing { flatten, give, open_at_promised_lunch, open_game, open_saved }
 
 with test_tabs
 
@@ -40,6 +40,47 @@ test "an answer in another tab, while the cart is rolling here, moves this one o
   give(second, ["Appetite"])
   wait(3s)
   expect first.is_visible("Shift 1 of 3 · Case 2") and first.count(css(".flattened")) == 0
+}
+
+test "a tab that has missed a move doesn't save over it, and catches up" {
+  tab = open_saved("0-upper-number-lower")
+  tab.store(:local, "switchman.logbook", `"0-upper-number-lower-promises"`, is_heard: false)
+  tab.click("Admit a lapse")
+  expect tab.stored(:local, "switchman.logbook") == `"0-upper-number-lower-promises"`
+  expect tab.texts(css(".clause h3")) == ["Article I", "Exception 1"]
+}
+
+test "a tab that has missed a choice doesn't get a second go at the case" {
+  tab = open_saved("0")
+  tab.store(:local, "switchman.logbook", `"0-upper"`, is_heard: false)
+  flatten(tab, "lower")
+  expect tab.stored(:local, "switchman.logbook") == `"0-upper"`
+  expect tab.texts(css(".charge")) == ["So much for the foreman's lunch. Now tell me why."]
+}
+
+test "two tabs that both ask for another night only start one" {
+  first = open_saved("0-upper-number-off")
+  second = open_tab("/")
+  first.click("Work another night")
+  second.click("Work another night")
+  second.click("Start the night")
+  flatten(second, "upper")
+  first.click("Start the night")
+  expect first.stored(:local, "switchman.logbook") == `"1-upper"`
+}
+
+test "a finished night is kept if the player thinks better of clearing it" {
+  tab = open_saved("0-upper-number-off")
+  tab.click("Work another night")
+  tab.click("Cancel")
+  expect tab.texts(css(".verdict h2")) == ["The Unbending Accountant"]
+}
+
+test "the night after the last one that can be numbered is the first again" {
+  tab = open_saved("65535-upper-number-off")
+  tab.click("Work another night")
+  tab.click("Start the night")
+  expect tab.stored(:local, "switchman.logbook") == `"0"`
 }
 
 test "a damaged save starts a new night" {
