@@ -1,0 +1,197 @@
+// Whole nights are played at random on the page, and the onlooker checks all that it says.
+import random
+import test_tabs { BrowserTab, css }
+import ./onlooker {
+  Cards, Line, Ruling, differences, marks, meanings, read_cards, ruling, side_picked, tracks,
+}
+import ./playing { flatten, open_saved }
+
+with test_tabs
+
+data Wreck { cards: Cards, flattened: Int, lesson: Text }
+
+// What the onlooker has written down so far.
+data Notes { code: List<Line> = [], wrecks: List<Wreck> = [] }
+
+// The numbers of the cases in which the code says to spare what was flattened.
+fn condemned(code: [Line], wrecks: [Wreck]) -> List<Int> {
+  var numbers = List<Int>()
+  for position, wreck in wrecks {
+    if ruling(code, wreck.cards)?.spared == wreck.flattened { numbers.push(position + 1) }
+  }
+
+  numbers
+}
+
+table tag(owner: Str) -> Str {
+  "Belongs to you"         => "YOURS"
+  "Belongs to the foreman" => "FOREMAN'S"
+  "Borrowed"               => "BORROWED"
+  else                     => "STRAY"
+}
+
+fn check_picture(tab: BrowserTab, cards: Cards) {
+  props = [".promise", ".rosette", ".keep-clear"]
+  for side, card in cards {
+    cargo = ".cargo-{tracks[side]}"
+    expect tab.count(css("{cargo} [data-thing={card.thing}]")) == card.count
+    expect tab.texts(css("{cargo} .owner")) == [tag(card.owner)]
+    for i, prop in props {
+      expect tab.count(css("{cargo} {prop}")) == Int(card.marks.has(marks[i]))
+    }
+
+    expect (tab.attribute(css(".route"), "data-track") == tracks[side]) == card.is_in_path
+  }
+}
+
+fn check_challenge(tab: BrowserTab, notes: Notes, cards: Cards) {
+  expect notes.wrecks.all(wreck => wreck.cards != cards and wreck.cards != [cards[1], cards[0]])
+
+  charge = tab.texts(css(".charge"))[0]
+  rest = charge.strip_prefix("I've taken case ") else {
+    expect charge.contains("either {cards[0].name} or {cards[1].name}")
+    expect tab.count(css(".mark")) == 0 and tab.count(css(".load .changed")) == 0
+    return
+  }
+
+  source = rest.cut(' ').0.to_int() else panic("no case is named")
+  count = differences(notes.wrecks[source - 1].cards, cards)
+  Ruling { line, spared } = ruling(notes.code, cards) else panic("the code says nothing")
+  expect charge
+    == "I've taken case {source} and changed {["one thing", "two things", "three things"][count - 1]}. "
+      + "{line.title()} says to spare {line.words}, so you must flatten {cards[1 - spared].name}."
+  expect tab.count(css(".mark")) == count and tab.count(css(".load .changed")) == count
+  expect tab.has_text(css(".cited p"), line.words) and tab.count(css(".cited")) == 1
+  expect tab.texts(css(".source summary strong"))[0].starts_with("{source}. ")
+
+  // An idea that's true of both loads adds one to each side.
+  ideas_for = [0, 1].map(side => meanings(cards, side).count(meaning => meaning.2))
+  expect ideas_for[1 - spared] >= ideas_for[spared]
+}
+
+fn check_judgment(tab: BrowserTab, decided: Ruling?, wreck: Str, flattened: Int) {
+  charge = tab.texts(css(".charge"))[0]
+  match decided {
+    none => expect charge.starts_with("So much for {wreck}. ")
+    some(Ruling { line, spared }) if spared == flattened => expect charge
+      == "Contradiction! {line.title()} says to spare {line.words}, and yet you flattened {wreck}."
+    some(Ruling { line, .. }) =>
+      expect charge == "You flattened {wreck}, just as {line.title()} requires."
+  }
+}
+
+// Picks ideas at random, and returns the words that the page makes of them.
+fn assemble(tab: BrowserTab, cards: Cards, spared: Int, edit dice: random.Rng) -> Text {
+  var offered = meanings(cards, spared).filter(meaning => meaning.2)
+  expect tab.texts(css(".idea strong")).sorted() == offered.map(meaning => meaning.0).sorted()
+
+  // The last idea is one that tells the loads apart, so the reason can be given.
+  dice.shuffle(edit offered)
+  telling = offered.first_where(meaning => side_picked(meaning.1, cards) == spared)
+    else panic("no idea tells")
+  picked = offered.filter(meaning => meaning != telling)
+  chosen = picked[..min(dice.below(3), picked.size)] + [telling]
+  for (button, _, _) in chosen { tab.click(css("[aria-label='{button}']")) }
+
+  words = tab.texts(css(".sentence"))[0].cut_text("pare ").1 else panic("there's no sentence")
+  expect meanings(cards, spared).all(meaning => words.contains(meaning.1) == chosen.has(meaning))
+  words.trim_suffix(".")
+}
+
+// Stands by the code or adds to it, and returns what the wreckage should say came of that.
+fn answer(
+  tab: BrowserTab,
+  edit notes: Notes,
+  cards: Cards,
+  flattened: Int,
+  edit dice: random.Rng,
+) -> Text {
+  decided = ruling(notes.code, cards)
+  is_defied = decided?.spared == flattened
+  if decided is some(Ruling { line, .. }) and dice.below(3) == 0 {
+    tab.click(if is_defied { "Admit a lapse" } else { "Accept the result" })
+    return "{if is_defied { "A lapse from" } else { "Accepted under" }} {line.title()}"
+  }
+
+  is_obeyed = decided is not none and not is_defied
+  if is_obeyed { tab.click("Add a further reason") }
+  words = assemble(tab, cards, 1 - flattened, edit dice)
+  if is_obeyed
+      and notes.code.any(line => line.words == words)
+      and decided is some(Ruling { line, .. }) {
+    expect tab.is_disabled("Write it in my code")
+    tab.click("Just accept it")
+    return "Accepted under {line.title()}"
+  }
+
+  article = if is_defied {
+    decided?.line.article else 0
+  } else {
+    notes.code.count(line => line.exception == 0)
+  }
+
+  added = Line { article, exception: notes.code.count(line => line.article == article), words }
+  before = condemned(notes.code, notes.wrecks)
+  notes.code.push(added)
+  overturned = condemned(notes.code, notes.wrecks).filter(number => not before.has(number))
+  warning = tab.texts(css(".caution")).join("")
+  expect warning.words().list().filter_map(word => word.trim_suffix(",").trim_suffix(".").to_int())
+    == overturned
+
+  tab.click(if is_defied { "Add the exception" } else { "Write it in my code" })
+  "Gave rise to {added.title()}"
+}
+
+fn check_record(tab: BrowserTab, notes: Notes) {
+  expect tab.texts(css(".clause p")) == notes.code
+    .sorted_by(line => line.article)
+    .map(line => "{if line.exception == 0 { "Spare" } else { "Above that, spare" }} {line.words}.")
+  expect tab.texts(css(".lesson")) == notes.wrecks.map(wreck => wreck.lesson)
+  expect tab.texts(css("summary strong"))
+      .map(text => Text(text.lower_ascii().cut_text(". ").1 else ""))
+    == notes.wrecks.map(wreck => wreck.cards[wreck.flattened].name)
+  expect tab.texts(css("summary:has(.regret) strong")).filter_map(text => text.cut('.').0.to_int())
+    == condemned(notes.code, notes.wrecks)
+}
+
+fn check_reckoning(tab: BrowserTab, notes: Notes) {
+  totals = [
+    notes.wrecks.sum(wreck => wreck.cards[wreck.flattened].count),
+    notes.wrecks.count(wreck => wreck.lesson.starts_with("Accepted")),
+    notes.code.count(line => line.exception > 0),
+    notes.wrecks.count(wreck => wreck.lesson.starts_with("A lapse")),
+  ]
+  expect tab.texts(css(".tally dd")) == totals.map(total => "{total}")
+
+  regrets = condemned(notes.code, notes.wrecks).size
+  expect tab.has_text(
+    css(".remark"),
+    if regrets == 0 {
+      "condemns nothing"
+    } else {
+      "condemns {regrets} of your own {notes.wrecks.size} choices"
+    },
+  )
+}
+
+test "an onlooker agrees with all that the page says, through each of the 24 nights" {
+  set_time_limit(120s)
+  number = each(0..24)
+  var dice = random.new(number), notes = Notes {}
+  tab = open_saved("{number}")
+  while tab.count(css(".reckoning")) == 0 {
+    cards = read_cards(tab)
+    check_picture(tab, cards)
+    check_challenge(tab, notes, cards)
+
+    flattened = dice.below(2)
+    flatten(tab, tracks[flattened])
+    check_judgment(tab, ruling(notes.code, cards), cards[flattened].name, flattened)
+
+    lesson = answer(tab, edit notes, cards, flattened, edit dice)
+    notes.wrecks.push(Wreck { cards, flattened, lesson })
+    check_record(tab, notes)
+  }
+
+  check_reckoning(tab, notes)
+}
