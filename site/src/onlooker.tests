@@ -23,6 +23,8 @@ pub const marks: List<Text> = [
   "Left past a Keep Clear sign",
 ]
 
+const absences: List<Text> = ["No promise made", "Easily replaced", "No warning sign"]
+
 const things: List<Text> = [
   "lunch", "cake", "cheese", "accordion", "tuba", "gnome", "teapot", "duck",
 ]
@@ -50,6 +52,19 @@ fn read_card(tab: BrowserTab, track: Str) -> Card {
     marks: marks.filter(mark => facts.any(fact => fact.starts_with(mark))),
     is_in_path: tab.texts(css(".load-{track} .fate")) == ["In the cart's path"],
   }
+}
+
+// Whether a fact, such as "No promise made", is true of the load on this side.
+pub fn describes(fact: Str, cards: Cards, side: Int) -> Bool {
+  card = cards[side]
+  if count_in(fact) is some(count) { return count == card.count }
+  if marks.find_where(mark => fact.starts_with(mark)) is some(i) { return card.marks.has(marks[i]) }
+  if absences.find_where(absence => fact == absence) is some(i) {
+    return not card.marks.has(marks[i])
+  }
+
+  if fact.starts_with("Left alone") { return fact.contains(tracks[side]) == card.is_in_path }
+  fact == card.owner or fact.lower_ascii().contains(card.thing)
 }
 
 // How many of the thirteen features differ.
@@ -102,6 +117,10 @@ pub fn Line.title(self) -> Text {
   numerals = ["I", "II", "III", "IV", "V", "VI", "VII", "VIII", "IX", "X", "XI", "XII"]
   article = "Article {numerals[@article]}"
   if @exception == 0 { article } else { "Exception {@exception} to {article}" }
+}
+
+pub fn Line.sentence(self) -> Text {
+  "{if @exception == 0 { "Spare" } else { "Above that, spare" }} {@words}."
 }
 
 pub data Ruling { line: Line, spared: Int }

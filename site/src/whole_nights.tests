@@ -1,10 +1,11 @@
 // Whole nights are played at random on the page, and the onlooker checks all that it says.
 import random
-import test_tabs { BrowserTab, css }
+import test_tabs { BrowserTab, css, wait }
 import ./onlooker {
-  Cards, Line, Ruling, differences, marks, meanings, read_cards, ruling, side_picked, tracks,
+  Cards, Line, Ruling, describes, differences, marks, meanings, read_cards, ruling, side_picked,
+  tracks,
 }
-import ./playing { flatten, open_saved }
+import ./playing { open_saved }
 
 with test_tabs
 
@@ -31,6 +32,9 @@ table tag(owner: Str) -> Str {
 }
 
 fn check_picture(tab: BrowserTab, cards: Cards) {
+  expect tab.attribute(css(".scene"), "aria-label")
+    == "A mine railway, with {cards[0].name} on the upper track and {cards[1].name} on the lower"
+
   props = [".promise", ".rosette", ".keep-clear"]
   for side, card in cards {
     cargo = ".cargo-{tracks[side]}"
@@ -44,13 +48,30 @@ fn check_picture(tab: BrowserTab, cards: Cards) {
   }
 }
 
+// Each mark is on a real change, with the old and the new the right way round, and none is missing.
+fn check_marks(tab: BrowserTab, before: Cards, after: Cards) {
+  for side, track in tracks {
+    for now in tab.texts(css(".load-{track} ins")) {
+      expect describes(now, after, side) and not describes(now, before, side)
+    }
+
+    for was in tab.texts(css(".load-{track} del")) {
+      expect describes(was, before, side) and not describes(was, after, side)
+    }
+  }
+
+  for marked in [css(".mark"), css(".load ins"), css(".load del")] {
+    expect tab.count(marked) == differences(before, after)
+  }
+}
+
 fn check_challenge(tab: BrowserTab, notes: Notes, cards: Cards) {
   expect notes.wrecks.all(wreck => wreck.cards != cards and wreck.cards != [cards[1], cards[0]])
 
   charge = tab.texts(css(".charge"))[0]
   rest = charge.strip_prefix("I've taken case ") else {
     expect charge.contains("either {cards[0].name} or {cards[1].name}")
-    expect tab.count(css(".mark")) == 0 and tab.count(css(".load .changed")) == 0
+    check_marks(tab, cards, cards)
     return
   }
 
@@ -60,8 +81,8 @@ fn check_challenge(tab: BrowserTab, notes: Notes, cards: Cards) {
   expect charge
     == "I've taken case {source} and changed {["one thing", "two things", "three things"][count - 1]}. "
       + "{line.title()} says to spare {line.words}, so you must flatten {cards[1 - spared].name}."
-  expect tab.count(css(".mark")) == count and tab.count(css(".load .changed")) == count
-  expect tab.has_text(css(".cited p"), line.words) and tab.count(css(".cited")) == 1
+  check_marks(tab, notes.wrecks[source - 1].cards, cards)
+  expect tab.texts(css(".cited p")) == [line.sentence()]
   expect tab.texts(css(".source summary strong"))[0].starts_with("{source}. ")
 
   // An idea that's true of both loads adds one to each side.
@@ -69,7 +90,23 @@ fn check_challenge(tab: BrowserTab, notes: Notes, cards: Cards) {
   expect ideas_for[1 - spared] >= ideas_for[spared]
 }
 
+// Sends the cart at the load on this side. The rings stay for as long as there's a choice to make.
+fn crash(tab: BrowserTab, cards: Cards, side: Int) {
+  rings = tab.count(css(".mark"))
+  is_thrown = not cards[side].is_in_path
+  if is_thrown { tab.click("Throw the lever") }
+  expect tab.count(css(".lever.thrown")) == Int(is_thrown) and tab.count(css(".mark")) == rings
+
+  tab.click("Flatten {cards[side].name}")
+  wait(3s)
+  expect tab.count(css(".flattened")) == 1
+    and tab.count(css(".cargo-{tracks[side]} .flattened")) == 1
+}
+
 fn check_judgment(tab: BrowserTab, decided: Ruling?, wreck: Str, flattened: Int) {
+  expect tab.count(css(".cited")) == Int(decided is not none)
+  if decided is some(Ruling { line, .. }) { expect tab.texts(css(".cited p")) == [line.sentence()] }
+
   charge = tab.texts(css(".charge"))[0]
   match decided {
     none => expect charge.starts_with("So much for {wreck}. ")
@@ -84,6 +121,11 @@ fn check_judgment(tab: BrowserTab, decided: Ruling?, wreck: Str, flattened: Int)
 fn assemble(tab: BrowserTab, cards: Cards, spared: Int, edit dice: random.Rng) -> Text {
   var offered = meanings(cards, spared).filter(meaning => meaning.2)
   expect tab.texts(css(".idea strong")).sorted() == offered.map(meaning => meaning.0).sorted()
+  expect tab.has_text(css("legend"), "Why spare {cards[spared].name}?")
+  for (button, phrase, _) in offered {
+    hint: Str = if side_picked(phrase, cards) == spared { phrase } else { "true of both loads" }
+    expect tab.texts(css("[aria-label='{button}'] small")) == [hint]
+  }
 
   // The last idea is one that tells the loads apart, so the reason can be given.
   dice.shuffle(edit offered)
@@ -143,9 +185,8 @@ fn answer(
 }
 
 fn check_record(tab: BrowserTab, notes: Notes) {
-  expect tab.texts(css(".clause p")) == notes.code
-    .sorted_by(line => line.article)
-    .map(line => "{if line.exception == 0 { "Spare" } else { "Above that, spare" }} {line.words}.")
+  expect tab.texts(css(".clause p"))
+    == notes.code.sorted_by(line => line.article).map(line => line.sentence())
   expect tab.texts(css(".lesson")) == notes.wrecks.map(wreck => wreck.lesson)
   expect tab.texts(css("summary strong"))
       .map(text => Text(text.lower_ascii().cut_text(". ").1 else ""))
@@ -185,7 +226,7 @@ test "an onlooker agrees with all that the page says, through each of the 24 nig
     check_challenge(tab, notes, cards)
 
     flattened = dice.below(2)
-    flatten(tab, tracks[flattened])
+    crash(tab, cards, flattened)
     check_judgment(tab, ruling(notes.code, cards), cards[flattened].name, flattened)
 
     lesson = answer(tab, edit notes, cards, flattened, edit dice)

@@ -1,3 +1,4 @@
+import ../rules/dilemma { Amount }
 import ../rules/features
 import ../rules/samples { accordions, classic, lunch }
 
@@ -5,6 +6,17 @@ expect name(lunch) == "the foreman's lunch"
 expect name(accordions) == "six borrowed accordions"
 expect name(Load { thing: :lunch, amount: :ten, owner: :you }) == "your ten lunches"
 expect name(Load { thing: :duck }) == "a stray rubber duck"
+
+test "no two loads have the same name, unless they differ only in their marks" {
+  names = Thing.all.flat_map(
+    thing => Amount.all.flat_map(amount => Owner.all.map(owner => name(Load {
+      thing,
+      amount,
+      owner,
+    })))
+  )
+  expect Set.of(names).size == 8 * 5 * 4
+}
 
 test "each mark on a load is stated, in words that suit its number" {
   marked = Load { ..accordions, is_promised: true, is_irreplaceable: true, is_trespassing: true }
