@@ -126,8 +126,11 @@ pub fn Line.sentence(self) -> Text {
 pub data Ruling { line: Line, spared: Int }
 
 // Follows the small print under the code.
+pub fn ranked(code: [Line]) -> List<Line> {
+  code.sorted_by(line => (line.article, -line.exception))
+}
+
 pub fn ruling(code: [Line], cards: Cards) -> Ruling? {
-  by_rank = code.sorted_by(line => (line.article, -line.exception))
-  line = try by_rank.first_where(line => side_picked(line.words, cards) is not none)
+  line = try ranked(code).first_where(line => side_picked(line.words, cards) is not none)
   Ruling { line, spared: try side_picked(line.words, cards) }
 }

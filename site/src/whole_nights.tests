@@ -2,14 +2,16 @@
 import random
 import test_tabs { BrowserTab, css, wait }
 import ./onlooker {
-  Cards, Line, Ruling, describes, differences, marks, meanings, read_cards, ruling, side_picked,
-  tracks,
+  Cards, Line, Ruling, describes, differences, marks, meanings, ranked, read_cards, ruling,
+  side_picked, tracks,
 }
 import ./playing { open_saved }
 
 with test_tabs
 
-data Wreck { cards: Cards, flattened: Int, lesson: Text }
+// `facts` has the lines of both cards, with their marks, and `source` is the case that the ghost
+// named.
+data Wreck { cards: Cards, facts: List<Text>, source: Int?, flattened: Int, lesson: Text }
 
 // What the onlooker has written down so far.
 data Notes { code: List<Line> = [], wrecks: List<Wreck> = [] }
@@ -65,17 +67,21 @@ fn check_marks(tab: BrowserTab, before: Cards, after: Cards) {
   }
 }
 
+fn named_source(tab: BrowserTab) -> Int? {
+  rest = try tab.texts(css(".charge"))[0].strip_prefix("I've taken case ")
+  rest.cut(' ').0.to_int()
+}
+
 fn check_challenge(tab: BrowserTab, notes: Notes, cards: Cards) {
   expect notes.wrecks.all(wreck => wreck.cards != cards and wreck.cards != [cards[1], cards[0]])
 
   charge = tab.texts(css(".charge"))[0]
-  rest = charge.strip_prefix("I've taken case ") else {
+  source = named_source(tab) else {
     expect charge.contains("either {cards[0].name} or {cards[1].name}")
     check_marks(tab, cards, cards)
     return
   }
 
-  source = rest.cut(' ').0.to_int() else panic("no case is named")
   count = differences(notes.wrecks[source - 1].cards, cards)
   Ruling { line, spared } = ruling(notes.code, cards) else panic("the code says nothing")
   expect charge
@@ -204,7 +210,15 @@ fn check_reckoning(tab: BrowserTab, notes: Notes) {
   ]
   expect tab.texts(css(".tally dd")) == totals.map(total => "{total}")
 
+  for position, wreck in notes.wrecks {
+    card = wreck.cards[wreck.flattened]
+    expect tab.count(css(".layer:nth-of-type({position + 1}) [data-thing={card.thing}]"))
+      == card.count
+  }
+
   regrets = condemned(notes.code, notes.wrecks).size
+  mood: Str = if regrets == 0 { "sulky" } else { "triumphant" }
+  expect tab.attribute(css(".heap .apparition"), "data-mood") == mood
   expect tab.has_text(
     css(".remark"),
     if regrets == 0 {
@@ -215,13 +229,72 @@ fn check_reckoning(tab: BrowserTab, notes: Notes) {
   )
 }
 
+// These are in the order of the onlooker's meanings.
+const callings: List<Text> = [
+  "Accountant", "Librarian", "Oath-Keeper", "Bystander", "Meddler", "Curator", "Safety Inspector",
+  "Toady", "Proprietor", "Gourmand", "Bandmaster",
+]
+
+// No idea decides more of the choices that the code agrees with than the nickname's does.
+fn check_nickname(tab: BrowserTab, notes: Notes) {
+  var relied_on = List<Text>()
+  for wreck in notes.wrecks {
+    if ruling(notes.code, wreck.cards) is some(Ruling { line, spared })
+        and spared != wreck.flattened {
+      relied_on.push(line.words)
+    }
+  }
+
+  phrases = meanings(notes.wrecks[0].cards, 0).map(meaning => meaning.1)
+  uses = phrases.map(phrase => relied_on.count(words => words.contains(phrase)))
+  nickname = tab.texts(css(".verdict h2"))[0]
+  named = callings.find_where(calling => nickname.ends_with(calling)) else panic("it's no calling")
+  expect uses[named] == uses.max()
+}
+
+// Under each line is the case that gave rise to it, or else the higher line with the same words.
+fn check_footnotes(tab: BrowserTab, notes: Notes) {
+  footnotes = tab.texts(css(".clause small"))
+  for i, line in notes.code.sorted_by(line => line.article) {
+    highest = ranked(notes.code).first_where(other => other.words == line.words) else line
+    origin = notes.wrecks.find_where(wreck => wreck.lesson == "Gave rise to {line.title()}")
+      else panic("no wreck gave rise to it")
+    wreck = notes.wrecks[origin]
+    expect footnotes[i]
+      == if highest == line {
+        "Case {origin + 1}, after flattening {wreck.cards[wreck.flattened].name}"
+      } else {
+        "Given again as {highest.title()}"
+      }
+  }
+}
+
+// A wreck opens to show its case just as it was presented.
+fn check_report(tab: BrowserTab, number: Int, wreck: Wreck) {
+  row = ".wreckage > ol > li:nth-child({number})"
+  tab.click(css("{row} summary"))
+  expect tab.texts(css("{row} .facts li")) == wreck.facts
+
+  origin: Text = if wreck.source is some(source) {
+    "Made from case {source}."
+  } else {
+    "A runaway."
+  }
+
+  lever: Str = if wreck.cards[wreck.flattened].is_in_path { "left alone" } else { "thrown" }
+  fates = [0, 1].map(
+    side => "{if side == wreck.flattened { "Flattened" } else { "Spared" }}: {wreck.cards[side].name}"
+  )
+  expect tab.texts(css("{row} .report p")) == ["{origin} The lever was {lever}."] + fates
+}
+
 test "an onlooker agrees with all that the page says, through each of the 24 nights" {
   set_time_limit(120s)
   number = each(0..24)
   var dice = random.new(number), notes = Notes {}
   tab = open_saved("{number}")
   while tab.count(css(".reckoning")) == 0 {
-    cards = read_cards(tab)
+    (cards, facts, source) = (read_cards(tab), tab.texts(css(".load li")), named_source(tab))
     check_picture(tab, cards)
     check_challenge(tab, notes, cards)
 
@@ -230,9 +303,12 @@ test "an onlooker agrees with all that the page says, through each of the 24 nig
     check_judgment(tab, ruling(notes.code, cards), cards[flattened].name, flattened)
 
     lesson = answer(tab, edit notes, cards, flattened, edit dice)
-    notes.wrecks.push(Wreck { cards, flattened, lesson })
+    notes.wrecks.push(Wreck { cards, facts, source, flattened, lesson })
     check_record(tab, notes)
   }
 
   check_reckoning(tab, notes)
+  check_nickname(tab, notes)
+  check_footnotes(tab, notes)
+  for position, wreck in notes.wrecks { check_report(tab, position + 1, wreck) }
 }
