@@ -72,3 +72,18 @@ test "the ghost makes two changes when no single one would do" {
 
   expect traps.all(trap => distance(plain, trap.dilemma) == 2)
 }
+
+test "the ghost doesn't make four changes" {
+  // It takes two to bring in a promised instrument, and two more to give the gnome a case.
+  plain = Dilemma { upper: Load { thing: :gnome }, lower: Load { thing: :duck }, heading: :lower }
+  trap = Dilemma {
+    ..plain,
+    upper: Load { thing: :gnome, owner: :you, is_irreplaceable: true },
+    lower: Load { thing: :tuba, is_promised: true },
+  }
+
+  var code = Code()
+  _ = code.adopt(Reason.of([:promises, :music]), trap, :lower)
+  expect is_trap(code, [plain], trap) and distance(plain, trap) == 4
+  expect nearest_traps(code, [plain]).is_empty()
+}
