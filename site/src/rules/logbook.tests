@@ -1,3 +1,7 @@
+import crc
+import ./dilemma { Load }
+import ./reason { ideas_favoring }
+
 test "any night reads back as it was played" (number: u16, moves: List<Move>, ideas: List<Idea>) {
   var logbook = Logbook(number)
   for move in moves {
@@ -27,4 +31,47 @@ test "a night that was saved by the first version still has the same wreckage" {
   expect night.rounds.map(round => round.case.dilemma.load(round.flattened).thing) == [
     :lunch, :accordion, :lunch, :lunch, :cake, :gnome, :gnome, :cake, :duck, :tuba, :duck, :tuba,
   ]
+}
+
+fn spelled(load: Load) -> Text {
+  "{load.amount.name} {load.thing.name} {load.owner.name} "
+    + "{load.is_promised} {load.is_irreplaceable} {load.is_trespassing}"
+}
+
+// Plays a whole night, giving a reason in each case whose position is a multiple of `patience`.
+fn played(number: u16, patience: Int) -> Logbook {
+  var logbook = Logbook(number)
+  while logbook.night.stage is :choosing(case) {
+    turn = logbook.night.rounds.size
+    flattened: Track = if (turn + Int(number)) % 3 == 0 { :upper } else { :lower }
+    expect logbook.play(:flatten(flattened))
+    if turn % patience != 0 and logbook.play(:stand) { continue }
+
+    ideas = ideas_favoring(case.dilemma, flattened.other())
+    reason = Reason.of([ideas[turn % ideas.size], ideas[Int(number) % ideas.size]])
+    expect logbook.play(:give(reason)) or logbook.play(:stand)
+  }
+
+  logbook
+}
+
+// The night above only has three of the runaways, and few of the ghost's ties. If this fails, some
+// saved nights and links have changed their meaning, so don't just put in the new checksum.
+test "every night's cases are still those of the first version, and read back from its text" {
+  var checksum = u32(0)
+  for number in 0..u16(24) {
+    for patience in [1, 2, 12] {
+      logbook = played(number, patience)
+      expect Logbook.read(logbook.text()) == logbook
+      for round in logbook.night.rounds {
+        dilemma = round.case.dilemma
+        checksum = crc.crc32(
+          checksum,
+          "{spelled(dilemma.upper)} {spelled(dilemma.lower)} {dilemma.heading.name} {round.case.source else -1}",
+        )
+      }
+    }
+  }
+
+  expect checksum == 2341473485
 }
