@@ -50,6 +50,7 @@ test "defying the code is, and then the ghost goes after the exception" {
   ]
   expect tab.texts(css(".load .changed ins")) == ["Irreplaceable: the maker has repented"]
   expect tab.texts(css(".cited h3")) == ["Exception 1"]
+  expect tab.has_text(css(".remark"), "An exception! They breed, you know.")
 }
 
 test "with a new shift's runaway, the ghost only points at the code after the crash" {
