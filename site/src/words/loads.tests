@@ -18,6 +18,13 @@ test "no two loads have the same name, unless they differ only in their marks" {
   expect Set.of(names).size == 8 * 5 * 4
 }
 
+test "a load's name says whose it is, and how many" {
+  load = Load { thing: :duck, amount: each(Amount.all), owner: each(Owner.all) }
+  whose = ["your ", "the foreman's ", " borrowed ", " stray "][Int(load.owner)]
+  expect name(load).contains(whose)
+  expect name(load).contains("{load.amount.name} ") == (load.amount != :one)
+}
+
 test "each mark on a load is stated, in words that suit its number" {
   marked = Load { ..accordions, is_promised: true, is_irreplaceable: true, is_trespassing: true }
   dilemma = Dilemma { ..classic, lower: marked }
