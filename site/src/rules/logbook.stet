@@ -1,6 +1,7 @@
 // A night is saved and shared as the player's moves, and is rebuilt by playing them again. So no
 // saved text or link can make up a case, a verdict or a code that the rules wouldn't have.
 import ./dilemma { Track }
+import ./judgment { flaw_in }
 import ./night { Night }
 import ./reason { Idea, Reason }
 
@@ -12,8 +13,20 @@ pub type Logbook { pub readonly night: Night, moves: List<Move> }
 
 pub fn Logbook.new(number: u16) -> Logbook { Logbook { night: Night(number), moves: [] } }
 
+spec fn is_open(night: Night, move: Move) -> Bool {
+  match (night.stage, move) {
+    (:choosing(_), :flatten(_)) => true
+    (:choosing(_), :clock_off) => not night.rounds.is_empty()
+    (:explaining(case, _), :stand) => night.code.verdict(case.dilemma) is not none
+    (:explaining(case, flattened), :give(reason)) =>
+      flaw_in(reason, night.code, case.dilemma, flattened) is none
+    else => false
+  }
+}
+
 // Returns false, and changes nothing, if the move isn't allowed now.
 pub fn Logbook.play(edit self, move: Move) -> Bool {
+  claim result == is_open(old @night, move)
   claim if result { @moves == old @moves + [move] } else { identical(self, old self) }
   claim if result and move is :flatten(track) {
     @night.stage is :explaining(_, hit) and hit == track
