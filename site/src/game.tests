@@ -69,6 +69,38 @@ test "two tabs that both ask for another night only start one" {
   expect first.stored(:local, "switchman.logbook") == `"1-upper"`
 }
 
+test "a yes to clearing one night doesn't clear the next, which another tab has played since" {
+  forgotten = open_saved("0-upper-number-off")
+  forgotten.click("Work another night")
+
+  other = open_tab("/")
+  other.click("Work another night")
+  other.click("Start the night")
+  flatten(other, "upper")
+  give(other, ["Rank"])
+  other.click("Clock off")
+  other.click("End the night")
+
+  forgotten.click("Start the night")
+  expect other.stored(:local, "switchman.logbook") == `"1-upper-rank-off"`
+}
+
+test "a yes to ending one night doesn't end the next, which another tab has begun since" {
+  forgotten = open_saved("0-upper-number")
+  forgotten.click("Clock off")
+
+  other = open_tab("/")
+  other.click("Clock off")
+  other.click("End the night")
+  other.click("Work another night")
+  other.click("Start the night")
+  flatten(other, "upper")
+  give(other, ["Rank"])
+
+  forgotten.click("End the night")
+  expect other.stored(:local, "switchman.logbook") == `"1-upper-rank"`
+}
+
 test "a finished night is kept if the player thinks better of clearing it" {
   tab = open_saved("0-upper-number-off")
   tab.click("Work another night")
