@@ -5,6 +5,7 @@ import widgets/dialog
 import widgets/toasts
 import ./game
 import ./sound
+import ./views/asking
 import ./views/junction { Junction }
 import ./views/progress { Progress }
 import ./views/reckoning { Reckoning }
@@ -12,9 +13,9 @@ import ./views/sharing { ShareButton, SharedNight }
 
 const config = site.Config { base: "./" }
 
-// There's no undo, so a night is only cut short or cleared away after a yes.
-claim before game.play(move) { move != :clock_off or dialog.confirm returned true }
-claim before game.start_next_night() { dialog.confirm returned true }
+// There's no undo, so a night is only cut short or cleared away after a yes about that night.
+claim before game.play(move) { move != :clock_off or asking.confirm returned true }
+claim before game.start_next_night() { asking.confirm returned true }
 
 view Page() {
   live shared = router.query("night")
@@ -58,7 +59,7 @@ action start_over() {
 
   detail =
     "You'll start with a blank code and new runaways. To keep this night, copy its link first."
-  if await dialog.confirm("Clear the tracks?", detail: detail, accept: "Start the night") {
+  if await asking.confirm("Clear the tracks?", detail: detail, accept: "Start the night") {
     game.start_next_night()
   }
 }

@@ -1,6 +1,6 @@
 // How far the night has got, and the way to end it early.
 import icons { Icon }
-import widgets/dialog
+import ./asking
 import ../game
 import ../rules/night { shifts }
 
@@ -23,7 +23,7 @@ action clock_off() {
   skip if running
 
   detail = "That ends the night, and your code is finished as it stands."
-  if await dialog.confirm(
+  if await asking.confirm(
     "Clock off early?",
     detail: detail,
     accept: "End the night",
