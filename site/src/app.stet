@@ -35,7 +35,7 @@ view Page() {
     } else {
       <Reckoning night={game.night}>
         <button class="primary" on.click={start_over()}>"Work another night"</button>
-        <ShareButton/>
+        <ShareButton key={game.logbook.text()}/>
       </Reckoning>
     }
     <dialog.ConfirmDialog/>

@@ -1,5 +1,6 @@
 // Asking before a step that can't be undone.
 import widgets/dialog
+import widgets/toasts
 import ../game
 
 // A yes only counts for the night that was asked about, just as it stood.
@@ -7,5 +8,12 @@ pub fn confirm(question: Str, detail: Str, accept: Str, decline: Str = "Cancel")
   claim if result { dialog.confirm returned true }
   claim if result { game.logbook == old game.logbook }
 
-  await dialog.confirm(question, detail: detail, accept: accept, decline: decline)
+  asked_about = copy game.logbook
+  is_yes = await dialog.confirm(question, detail: detail, accept: accept, decline: decline)
+  if is_yes and game.logbook != asked_about {
+    toasts.show("The night has moved on in another tab, so this one has left it alone.")
+    return false
+  }
+
+  is_yes
 }

@@ -1,4 +1,4 @@
-import test_tabs { wait }
+import test_tabs { css, wait }
 import ../playing { open_saved }
 
 with test_tabs
@@ -25,4 +25,18 @@ test "a yes changes the night that was asked about, and nothing that another tab
 
   expected: Str = if latest == question.asked_about { question.result } else { latest }
   expect tab.stored(:local, "switchman.logbook") == "\"{expected}\""
+}
+
+test "someone whose yes comes too late is told so, and can ask again" {
+  notice = "The night has moved on in another tab, so this one has left it alone."
+  tab = open_saved("0-upper-number")
+  tab.click("Clock off")
+  tab.store(:local, "switchman.logbook", `"0-upper-number-lower-stand"`)
+  tab.click("End the night")
+  expect tab.is_visible(notice) and tab.is_visible("Shift 1 of 3 · Case 3")
+
+  wait(10s)
+  tab.click("Clock off")
+  tab.click("End the night")
+  expect tab.count(css(".reckoning")) == 1 and not tab.is_visible(notice)
 }
