@@ -1,5 +1,5 @@
 import test_tabs { css }
-import ../playing { flatten, give, open_at_promised_lunch, open_game }
+import ../playing { flatten, give, open_at_promised_lunch, open_game, open_saved }
 
 with test_tabs
 
@@ -91,4 +91,15 @@ test "a reason that's given again, with a higher rank, is struck out where it st
   give(tab, ["Number"])
   expect tab.texts(css(".overtaken h3")) == ["Article I"]
   expect tab.texts(css(".overtaken small")) == ["Given again as Exception 2 to Article I"]
+}
+
+// Here both loads kept clear in cases 1 and 2, so fair warning by itself is silent about them.
+test "another idea can make a reason decide more cases, so the page doesn't call that narrower" {
+  tab = open_saved("7-upper-rank-upper-stand-lower")
+  tab.click("Fair warning")
+  expect tab.count(css(".caution")) == 0 and not tab.is_disabled("Add the exception")
+  tab.click("Number")
+  expect tab.texts(css(".caution"))
+    == ["This would turn your code against your choice in cases 1 and 2."]
+  expect tab.has_text(css("legend"), "Pick up to") and not tab.has_text(css("legend"), "narrower")
 }
