@@ -2,8 +2,8 @@
 import random
 import test_tabs { BrowserTab, css, wait }
 import ./onlooker {
-  Cards, Line, Ruling, describes, differences, marks, meanings, ranked, read_cards, ruling,
-  side_picked, tracks,
+  Cards, Line, Ruling, describes, differences, marks, meanings, ranked, ranking_rule, read_cards,
+  reading_rule, ruling, side_picked, tracks,
 }
 import ./playing { open_saved }
 
@@ -127,7 +127,8 @@ fn check_judgment(tab: BrowserTab, decided: Ruling?, wreck: Str, flattened: Int)
 fn assemble(tab: BrowserTab, cards: Cards, spared: Int, edit dice: random.Rng) -> Text {
   var offered = meanings(cards, spared).filter(meaning => meaning.2)
   expect tab.texts(css(".idea strong")).sorted() == offered.map(meaning => meaning.0).sorted()
-  expect tab.has_text(css("legend"), "Why spare {cards[spared].name}?")
+  expect tab.texts(css("legend"))
+    == ["Why spare {cards[spared].name}? Pick up to 3 ideas. {reading_rule}"]
   for (button, phrase, _) in offered {
     hint: Str = if side_picked(phrase, cards) == spared { phrase } else { "true of both loads" }
     expect tab.texts(css("[aria-label='{button}'] small")) == [hint]
@@ -193,6 +194,7 @@ fn answer(
 fn check_record(tab: BrowserTab, notes: Notes) {
   expect tab.texts(css(".clause p"))
     == notes.code.sorted_by(line => line.article).map(line => line.sentence())
+  expect tab.texts(css(".small-print")) == [ranking_rule]
   expect tab.texts(css(".lesson")) == notes.wrecks.map(wreck => wreck.lesson)
   expect tab.texts(css("summary strong"))
       .map(text => Text(text.lower_ascii().cut_text(". ").1 else ""))
