@@ -104,6 +104,7 @@ pub fn meanings(cards: Cards, side: Int) -> List<(Text, Text, Bool)> {
 // How the onlooker reads a reason and ranks a code. The page has to teach a player the same, so
 // change these words only along with `side_picked` and `ranked`.
 pub const reading_rule = "The rule applies when just one load fits them all."
+
 pub const ranking_rule = "Earlier articles outrank later ones, and an exception outranks all that "
   + "came before it in its article. Of the lines that fit one load and not the other, the "
   + "top-ranking one decides."

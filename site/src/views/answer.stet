@@ -57,7 +57,9 @@ view IdeaPicker(dilemma: Dilemma, spared: Track, edit picked: List<Idea>) {
   <fieldset id="ideas" class="ideas" tabindex="-1">
     <legend>
       "Why spare {loads.name(dilemma.load(spared))}? "
-      <small>"Pick up to {max_ideas} ideas. Each one you add makes the rule narrower."</small>
+      <small>
+        "Pick up to {max_ideas} ideas. The rule applies when just one load fits them all."
+      </small>
     </legend>
     for idea in @ideas {
       is_picked = @picked.has(idea)
