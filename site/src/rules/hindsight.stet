@@ -61,5 +61,6 @@ pub fn guiding_idea(code: Code, rounds: [Round]) -> Idea {
     }
   }
 
-  relied_on.max_by(idea => relied_on.count(other => other == idea)) else :leaving_alone
+  relied_on.max_by(idea => relied_on.count(other => other == idea))
+    else panic("a code always agrees with the choice that last added to it")
 }

@@ -149,6 +149,8 @@ fn next_stage(number: u16, code: Code, rounds: [Round]) -> Stage {
   }
 
   if rounds.count(round => round.case.source is none) >= shifts { return :over }
+
+  // The claim about dawn proves that the runaways never run out, which it wouldn't with a panic.
   runaway = next_runaway(Int(number) * shifts, seen) else return :over
   :choosing(Case { dilemma: runaway, source: none })
 }

@@ -30,7 +30,7 @@ pub fn sorest_point(dilemma: Dilemma, verdict: Verdict, seen: [Dilemma]) -> Idea
 }
 
 fn spite(code: Code, seen: [Dilemma], trap: FollowUp) -> Int {
-  verdict = code.verdict(trap.dilemma) else return 0
+  verdict = code.verdict(trap.dilemma) else panic("a trap always has a verdict")
   hurt = ideas_favoring(trap.dilemma, verdict.spare.other()).sum(idea => bite(idea, verdict, seen))
   comfort = ideas_favoring(trap.dilemma, verdict.spare).sum(idea => sting(idea))
 

@@ -76,7 +76,8 @@ fn runaway(night: Night, dilemma: Dilemma) -> Speech {
     }
   }
 
-  shift_start = night.rounds.find_last_where(round => round.case.source is none) else 0
+  shift_start = night.rounds.find_last_where(round => round.case.source is none)
+    else panic("a night always opens with a runaway")
   has_given_up = night.rounds.size - shift_start < cases_per_shift
   Speech {
     charge: "A new shift, and a runaway that's none of my doing. It's {choice}.",
