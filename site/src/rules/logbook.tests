@@ -1,5 +1,7 @@
 import crc
 import ./dilemma { Load }
+import ./hindsight { Tally, tally }
+import ./night { Case, Outcome }
 import ./reason { ideas_favoring }
 
 test "any night reads back as it was played" (number: u16, moves: List<Move>, ideas: List<Idea>) {
@@ -38,6 +40,18 @@ fn spelled(load: Load) -> Text {
     + "{load.is_promised} {load.is_irreplaceable} {load.is_trespassing}"
 }
 
+fn spelled_case(case: Case) -> Text {
+  dilemma = case.dilemma
+  "{spelled(dilemma.upper)} {spelled(dilemma.lower)} {dilemma.heading.name} {case.source else -1}"
+}
+
+table spelled_outcome(outcome: Outcome) -> Text {
+  :stated(at)   => "stated {at.article} {at.clause}"
+  :excepted(at) => "excepted {at.article} {at.clause}"
+  :accepted(at) => "accepted {at.article} {at.clause}"
+  :lapsed(at)   => "lapsed {at.article} {at.clause}"
+}
+
 // Plays a whole night, giving a reason in each case whose position is a multiple of `patience`.
 fn played(number: u16, patience: Int) -> Logbook {
   var logbook = Logbook(number)
@@ -63,15 +77,43 @@ test "every night's cases are still those of the first version, and read back fr
     for patience in [1, 2, 12] {
       logbook = played(number, patience)
       expect Logbook.read(logbook.text()) == logbook
-      for round in logbook.night.rounds {
-        dilemma = round.case.dilemma
-        checksum = crc.crc32(
-          checksum,
-          "{spelled(dilemma.upper)} {spelled(dilemma.lower)} {dilemma.heading.name} {round.case.source else -1}",
-        )
-      }
+      for round in logbook.night.rounds { checksum = crc.crc32(checksum, spelled_case(round.case)) }
     }
   }
 
   expect checksum == 2341473485
+}
+
+// Each line has a save, and then what `summary` made of it when the line was added.
+const old_saves: [u8] = embed "old_saves.txt"
+
+// The night's totals, and a checksum of its cases, what came of each, its code and what's next.
+fn summary(night: Night) -> Text {
+  var story = "{night.number}"
+  for round in night.rounds {
+    story.add(" {spelled_case(round.case)} {round.flattened.name} {spelled_outcome(round.outcome)}")
+  }
+
+  for number, article in night.code.articles {
+    for reason in article.reasons { story.add(" {number} {word_for(:give(reason))}") }
+  }
+
+  if night.stage.case() is some(case) { story.add(" {spelled_case(case)}") }
+  if night.stage is :explaining(_, flattened) { story.add(" {flattened.name}") }
+
+  Tally { cases, things, accepted, exceptions, lapses, condemned } = tally(night.code, night.rounds)
+  "{cases} {things} {accepted} {exceptions} {lapses} {condemned} {crc.crc32(0, story)}"
+}
+
+// The test above writes its saves afresh, so it can't see a word change its spelling. These are
+// kept as they were written. Add lines if you like, but never change one.
+test "saves and links that were made long ago open with the same cases, code and totals" {
+  set_time_limit(120s)
+  lines = old_saves.utf8_lossy().lines()
+  expect lines.size >= 63
+  for line in lines {
+    saved = line.cut(' ').0
+    night = Logbook.read(saved)?.night else panic("{saved} can't be read")
+    expect "{saved} {summary(night)}" == line
+  }
 }

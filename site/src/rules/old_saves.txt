@@ -1,0 +1,63 @@
+0-lower-leaving_alone.rank-lower-stand-lower-appetite-upper-stand-lower-stand-upper-number.promises-upper-stand-upper-music-lower-number.rank-lower-stand-lower-stand-upper-stand 12 48 4 3 3 4 3302897456
+0-upper-taking_charge-off 1 1 0 0 0 0 709114395
+1-lower-self_interest-upper-stand-upper-leaving_alone.rank-lower-appetite-upper-promises.taking_charge-lower-stand-upper-stand-upper-promises.appetite-upper-stand-lower-stand-upper-stand-upper-stand 12 47 4 2 3 4 2108306060
+1-lower-appetite-lower 1 1 0 0 0 0 2192867185
+2-upper-taking_charge.rarity.self_interest-lower-stand-lower-leaving_alone-lower-number.ownership.taking_charge-upper-stand-upper-stand-lower-rarity-upper-stand-lower-stand-upper-promises-upper-stand-lower-stand 12 37 4 4 3 5 209443024
+2-lower-number.ownership-lower-stand-upper-rarity.self_interest-lower-stand-lower-promises.rank-lower-stand-upper-stand 7 30 2 1 2 4 1682501361
+3-lower-leaving_alone.fair_warning-upper-stand-lower-leaving_alone.rank-lower-leaving_alone-upper-rarity-lower-stand-lower-promises.taking_charge-upper-rarity-lower-stand-upper-stand-upper-stand-lower-promises.taking_charge 12 51 1 3 4 6 4267485385
+3-lower-leaving_alone-lower-stand-upper-stand-lower-stand-off 4 19 2 0 1 1 3945842651
+4-upper-leaving_alone.rarity.fair_warning-upper-leaving_alone-lower-stand-lower-number.ownership-lower-number-lower-stand-lower-stand-upper-fair_warning-lower-stand-lower-ownership.taking_charge-lower-stand-upper-stand 12 29 4 2 2 4 1891322460
+4-lower-self_interest-upper-stand-lower-fair_warning.music-lower-stand-lower-number.leaving_alone-lower-stand-lower-number-upper-promises.taking_charge-lower 8 21 2 1 1 4 846581678
+5-upper-fair_warning.self_interest-lower-ownership.fair_warning-upper-stand-lower-leaving_alone.fair_warning-lower-stand-upper-stand-lower-rank-upper-taking_charge.self_interest.appetite-upper-taking_charge.fair_warning-upper-promises.taking_charge-upper-ownership.music-upper-ownership 12 53 1 2 2 3 2527476855
+5-lower-ownership.fair_warning-upper-fair_warning.music-upper-taking_charge.self_interest-upper-music-upper-number.appetite 5 20 0 1 0 1 778178317
+6-lower-appetite-upper-stand-upper-ownership.rarity-lower-stand-lower-self_interest-lower-stand-upper-stand-lower-music-upper-taking_charge-upper-stand-lower-leaving_alone-upper-fair_warning 12 55 3 3 2 6 1736587649
+6-upper-ownership-upper-stand-lower-leaving_alone-lower-rarity-upper-leaving_alone.rarity-lower-stand-off 6 18 1 2 1 3 206631317
+7-lower-music-upper-stand-upper-stand-lower-self_interest.music-upper-promises-upper-fair_warning-lower-stand-upper-stand-upper-fair_warning.music-lower-number.fair_warning.self_interest-upper-ownership.music-lower-stand 12 48 2 2 3 3 189146225
+7-upper-appetite-lower-taking_charge-upper-rarity.rank-upper-stand-lower-number-lower-stand-lower 6 12 2 2 0 3 1100975751
+8-lower-ownership.leaving_alone-upper-rarity.self_interest-upper-rarity.fair_warning.self_interest-upper-stand-upper-appetite-upper-stand-lower-promises.rarity-lower-music-lower-stand-lower-leaving_alone-upper-stand-lower-promises.taking_charge.fair_warning 12 64 3 5 1 5 104752483
+8-lower-fair_warning.appetite-upper-promises.taking_charge-lower-leaving_alone-lower-stand 4 9 0 2 1 2 1330803562
+9-upper-number.taking_charge.fair_warning-lower-promises.rank-lower-stand-lower-music-upper-number.rarity.appetite-upper-stand-lower-stand-upper-number.taking_charge-upper-fair_warning-lower-stand-upper-stand-lower-stand 12 47 3 2 3 3 3854591396
+9-lower-leaving_alone.rank-upper-stand-lower-stand-upper-promises-upper-stand-lower-stand-lower-taking_charge-upper-stand-off 8 22 2 1 3 3 2514464014
+10-lower-number-upper-stand-lower-stand-lower-self_interest-upper-fair_warning.appetite-lower-ownership.rarity-lower-ownership.leaving_alone-upper-stand-lower-appetite-upper-stand-upper-leaving_alone.rank-lower-stand 12 30 2 3 3 5 1785075261
+10-upper-rank.appetite-upper-leaving_alone-upper-stand-upper-rarity.rank.appetite-lower-number.ownership-upper-taking_charge.fair_warning-upper-promises.taking_charge.fair_warning-lower 7 17 1 1 0 1 675936400
+11-upper-taking_charge-upper-taking_charge.self_interest-upper-stand-lower-stand-upper-number-upper-stand-lower-leaving_alone-upper-music-upper-stand-upper-stand-lower-stand-lower-fair_warning.appetite 12 48 3 1 3 7 1637079301
+11-lower-ownership-lower-ownership.appetite-upper-stand-upper-rarity-upper-number.music-lower-self_interest-lower-stand-upper-number 8 36 0 2 2 3 3738377184
+12-upper-ownership.taking_charge-lower-promises.rank.music-lower-stand-lower-stand-lower-promises-lower-taking_charge-upper-number.fair_warning-lower-promises.leaving_alone.rarity-lower-stand-upper-fair_warning.self_interest.appetite-upper-stand-lower-stand 12 54 3 4 2 7 912427090
+12-lower-rank-lower-stand-lower-music-lower-leaving_alone-lower-promises-lower-promises.self_interest-lower-stand-upper-stand-upper-stand-upper-stand-off 10 54 2 1 3 3 1635011655
+13-upper-appetite-lower-stand-upper-rank-upper-leaving_alone-lower-stand-upper-rarity.fair_warning.music-upper-leaving_alone.rank-upper-rarity.music-lower-stand-upper-number.leaving_alone.fair_warning-upper-stand-upper-stand 12 24 4 2 1 1 604780825
+13-lower-number.self_interest-upper-stand-upper-rarity-lower 3 7 0 1 1 1 548328509
+14-lower-ownership.fair_warning.appetite-upper-rarity.self_interest-lower-number.promises.leaving_alone-lower-number-upper-taking_charge.music-upper-stand-upper-number.taking_charge.music-lower-rarity.appetite-upper-ownership-lower-stand-upper-stand-lower-stand 12 30 2 4 2 4 815785390
+14-upper-rarity.fair_warning-upper-taking_charge-lower-stand-lower-promises.rank-lower-promises-upper-music-lower-stand-upper-stand-lower-stand 9 43 1 1 3 2 775481814
+15-lower-leaving_alone-lower-stand-lower-fair_warning.rank-lower-stand-lower-stand-upper-stand-upper-stand-upper-stand-upper-taking_charge-lower-stand-upper-stand-upper-self_interest.appetite 12 48 3 2 5 5 1465252325
+15-upper-appetite-lower-number.rank-off 2 7 0 1 0 0 2018743376
+16-lower-self_interest-lower-number.self_interest-upper-number.rank-lower-stand-upper-music-lower-stand-upper-leaving_alone.fair_warning-lower-ownership.taking_charge-lower-number-lower-stand-upper-leaving_alone.music-lower-stand 12 20 3 3 1 6 3908285071
+16-lower-taking_charge-lower-stand-upper-leaving_alone.rarity-upper-stand-upper-stand-upper-stand-lower-leaving_alone.self_interest-upper-number.rarity-upper 8 17 4 3 0 3 3925610420
+17-lower-fair_warning.music-lower-number.leaving_alone-lower-stand-upper-stand-upper-number.taking_charge-upper-stand-lower-stand-upper-stand-lower-music-upper-stand-upper-number.promises.taking_charge-lower-stand 12 47 3 1 4 4 3451354602
+17-upper-taking_charge.self_interest.appetite-lower-stand-lower-stand-lower-stand-upper-number.taking_charge 5 10 0 0 3 3 3600579138
+18-lower-leaving_alone.fair_warning-lower-fair_warning.rank-upper-appetite-upper-stand-upper-rarity-upper-stand-upper-stand-upper-stand-lower-stand-upper-promises.fair_warning-upper-leaving_alone.rarity.music-upper-ownership.rarity 12 27 0 3 5 3 3489502689
+18-upper-number-upper-stand-off 2 11 0 0 1 1 2791115562
+19-lower-number.self_interest-lower-stand-lower-stand-upper-ownership.promises-upper-promises-upper-promises.taking_charge-upper-stand-upper-stand-upper-leaving_alone.rank-lower-number.taking_charge-upper-stand-upper-stand 12 30 6 2 0 1 2453395761
+19-lower-fair_warning.self_interest-lower-appetite-lower-taking_charge-lower-self_interest.appetite-lower-leaving_alone-lower-stand-lower-stand-lower-stand-upper-leaving_alone.fair_warning-lower 9 43 3 1 0 0 15214581
+20-lower-ownership.leaving_alone-upper-rarity-lower-leaving_alone.fair_warning.music-lower-music-upper-taking_charge-lower-fair_warning.music-upper-self_interest.appetite-upper-leaving_alone.rarity.fair_warning-upper-promises-upper-leaving_alone-upper-fair_warning.rank-lower-stand 12 61 1 7 0 4 632658814
+20-lower-leaving_alone-lower-leaving_alone.music 2 2 0 0 0 0 1921474707
+21-upper-taking_charge-lower-stand-lower-stand-lower-stand-upper-number.rarity-lower-promises-upper-rarity.music-lower-stand-lower-stand-lower-stand-lower-stand-upper-self_interest.appetite 12 40 5 4 2 6 1725467550
+21-upper-fair_warning.appetite-upper-ownership.taking_charge.appetite-upper-stand-off 3 21 1 0 0 0 4050573167
+22-lower-number-upper-stand-upper-rarity.rank-lower-stand-upper-stand-upper-stand-upper-stand-lower-music-upper-stand-upper-fair_warning.self_interest.appetite-lower-stand-lower-fair_warning 12 31 0 3 7 4 2190441665
+22-upper-rank-upper-stand-lower-appetite-upper-rank-upper-taking_charge-lower 5 12 1 2 0 1 728334851
+23-upper-taking_charge-upper-appetite-upper-stand-lower-taking_charge-lower-promises-upper-appetite-upper-taking_charge.appetite-lower-stand-upper-stand-lower-leaving_alone.self_interest.music-upper-stand-lower-stand 12 62 3 5 2 3 2126633648
+23-lower-number.fair_warning-upper-fair_warning.self_interest 2 7 0 1 0 1 2012910219
+24-upper-ownership.music-lower-rank-lower-leaving_alone-upper-rarity-lower-stand-upper-stand-upper-stand-lower-fair_warning.appetite-lower-stand-lower-stand-lower-stand-lower-number.rank 12 36 5 3 1 4 3748963034
+1000-lower-self_interest-lower-stand-upper-rank.music-lower-stand-lower-number.ownership-lower-stand-upper-stand-upper-ownership.promises.music-off 8 18 3 2 1 4 3715462726
+65535-upper-taking_charge-lower-stand-lower-rank-upper-ownership.appetite-lower-promises.fair_warning.self_interest-upper-stand-lower-stand-lower-stand-lower-number.music-lower-stand-lower-leaving_alone.rank-upper-stand 12 43 4 2 2 5 393332459
+0 0 0 0 0 0 0 725709367
+007-upper 0 0 0 0 0 0 3037574507
++3-lower 0 0 0 0 0 0 2233851756
+10-lower-taking_charge-lower-stand-lower-stand-lower-stand-lower-stand-lower-stand-lower-stand-lower-stand-lower-stand-lower-stand 10 41 8 0 1 1 2776977075
+10-lower-taking_charge-lower-stand-lower-stand-lower-stand-lower-stand-lower-stand-lower-stand-lower-stand-lower-stand-lower-stand-off 10 41 8 0 1 1 927558108
+10-lower-taking_charge-lower-stand-lower-stand-lower-stand-lower-stand-lower-stand-lower-stand-lower-stand-lower-stand-lower-stand-lower-stand 11 47 9 0 1 1 425036074
+11-lower-leaving_alone.fair_warning.appetite-lower-stand-lower-stand-lower-stand-lower-stand-lower-stand-lower-stand 7 52 6 0 0 0 1801959722
+11-lower-leaving_alone.fair_warning.appetite-lower-stand-lower-stand-lower-stand-lower-stand-lower-stand-lower-stand-off 7 52 6 0 0 0 1433024932
+11-lower-leaving_alone.fair_warning.appetite-lower-stand-lower-stand-lower-stand-lower-stand-lower-stand-lower-stand-lower-stand 8 54 7 0 0 0 2338093414
+11-lower-leaving_alone.fair_warning.appetite-lower-stand-lower-stand-lower-stand-lower-stand-lower-stand-lower-stand-upper-promises-lower-stand-lower-stand-lower-stand 11 59 6 1 3 8 4104498761
+15-upper-number.appetite 1 1 0 0 0 0 3527000234
+17-lower-leaving_alone.music-lower-stand-lower-stand-lower-stand-lower-promises.rank.appetite-upper-stand-lower-stand 7 48 4 0 1 1 3179463124
