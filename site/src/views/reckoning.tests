@@ -5,6 +5,15 @@ import ../playing {
 
 with test_tabs
 
+const giving_up =
+  "“I could find nothing new to embarrass you with, so I gave up, and dawn has come "
+    + "early. You've outlasted me.”"
+
+// The ghost has a last follow-up on the table in the first of these. In the second he's just given
+// up on shift 2, and shift 3's runaway is on the table.
+const ten_cases = "10-lower-taking_charge" + "-lower-stand".repeat(9)
+const seven_cases = "11-lower-leaving_alone.fair_warning.appetite" + "-lower-stand".repeat(6)
+
 fn clock_off(tab: BrowserTab) {
   tab.click("Clock off")
   tab.click("End the night")
@@ -54,7 +63,6 @@ test "someone who never touches the lever gets through twelve cases, and then st
 }
 
 test "when the ghost gives up in the last shift, dawn comes early, and that's a finished night" {
-  ten_cases = "10-lower-taking_charge" + "-lower-stand".repeat(9)
   tab = open_saved(ten_cases)
   expect tab.texts(css(".progress")) == ["Shift 3 of 3 · Case 11"]
   flatten(tab, "lower")
@@ -71,4 +79,41 @@ test "when the ghost gives up in the last shift, dawn comes early, and that's a 
   tab.click("Work another night")
   tab.click("Start the night")
   expect tab.stored(:local, "switchman.logbook") == `"11"`
+}
+
+test "the ghost says that he gave up, beside his last word, and says it to a friend too" {
+  tab = open_saved(ten_cases)
+  flatten(tab, "lower")
+  tab.click("Accept the result")
+  tab.click("Copy a link for a friend")
+  query = (tab.copied() else "").cut('?').1 else panic("the link has no query")
+
+  for reader in [tab, open_tab("/?{query}", browser: "friend")] {
+    expect reader.texts(css(".verdict h2")) == ["The Wayward Meddler"]
+    expect reader.texts(css(".remark")) == [
+      giving_up,
+      "“Your finished code condemns 1 of your own 11 choices. I shall treasure that.”",
+    ]
+  }
+}
+
+// How many cases and things the last screen shows, and whether it says that the ghost gave up.
+fn summing_up(tab: BrowserTab) -> (Int, Text, Bool) {
+  (tab.count(css("summary")), tab.texts(css(".tally dd"))[0], tab.is_visible(giving_up))
+}
+
+test "he says so when he finds no follow-up at all in the last shift" {
+  expect summing_up(open_saved("{seven_cases}-lower-stand")) == (8, "54", true)
+}
+
+test "he doesn't say so when the player clocks off, even in the last shift" {
+  (saved, cases, things) = each((ten_cases, 10, "41"), (seven_cases, 7, "52"))
+  tab = open_saved(saved)
+  clock_off(tab)
+  expect summing_up(tab) == (cases, things, false)
+}
+
+test "he doesn't say so when the last shift was a full one, though he gave up on an earlier one" {
+  tab = open_saved("{seven_cases}-upper-promises" + "-lower-stand".repeat(3))
+  expect summing_up(tab) == (11, "59", false)
 }
