@@ -12,7 +12,7 @@ pub fn play(move: Move) {
 }
 
 pub fn start_next_night() {
-  if @night.stage is :over { save(Logbook(@night.number +% 1)) }
+  if @night.stage is :over(_) { save(Logbook(@night.number +% 1)) }
 }
 
 // If another tab has just moved, then this move was meant for a case that's gone, and is dropped.

@@ -11,6 +11,9 @@ pub type Logbook { pub readonly night: Night, moves: List<Move> }
   // The code has every reason that's among the moves, and no other.
   claim every reason: Reason { @night.code.has(reason) == @moves.has(:give(reason)) }
 
+  // A night that the player ended is never put down to the ghost, nor the other way round.
+  claim (@night.stage == :over(:clocked_off)) == @moves.has(:clock_off)
+
 pub fn Logbook.new(number: u16) -> Logbook { Logbook { night: Night(number), moves: [] } }
 
 spec fn is_open(night: Night, move: Move) -> Bool {

@@ -27,7 +27,7 @@ test "a night that was saved by the first version still has the same wreckage" {
   saved = "0-upper-number-lower-promises-upper-number-upper-stand-upper-stand-lower-promises"
     + "-lower-stand-upper-number-upper-taking_charge-lower-stand-upper-promises-lower-stand"
   night = Logbook.read(saved)?.night else panic("it can't be read")
-  expect night.stage == :over
+  expect night.stage == :over(:worked_through)
   expect night.rounds.map(round => round.case.source else -1)
     == [-1, 0, 1, 1, -1, 4, 4, 6, -1, 8, 9, 9]
   expect night.rounds.map(round => round.case.dilemma.load(round.flattened).thing) == [

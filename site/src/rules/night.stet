@@ -26,12 +26,15 @@ pub spec fn Round.wrote(self) -> Citation? {
   }
 }
 
-pub type Stage = choosing(Case) | explaining(Case, Track) | over
+// Why a night is over. Only the last shift counts, whatever the ghost did in earlier ones.
+pub type Ending = worked_through | ghost_gave_up | clocked_off
+
+pub type Stage = choosing(Case) | explaining(Case, Track) | over(Ending)
 
 pub fn Stage.case(self) -> Case? {
   match self {
     :choosing(case) | :explaining(case, _) => case
-    :over => none
+    :over(_) => none
   }
 }
 
@@ -65,6 +68,9 @@ pub type Night {
   claim if @stage.case() is some(case) { is_due(case, @code, @rounds) }
   claim keeps_hours(@rounds)
   claim @rounds.size <= shifts * cases_per_shift
+
+  // A finished night gives the real reason why it ended.
+  claim if @stage is :over(ending) { ending == true_ending(@code, @rounds) }
 
   // Every line of the code was written in some round.
   claim every at: Citation {
@@ -113,6 +119,12 @@ spec fn is_dawn(code: Code, rounds: [Round]) -> Bool {
   shifts_begun(rounds) == shifts and is_shift_over(code, rounds)
 }
 
+// If it's dawn in the middle of a shift, then no trap at all was within reach.
+spec fn true_ending(code: Code, rounds: [Round]) -> Ending {
+  if not is_dawn(code, rounds) { return :clocked_off }
+  if is_mid_shift(rounds) { :ghost_gave_up } else { :worked_through }
+}
+
 // It's time for a case of this kind.
 spec fn is_due(case: Case, code: Code, rounds: [Round]) -> Bool {
   if case.source is none {
@@ -139,19 +151,24 @@ fn next_stage(number: u16, code: Code, rounds: [Round]) -> Stage {
     is_fair(case, code, rounds) and is_due(case, code, rounds)
   }
 
-  claim if result is :over { is_dawn(code, rounds) }
+  claim if result is :over(ending) {
+    is_dawn(code, rounds) and ending == true_ending(code, rounds)
+  }
 
   seen = dilemmas(rounds)
-  if rounds.find_last_where(round => round.case.source is none) is some(shift_start)
-      and rounds.size - shift_start < cases_per_shift
+  is_follow_up_due = rounds.find_last_where(round => round.case.source is none) is some(shift_start)
+    and rounds.size - shift_start < cases_per_shift
+  if is_follow_up_due
       and spite.favorite(code, seen, ghost.nearest_traps(code, seen)) is some(trap) {
     return :choosing(Case { dilemma: trap.dilemma, source: trap.source })
   }
 
-  if rounds.count(round => round.case.source is none) >= shifts { return :over }
+  if rounds.count(round => round.case.source is none) >= shifts {
+    return :over(if is_follow_up_due { :ghost_gave_up } else { :worked_through })
+  }
 
   // The claim about dawn proves that the runaways never run out, which it wouldn't with a panic.
-  runaway = next_runaway(Int(number) * shifts, seen) else return :over
+  runaway = next_runaway(Int(number) * shifts, seen) else return :over(:worked_through)
   :choosing(Case { dilemma: runaway, source: none })
 }
 
@@ -242,10 +259,10 @@ pub fn Night.give(edit self, reason: Reason) -> Bool {
 pub fn Night.clock_off(edit self) -> Bool {
   claim result == (old @stage is :choosing(_) and not @rounds.is_empty())
   claim identical(self, Night { ..old self, stage: @stage })
-  claim @stage == if result { Stage.over } else { old @stage }
+  claim @stage == if result { Stage.over(:clocked_off) } else { old @stage }
 
   if @stage is not :choosing(_) or @rounds.is_empty() { return false }
-  @stage = :over
+  @stage = :over(:clocked_off)
   true
 }
 
@@ -264,7 +281,7 @@ spec fn records_case(before: Night, after: Night) -> Bool {
 
 // The next case is waiting for its choice, unless the last shift is over.
 spec fn moves_on(night: Night) -> Bool {
-  night.stage is :choosing(_) or (night.stage is :over and is_dawn(night.code, night.rounds))
+  night.stage is :choosing(_) or (night.stage is :over(_) and is_dawn(night.code, night.rounds))
 }
 
 fn Night.record(edit self, round: Round, take code: Code) {

@@ -58,10 +58,10 @@ test "any player gets through three shifts, and never sees a case again" (
   set_time_limit(120s)
   var night = Night(number)
   for turn in turns {
-    if night.stage is not :over { take_turn(edit night, turn) }
+    if night.stage is not :over(_) { take_turn(edit night, turn) }
   }
 
-  expect night.stage is :over
+  expect night.stage is :over(:worked_through | :ghost_gave_up)
   expect night.rounds.count(round => round.case.source is none) == 3
   seen = dilemmas(night.rounds)
   expect seen.all(a => seen.count(b => a == b or a == b.mirrored()) == 1)
@@ -82,7 +82,7 @@ test "someone who always obeys their code gets three follow-ups in each shift" {
 fn shift_lengths(number: u16, ideas: [Idea]) -> List<Int> {
   var night = Night(number)
   expect night.flatten(:lower) and night.give(Reason.of(ideas))
-  while night.stage is not :over { expect night.flatten(:lower) and night.stand() }
+  while night.stage is not :over(_) { expect night.flatten(:lower) and night.stand() }
 
   var lengths = List<Int>()
   for round in night.rounds {

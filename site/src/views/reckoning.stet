@@ -16,7 +16,9 @@ pub view Reckoning(night: Night, children: view()) {
       <div>
         <p class="muted">"Dawn. From now on, the miners will speak of"</p>
         <h2 tabindex="-1" autofocus>"The {@nickname}"</h2>
-        <p class="remark">"“{record.last_word(@tally)}”"</p>
+        for remark in record.parting_words(night) {
+          <p class="remark">"“{remark}”"</p>
+        }
         <dl class="tally">
           <div><dt>"Things flattened"</dt><dd>"{@tally.things}"</dd></div>
           <div><dt>"Results accepted"</dt><dd>"{@tally.accepted}"</dd></div>

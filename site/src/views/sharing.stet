@@ -34,7 +34,7 @@ pub view ShareButton() {
 pub view SharedNight(text: Str) {
   live night = Logbook.read(text)?.night
 
-  if @night is some(night) and night.stage is :over {
+  if @night is some(night) and night.stage is :over(_) {
     <p class="notice">"This is a friend's night at the switch, just as they saw it."</p>
     <Reckoning night={night}><OwnGame/></Reckoning>
   } else {

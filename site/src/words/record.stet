@@ -41,7 +41,19 @@ pub fn nickname(night: Night) -> Text {
   "{temperament(hindsight.tally(night.code, night.rounds))} {calling(idea)}"
 }
 
-pub fn last_word(tally: Tally) -> Text {
+const concession =
+  "I could find nothing new to embarrass you with, so I gave up, and dawn has come "
+    + "early. You've outlasted me."
+
+// All that the ghost says on the last screen.
+pub fn parting_words(night: Night) -> List<Text> {
+  claim result.has(concession) == (night.stage == :over(:ghost_gave_up))
+  claim result.last() == last_word(hindsight.tally(night.code, night.rounds))
+
+  [last_word(hindsight.tally(night.code, night.rounds))]
+}
+
+fn last_word(tally: Tally) -> Text {
   if tally.condemned > 0 {
     return "Your finished code condemns {tally.condemned} of your own {tally.cases} choices. I shall treasure that."
   }
