@@ -16,6 +16,7 @@
 .verdict p { margin: 0 }
 .verdict h2 { margin: 4px 0 10px; outline: none; color: var(--lamp); font: 700 clamp(2rem, 4.4vw, 3.2rem)/1.08 var(--font-heading) }
 .verdict .remark { color: var(--ghost); font: italic 1.25rem/1.35 var(--font-heading) }
+.verdict .remark + .remark { margin-top: 8px }
 .verdict .actions { justify-content: flex-start }
 
 .heap { width: 100%; max-height: 420px }

@@ -50,7 +50,8 @@ pub fn parting_words(night: Night) -> List<Text> {
   claim result.has(concession) == (night.stage == :over(:ghost_gave_up))
   claim result.last() == last_word(hindsight.tally(night.code, night.rounds))
 
-  [last_word(hindsight.tally(night.code, night.rounds))]
+  closing = last_word(hindsight.tally(night.code, night.rounds))
+  if night.stage is :over(:ghost_gave_up) { [concession, closing] } else { [closing] }
 }
 
 fn last_word(tally: Tally) -> Text {
