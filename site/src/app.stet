@@ -28,6 +28,12 @@ view Page() {
         <SoundButton/>
       }
     </header>
+    if @shared is none and game.is_save_unreadable {
+      <p class="notice" role="alert">
+        "Your saved night couldn't be read, so here's the first night again. "
+        "Playing will replace that save."
+      </p>
+    }
     if @shared is some(text) {
       <SharedNight text={text}/>
     } else if game.night.stage.case() is some(case) {

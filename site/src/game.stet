@@ -1,10 +1,24 @@
 // The night that's being played. It's saved at every move, and is the same in every tab.
+import json
 import storage
 import ./rules/logbook { Logbook, Move }
 
-live saved = storage.slot("switchman.logbook", "0")
-pub live logbook = Logbook.read(@saved.value) else Logbook(0)
+const key = "switchman.logbook"
+
+// A save is a logbook's text, wrapped as a JSON string. The slot leaves the wrapping on, since it
+// would keep a copy of anything that it couldn't unwrap.
+live saved = storage.slot(key, `"0"`, from_text: text => some(Text(text)), to_text: text => text)
+
+// When a move can't be saved, the slot shows it all the same, and stops following what's stored.
+var is_unreadable_save_left = false
+live other_tabs = storage.watch(key, on.outside_change: check_what_is_left())
+
+live replayed = replay(@saved.value)
+pub live is_save_unreadable = @replayed is none or @is_unreadable_save_left
+pub live logbook = @replayed else Logbook(0)
 pub live night = @logbook.night
+
+fn replay(stored: Str) -> Logbook? { Logbook.read(try json.try_decode<Text>(stored)) }
 
 pub fn play(move: Move) {
   var next = copy @logbook
@@ -17,6 +31,12 @@ pub fn start_next_night() {
 
 // If another tab has just moved, then this move was meant for a case that's gone, and is dropped.
 fn save(logbook: Logbook) {
-  (shown, next) = (copy @saved.value, logbook.text())
+  (shown, next) = (copy @saved.value, json.encode(logbook.text()))
   @saved.change(it => if it == shown { it = copy next })
+  check_what_is_left()
+}
+
+fn check_what_is_left() {
+  @is_unreadable_save_left =
+    @saved.has_failed and Storage.get(:local, key) is some(stored) and replay(stored) is none
 }
