@@ -1,12 +1,13 @@
 import test_tabs { BoundingBox, BrowserTab, css }
-import ../playing { open_saved }
+import ../playing { open_game, open_saved, resume }
+import ../words/speeches { Mood }
 
 with test_tabs
 
 const styles: [u8] = embed "../../styles/scene.css"
 
-// A test's browser holds the ghost at the start of his bobbing, so the other end has to be worked
-// out from the style sheet. This is how far across and down he goes, in his own units.
+// A test's clock doesn't drive the ghost's bobbing, so he's measured at rest, and the other end is
+// read from the style sheet. This is how far across and down he goes, in his own units.
 fn bob() -> (F64, F64)? {
   sheet = styles.utf8_lossy()
   rest = try sheet.cut_text(`@keyframes hover { to { translate: `).1
@@ -34,6 +35,7 @@ fn haunt(tab: BrowserTab) -> BoundingBox {
 }
 
 fn expect_whole_ghost(tab: BrowserTab) {
+  tab.set_reduced_motion(true)
   for width in [1280, 390] {
     tab.resize(width, 800)
     (ghost, picture) = (haunt(tab), tab.bounding_box(css("svg:has(.apparition)")))
@@ -50,4 +52,28 @@ test "all of the ghost shows above the heap as he bobs, whether he sulks or gloa
   tab = open_saved(saved)
   expect tab.attribute(css(".heap .apparition"), "data-mood") == mood
   expect_whole_ghost(tab)
+}
+
+test "all of him shows in every mood at the junction" {
+  mood = each(Mood.all)
+  tab = open_saved(match mood {
+    :watchful => "0"
+    :sly => "0-upper-number"
+    :sulky => "0-upper-number-upper"
+    :triumphant => "0-upper-number-lower"
+  })
+
+  expect tab.attribute(css(".scene .apparition"), "data-mood") == mood.name
+  expect_whole_ghost(tab)
+}
+
+test "all of him shows above a heap of any height" {
+  set_time_limit(120s)
+  tab = open_game()
+  for cases in 1..=12 {
+    ending: Str = if cases < 12 { "-off" } else { "" }
+    resume(tab, "0-upper-number{"-upper-stand".repeat(cases - 1)}{ending}")
+    expect tab.count(css(".layer")) == cases
+    expect_whole_ghost(tab)
+  }
 }
