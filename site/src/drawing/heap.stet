@@ -6,7 +6,9 @@ import ../rules/night { Round }
 import ../words/speeches { Mood }
 
 const layer_height = 20
-const headroom = 150
+
+// The ghost floats just above the top layer, and this leaves room for his cap at the top of his bob.
+const headroom = 166
 
 pub view Heap(rounds: [Round], mood: Mood) {
   ground = headroom + layer_height * rounds.size
