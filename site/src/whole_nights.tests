@@ -271,9 +271,12 @@ fn check_footnotes(tab: BrowserTab, notes: Notes) {
   }
 }
 
-// A wreck opens to show its case just as it was presented.
+// A wreck has a picture of what was flattened, and opens to show its case just as it was presented.
 fn check_report(tab: BrowserTab, number: Int, wreck: Wreck) {
   row = ".wreckage > ol > li:nth-child({number})"
+  expect tab.attribute(css("{row} summary [data-thing]"), "data-thing")
+    == wreck.cards[wreck.flattened].thing
+
   tab.click(css("{row} summary"))
   expect tab.texts(css("{row} .facts li")) == wreck.facts
 

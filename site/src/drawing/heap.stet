@@ -7,7 +7,8 @@ import ../words/speeches { Mood }
 
 const layer_height = 20
 
-// The ghost floats just above the top layer, and this leaves room for his cap at the top of his bob.
+// The ghost floats just above the top layer, and this leaves room for his cap at the top of his
+// bob.
 const headroom = 166
 
 pub view Heap(rounds: [Round], mood: Mood) {
@@ -40,11 +41,7 @@ view Layer(load: Load) {
   spread = (175.0 + 26.0 * F64(count)) / F64(100 * count)
 
   for place in 0..count {
-    <g
-      class="thing"
-      data-thing={load.thing.name}
-      transform="scale({spread} 0.27) translate({100 * place - 50 * (count - 1)} 0)"
-    >
+    <g class="thing" transform="scale({spread} 0.27) translate({100 * place - 50 * (count - 1)} 0)">
       <Figure thing={load.thing}/>
     </g>
   }

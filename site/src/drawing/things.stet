@@ -18,11 +18,7 @@ pub view Pile(load: Load) {
   <g class="pile" transform="scale({stack.scale})">
     for row, width in stack.rows key row {
       for place in 0..width {
-        <g
-          class="thing"
-          data-thing={load.thing.name}
-          transform="translate({100 * place - 50 * (width - 1)} {-84 * row})"
-        >
+        <g class="thing" transform="translate({100 * place - 50 * (width - 1)} {-84 * row})">
           <Figure thing={load.thing}/>
         </g>
       }
@@ -31,7 +27,13 @@ pub view Pile(load: Load) {
 }
 
 pub view Figure(thing: Thing) {
-  <g stroke="#1c120c" stroke-width="3" stroke-linejoin="round" stroke-linecap="round">
+  <g
+    data-thing={thing.name}
+    stroke="#1c120c"
+    stroke-width="3"
+    stroke-linejoin="round"
+    stroke-linecap="round"
+  >
     match thing {
       :lunch => <Lunch/>
       :cake => <Cake/>

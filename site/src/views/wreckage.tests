@@ -1,5 +1,5 @@
 import test_tabs { css }
-import ../playing { open_after_five_cases, open_at_promised_lunch, open_game }
+import ../playing { open_after_five_cases, open_at_promised_lunch, open_game, open_saved }
 
 with test_tabs
 
@@ -38,4 +38,10 @@ test "a follow-up keeps its marks in the wreckage" {
   tab.click(css("li:nth-child(2) summary"))
   expect tab.has_text(css("li:nth-child(2) .report"), "Made from case 1. The lever was thrown.")
   expect tab.texts(css("li:nth-child(2) .report ins")) == ["You promised to protect it"]
+}
+
+test "the picture beside each wreck shows what was flattened, on either track" {
+  tab = open_saved("0-upper-number-lower-stand-off")
+  expect tab.attribute(css("li:nth-child(1) summary [data-thing]"), "data-thing") == "lunch"
+  expect tab.attribute(css("li:nth-child(2) summary [data-thing]"), "data-thing") == "accordion"
 }
