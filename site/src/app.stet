@@ -3,6 +3,7 @@ import router
 import site
 import widgets/dialog
 import widgets/toasts
+import ./copier { BrowserCopier, Copier }
 import ./game
 import ./sound
 import ./views/asking
@@ -12,6 +13,8 @@ import ./views/reckoning { Reckoning }
 import ./views/sharing { ShareButton, SharedNight }
 
 const config = site.Config { base: "./" }
+
+with Copier = BrowserCopier {}
 
 // There's no undo, so a night is only cut short or cleared away after a yes about that night.
 claim before game.play(move) { move != :clock_off or asking.confirm returned true }

@@ -4,6 +4,7 @@ import icons { Icon }
 import router
 import widgets/toasts
 import ./reckoning { Reckoning }
+import ../copier { Copier }
 import ../game
 import ../rules/logbook { Logbook }
 
@@ -15,7 +16,7 @@ pub view ShareButton() {
     skip if running
 
     link = "{window.origin}{router.url.cut('#').0.cut('?').0}?night={game.logbook.text()}"
-    if await Clipboard.write(link) {
+    if await Copier.write(link) is :copied {
       toasts.show("Link copied. Let them argue.", kind: :success)
     } else {
       @uncopied = link

@@ -1,5 +1,5 @@
-import test_tabs { css, open_tab }
-import ../playing { open_after_five_cases, open_at_promised_lunch }
+import test_tabs { css, open_tab, wait }
+import ../playing { open_after_five_cases, open_at_promised_lunch, open_saved }
 
 with test_tabs
 
@@ -33,4 +33,32 @@ test "a link that's damaged or cut short says so" {
   for text in ["0-upper-numb", "0-upper-number", "nonsense"] {
     expect open_tab("/?night={text}").is_visible("This link has been run over")
   }
+}
+
+type RefusingCopier {}
+
+RefusingCopier is Copier {
+  fn write(self, _text: Str) -> Copier.write { :refused }
+}
+
+test "a link that the browser won't copy is shown, and never outlasts its night"
+    with Copier = RefusingCopier {} {
+  field = css(".uncopied input")
+  tab = open_saved("0-upper-number-off")
+  expect tab.count(field) == 0
+  tab.click("Copy a link for a friend")
+  expect tab.value(field) == "https://page.test/?night=0-upper-number-off"
+
+  // The second of these has the same number as the night that it replaces.
+  (saved, nickname) = each(
+    ("1-upper-rank-off", "The Unbending Toady"),
+    ("0-lower-appetite-off", "The Unbending Gourmand"),
+  )
+  tab.store(:local, "switchman.logbook", "\"{saved}\"")
+  wait(1s)
+  expect tab.texts(css(".verdict h2")) == [nickname]
+  expect tab.count(field) == 0 or tab.value(field) == "https://page.test/?night={saved}"
+
+  tab.click("Copy a link for a friend")
+  expect tab.value(field) == "https://page.test/?night={saved}"
 }
