@@ -1,6 +1,8 @@
 // Copying text. It has its own port because a test's clipboard can't be made to refuse.
 
-pub port Copier { write(text: Str) within forever -> copied | refused }
+pub port Copier {
+  write(text: Str) within forever -> copied | refused
+}
 
 pub data BrowserCopier {}
 

@@ -7,8 +7,7 @@ import ../words/speeches { Mood }
 
 const layer_height = 20
 
-// The ghost floats just above the top layer, and this leaves room for his cap at the top of his
-// bob.
+// The space above the top layer has to hold the ghost, even at the top of his bob.
 const headroom = 166
 
 pub view Heap(rounds: [Round], mood: Mood) {

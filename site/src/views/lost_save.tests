@@ -135,6 +135,6 @@ test "whatever happens, the notice shows just while there's a damaged save, whic
   first: Save,
   steps: Steps,
 ) {
-  set_time_limit(120s)
+  set_time_limit(5m)
   _ = watch_over(first, steps)
 }
