@@ -3,13 +3,14 @@ import ./codex { Codex }
 import ./wreckage { Wreckage }
 import ../drawing/heap { Heap }
 import ../rules/hindsight
+import ../rules/nickname { Nickname }
 import ../rules/night { Night }
 import ../words/record
 
 // The children are the buttons for what to do next.
 pub view Reckoning(night: Night, children: view()) {
   live tally = hindsight.tally(night.code, night.rounds)
-  live nickname = record.nickname(night)
+  live nickname = record.name(Nickname.of(night))
 
   <main class="reckoning">
     <section class="verdict">

@@ -2,6 +2,7 @@
 import ./law
 import ./loads
 import ../rules/hindsight { Tally }
+import ../rules/nickname { Nickname, Temperament }
 import ../rules/night { Night, Outcome, Round }
 import ../rules/reason { Idea }
 
@@ -29,17 +30,15 @@ table calling(idea: Idea) -> Str {
   :music         => "Bandmaster"
 }
 
-fn temperament(tally: Tally) -> Str {
-  if tally.lapses > tally.exceptions { return "Wayward" }
-  if tally.exceptions == 0 { return "Unbending" }
-  if tally.exceptions < 4 { "Reasonable" } else { "Much-Amended" }
+table adjective(temperament: Temperament) -> Str {
+  :wayward      => "Wayward"
+  :unbending    => "Unbending"
+  :reasonable   => "Reasonable"
+  :much_amended => "Much-Amended"
 }
 
-// What the other miners call the player from now on, such as "Unbending Accountant".
-pub fn nickname(night: Night) -> Text {
-  idea = hindsight.guiding_idea(night.code, night.rounds)
-  "{temperament(hindsight.tally(night.code, night.rounds))} {calling(idea)}"
-}
+// Such as "Unbending Accountant".
+pub fn name(earned: Nickname) -> Text { "{adjective(earned.temperament)} {calling(earned.idea)}" }
 
 const concession =
   "I could find nothing new to embarrass you with, so I gave up, and dawn has come "
