@@ -24,6 +24,9 @@ pub fn Code.new() -> Code {
   Code { articles: [] }
 }
 
+// A code that was written elsewhere.
+pub fn Code.of(take articles: List<Article>) -> Code { Code { articles } }
+
 pub fn Code.reason_at(self, at: Citation) -> Reason? {
   article = try @articles.get(at.article)
   article.reasons.get(at.clause)

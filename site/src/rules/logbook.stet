@@ -1,9 +1,15 @@
 // A night is saved and shared as the player's moves, and is rebuilt by playing them again. So no
-// saved text or link can make up a case, a verdict or a code that the rules wouldn't have.
+// saved text or link can make up a case, a verdict or a code that the rules wouldn't have. A
+// rival's code can't be played again, so it's written out, and a checksum shows if that's been
+// damaged.
+import crc
+import ./code { Article, Code }
 import ./dilemma { Track }
 import ./judgment { flaw_in }
+import ./nickname { Nickname, Temperament }
 import ./night { Night }
 import ./reason { Idea, Reason }
+import ./rival { Rival }
 
 pub type Move = flatten(Track) | give(Reason) | stand | clock_off
 
@@ -15,6 +21,22 @@ pub type Logbook { pub readonly night: Night, moves: List<Move> }
   claim (@night.stage == :over(:clocked_off)) == @moves.has(:clock_off)
 
 pub fn Logbook.new(number: u16) -> Logbook { Logbook { night: Night(number), moves: [] } }
+
+// Returns false, and changes nothing, if there's a rival already. `number` is the rival's night's,
+// which a night that hasn't been begun takes as its own.
+pub fn Logbook.take_rival(edit self, taken: Rival, number: u16) -> Bool {
+  claim result == (old @night.rival is none)
+  claim if result { @night.rival == taken } else { identical(self, old self) }
+  claim @moves == old @moves
+  claim if result and @moves.is_empty() {
+    @night.number == number
+  } else {
+    @night.differs_only_in_rival(old @night)
+  }
+
+  if @night.rival is none and @moves.is_empty() { @night = Night(number) }
+  @night.take_rival(taken)
+}
 
 spec fn is_open(night: Night, move: Move) -> Bool {
   match (night.stage, move) {
@@ -31,6 +53,7 @@ spec fn is_open(night: Night, move: Move) -> Bool {
 pub fn Logbook.play(edit self, move: Move) -> Bool {
   claim result == is_open(old @night, move)
   claim if result { @moves == old @moves + [move] } else { identical(self, old self) }
+  claim @night.rival == old @night.rival
   claim if result and move is :flatten(track) {
     @night.stage is :explaining(_, hit) and hit == track
   }
@@ -46,20 +69,68 @@ pub fn Logbook.play(edit self, move: Move) -> Bool {
   is_allowed
 }
 
-// The night's number and then its moves, as in "0-upper-number.music-lower-stand-off".
+// The night's number and then its moves, as in "0-upper-number.music-lower-stand-off". A rival
+// goes before the moves and a checksum after them, so that no cut leaves a whole night behind.
 pub fn Logbook.text(self) -> Text {
-  (["{@night.number}"] + @moves.map(move => word_for(move))).join("-")
+  moves = @moves.map(move => "-{word_for(move)}").join("")
+  opponent = @night.rival else return "{@night.number}{moves}"
+  body = "{@night.number}-vs-{rival_words(opponent).join("-")}{moves}"
+  "{body}-{checksum(body)}"
 }
 
 pub fn Logbook.read(text: Str) -> Logbook? {
-  (number, moves) = text.cut('-')
-  var logbook = Logbook(try u16.of(try number.to_int()))
-  words = moves else return logbook
-  for word in words.split('-') {
+  words = text.split('-').list()
+  number = try u16.of(try words[0].to_int())
+  var logbook = Logbook(number), first_move = 1, end = words.size
+  if words.get(1) == "vs" {
+    (body, sum) = text.cut_last('-')
+    if sum != checksum(body) { return none }
+    end -= 1
+    (opponent, length) = try read_rival(words[2..end])
+    _ = logbook.take_rival(opponent, number)
+    first_move = 2 + length
+  }
+
+  for word in words[first_move..end] {
     if not logbook.play(try move_for(word)) { return none }
   }
 
   logbook
+}
+
+fn checksum(body: Str) -> Text { Int(crc.crc32(0, body)).hex(8) }
+
+// A nickname and then each line of a code, as in "reasonable-music-spare-music-but-rarity".
+fn rival_words(opponent: Rival) -> List<Text> {
+  var words: List<Text> = [opponent.nickname.temperament.name, opponent.nickname.idea.name]
+  for article in opponent.code.articles {
+    for clause, reason in article.reasons {
+      words.push(if clause == 0 { "spare" } else { "but" })
+      words.push(word_for(:give(reason)))
+    }
+  }
+
+  words
+}
+
+// The rival that these words begin with, and how many of them it takes up.
+fn read_rival(words: [Str]) -> (Rival, Size)? {
+  [temperament, idea, ..] = words else return none
+  earned = Nickname {
+    temperament: try Temperament.from_name(temperament),
+    idea: try Idea.from_name(idea),
+  }
+
+  var articles = List<Article>(), length = 2
+  while words[length..] is [lead, line, ..] and lead is "spare" | "but" {
+    :give(reason) = try move_for(line) else return none
+    if lead == "spare" { articles.push(Article { reasons: [] }) }
+    if articles.is_empty() { return none }
+    articles[articles.size - 1].reasons.push(reason)
+    length += 2
+  }
+
+  (try Rival.from(earned, Code.of(articles)), length)
 }
 
 fn word_for(move: Move) -> Text {

@@ -117,3 +117,66 @@ test "saves and links that were made long ago open with the same cases, code and
     expect "{saved} {summary(night)}" == line
   }
 }
+
+fn read(text: Str) -> Logbook { Logbook.read(text) else panic("{text} can't be read") }
+
+fn bandmaster() -> Rival {
+  Rival.of(read("0-upper-music-upper-stand-lower-rarity-off").night)
+}
+
+fn sealed(body: Str) -> Text { "{body}-{checksum(body)}" }
+
+test "a rival is written before the moves, with a checksum after them" {
+  var logbook = read("0-upper-number-off")
+  expect logbook.take_rival(bandmaster(), 7)
+  expect logbook.text() == sealed("0-vs-reasonable-music-spare-music-but-rarity-upper-number-off")
+  expect Logbook.read(logbook.text()) == logbook
+}
+
+test "a night takes its rival's number only if nothing has been flattened" {
+  (saved, number) = each(("3", u16(7)), ("3-upper", u16(3)))
+  var logbook = read(saved)
+  expect logbook.take_rival(bandmaster(), 7) and logbook.night.number == number
+  expect not logbook.take_rival(bandmaster(), 9) and logbook.night.number == number
+}
+
+test "a rival changes no case, whenever it's taken" {
+  alone = played(each(u16(0), 5, 13), 2)
+  var early = Logbook(alone.night.number), late = copy alone
+  expect early.take_rival(Rival.of(played(1, 1).night), alone.night.number)
+  expect late.take_rival(Rival.of(played(1, 1).night), 1)
+  for move in alone.moves { expect early.play(move) }
+  expect early.night.rounds == alone.night.rounds and early == late
+  expect Logbook.read(late.text()) == late
+}
+
+test "with a rival, a text that's cut short or has lost or changed a letter isn't read" {
+  text = sealed("0-vs-reasonable-music-spare-music-but-rarity-upper-number-off")
+  for at in 2..text.size {
+    expect Logbook.read(text[..at]) is none
+    expect Logbook.read("{text[..at]}{text[at + 1..]}") is none
+    expect Logbook.read("{text[..at]}z{text[at + 1..]}") is none
+  }
+
+  expect Logbook.read(text.replace("-but-rarity", "")) is none
+  expect Logbook.read(text.replace("-off", "")) is none
+}
+
+test "a rival that no night could have written isn't read, even with the right checksum" {
+  expect Logbook.read(sealed("0-vs-wayward-rank-spare-rank")) is not none
+  words = each(
+    "",
+    "-wayward",
+    "-wayward-rank",
+    "-lucky-rank-spare-rank",
+    "-wayward-luck-spare-rank",
+    "-wayward-rank-but-rank",
+    "-wayward-rank-spare",
+    "-wayward-rank-spare-stand",
+    "-wayward-rank-spare-music.number",
+    "-wayward-rank-spare-number.promises.rarity.music",
+    "-wayward-rank" + "-spare-rank".repeat(16),
+    "-wayward-rank-spare-rank-vs-wayward-rank-spare-rank",
+  )
+  expect Logbook.read(sealed("0-vs{words}")) is none
+}

@@ -4,11 +4,13 @@ import ./dilemma { Dilemma, Track }
 import ./ghost { FollowUp }
 import ./judgment { flaw_in, judge }
 import ./reason { Reason }
+import ./rival { Rival }
 import ./runaways { next_runaway }
 import ./spite
 
 pub const shifts = 3
 pub const cases_per_shift = 4
+pub const max_cases = shifts * cases_per_shift
 
 // A follow-up has the position of the round that it was made from, and a runaway has none.
 pub data Case { dilemma: Dilemma, source: Size? }
@@ -50,6 +52,7 @@ pub type Night {
   pub readonly code: Code,
   pub readonly rounds: List<Round>,
   pub readonly stage: Stage,
+  pub readonly rival: Rival? = none,
 }
   // No case is presented twice.
   claim every later in 0..@rounds.size {
@@ -136,7 +139,7 @@ spec fn is_due(case: Case, code: Code, rounds: [Round]) -> Bool {
 
 // The first night is number 0. Each starts with the runaways that the night before didn't reach.
 pub fn Night.new(number: u16) -> Night {
-  claim result.number == number and result.stage is :choosing(_)
+  claim result.number == number and result.stage is :choosing(_) and result.rival is none
   claim result.rounds.is_empty() and every at: Citation { result.code.reason_at(at) is none }
 
   code = Code()
@@ -173,6 +176,16 @@ fn next_stage(number: u16, code: Code, rounds: [Round]) -> Stage {
 }
 
 // Each of the methods below returns false, and changes nothing, if its move isn't allowed now.
+
+// A night has one rival, and nothing else about it changes when that's taken.
+pub fn Night.take_rival(edit self, taken: Rival) -> Bool {
+  claim result == (old @rival is none)
+  claim @differs_only_in_rival(old self) and @rival == ((old @rival) else taken)
+
+  if @rival is not none { return false }
+  @rival = taken
+  true
+}
 
 pub fn Night.flatten(edit self, track: Track) -> Bool {
   claim result == (old @stage is :choosing(_))
@@ -266,11 +279,16 @@ pub fn Night.clock_off(edit self) -> Bool {
   true
 }
 
+pub spec fn Night.differs_only_in_rival(self, other: Night) -> Bool {
+  identical(self, Night { ..other, rival: @rival })
+}
+
 // The case that was on the table joins the history, with the choice that was really made. It counts
 // as an exception or a lapse just when the code, as it stood, required the other choice.
 spec fn records_case(before: Night, after: Night) -> Bool {
   before.stage is :explaining(case, flattened)
     and after.number == before.number
+    and after.rival == before.rival
     and after.rounds.last() is some(round)
     and after.rounds == before.rounds + [round]
     and round.case == case
@@ -295,7 +313,7 @@ fn Night.record(edit self, round: Round, take code: Code) {
   }
 
   claim @rounds == old @rounds + [round] and identical(@code, old code) and @number == old @number
-  claim moves_on(self)
+  claim moves_on(self) and @rival == old @rival
 
   @rounds.push(round)
   @code = code

@@ -60,6 +60,11 @@ pub fn Reason.of(ideas: [Idea]) -> Reason {
   Reason { ideas: Idea.all.filter(idea => ideas.has(idea)) }
 }
 
+// Whether a player could have assembled this reason.
+pub fn Reason.is_well_formed(self) -> Bool {
+  1 <= @ideas.size <= max_ideas and self == Reason.of(@ideas)
+}
+
 pub fn Reason.fits(self, dilemma: Dilemma, track: Track) -> Bool {
   claim result == every idea in @ideas { idea.fits(dilemma, track) }
 
