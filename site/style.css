@@ -5,6 +5,7 @@
 @import "./styles/codex.css";
 @import "./styles/wreckage.css";
 @import "./styles/reckoning.css";
+@import "./styles/rival.css";
 
 @palette { color: #f0a93b; gray: warm }
 
@@ -21,6 +22,7 @@
   --lamp: #ffc46b;
   --ghost: #8ff5d2;
   --doom: #ff8266;
+  --rival: #a9c8ff;
   --paper: #f3e7cf;
   --ink: #2b1d14;
 }

@@ -19,6 +19,7 @@ with Copier = BrowserCopier {}
 // There's no undo, so a night is only cut short or cleared away after a yes about that night.
 claim before game.play(move) { move != :clock_off or asking.confirm returned true }
 claim before game.start_next_night() { asking.confirm returned true }
+claim before game.start_afresh(_, _) { asking.confirm returned true }
 
 view Page() {
   live shared = router.query("night")

@@ -2,6 +2,7 @@
 import json
 import storage
 import ./rules/logbook { Logbook, Move }
+import ./rules/rival { Rival }
 
 const key = "switchman.logbook"
 
@@ -27,6 +28,22 @@ pub fn play(move: Move) {
 
 pub fn start_next_night() {
   if @night.stage is :over(_) { save(Logbook(@night.number +% 1)) }
+}
+
+// `number` is that of the rival's night.
+pub fn take_rival(opponent: Rival, number: u16) {
+  var next = copy @logbook
+  if next.take_rival(opponent, number) { save(next) }
+}
+
+pub fn start_afresh(opponent: Rival, number: u16) {
+  var next = Logbook(number)
+  if next.take_rival(opponent, number) { save(next) }
+}
+
+// Takes in any move that this tab has missed, unless that would lose moves that it couldn't save.
+pub fn catch_up() {
+  if not @saved.has_failed { @saved.read_again() }
 }
 
 // If another tab has just moved, then this move was meant for a case that's gone, and is dropped.

@@ -53,3 +53,18 @@ pub fn open_after_five_cases() -> BrowserTab {
   tab.click("Accept the result")
   tab
 }
+
+// The nights of The Unbending Accountant and The Reasonable Bandmaster.
+pub const accountant = "0-upper-number-upper-stand-off"
+pub const bandmaster = "0-upper-music-upper-stand-lower-rarity-off"
+
+pub fn dispute(tab: BrowserTab, link: Str) {
+  tab.visit("/?night={link}")
+  tab.click("Dispute this code")
+}
+
+pub fn open_disputing(saved: Str, link: Str) -> BrowserTab {
+  tab = open_saved(saved)
+  dispute(tab, link)
+  tab
+}

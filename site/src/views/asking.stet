@@ -3,6 +3,8 @@ import widgets/dialog
 import widgets/toasts
 import ../game
 
+pub const too_late = "The night has moved on in another tab, so this one has left it alone."
+
 // A yes only counts for the night that was asked about, just as it stood.
 pub fn confirm(question: Str, detail: Str, accept: Str, decline: Str = "Cancel") -> Bool {
   claim if result { dialog.confirm returned true }
@@ -11,7 +13,7 @@ pub fn confirm(question: Str, detail: Str, accept: Str, decline: Str = "Cancel")
   asked_about = copy game.logbook
   is_yes = await dialog.confirm(question, detail: detail, accept: accept, decline: decline)
   if is_yes and game.logbook != asked_about {
-    toasts.show("The night has moved on in another tab, so this one has left it alone.")
+    toasts.show(too_late)
     return false
   }
 

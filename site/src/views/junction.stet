@@ -10,6 +10,7 @@ import ../game
 import ../rules/features
 import ../rules/night { Case }
 import ../sound
+import ../words/rivalry
 import ../words/speeches
 
 pub view Junction(case: Case) {
@@ -27,6 +28,12 @@ pub view Junction(case: Case) {
     speeches.after_crash(game.night, case.dilemma, @aim)
   } else {
     speeches.before_choice(game.night, case)
+  }
+
+  live opinion = if @has_crashed and game.night.rival is some(opponent) {
+    some(rivalry.opinion(opponent, case.dilemma, @aim))
+  } else {
+    none
   }
 
   // With a runaway, the ghost doesn't point at the code until it's too late.
@@ -73,7 +80,7 @@ pub view Junction(case: Case) {
         cart_x={@cart_x}
         on.aim={@points = value}
       />
-      <GhostSays speech={@speech}/>
+      <GhostSays speech={@speech} opinion={@opinion}/>
       if @has_crashed {
         <Answer dilemma={case.dilemma} flattened={@aim}/>
       } else {

@@ -3,12 +3,16 @@ import icons { Icon }
 import ./asking
 import ../game
 import ../rules/night { shifts }
+import ../words/rivalry
 
 pub view Progress() {
   live rounds = game.night.rounds
 
   if game.night.stage.case() is some(case) {
     shift = @rounds.count(round => round.case.source is none) + Int(case.source is none)
+    if game.night.rival is some(opponent) {
+      <p class="opponent">"Rival: {rivalry.name(opponent)}"</p>
+    }
     <p class="progress">"Shift {shift} of {shifts} · Case {@rounds.size + 1}"</p>
     if not @rounds.is_empty() {
       <button class="ghost" disabled={game.night.stage is not :choosing(_)} on.click={clock_off()}>

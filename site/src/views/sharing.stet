@@ -3,6 +3,7 @@ import browser
 import icons { Icon }
 import router
 import widgets/toasts
+import ./disputing { DisputeButton }
 import ./reckoning { Reckoning }
 import ../copier { Copier }
 import ../game
@@ -37,16 +38,19 @@ pub view SharedNight(text: Str) {
 
   if @night is some(night) and night.stage is :over(_) {
     <p class="notice">"This is a friend's night at the switch, just as they saw it."</p>
-    <Reckoning night={night}><OwnGame/></Reckoning>
+    <Reckoning night={night}>
+      <DisputeButton friend={night}/>
+      <OwnGame/>
+    </Reckoning>
   } else {
     <main class="lost">
       <h2>"This link has been run over"</h2>
       <p>"It doesn't describe a finished night. Ask your friend to copy it again."</p>
-      <div class="actions"><OwnGame/></div>
+      <div class="actions"><OwnGame class="primary"/></div>
     </main>
   }
 }
 
-view OwnGame() {
-  <button class="primary" on.click={router.push("?")}>"Take the lever yourself"</button>
+view OwnGame(...button) {
+  <button ... on.click={router.push("?")}>"Take the lever yourself"</button>
 }

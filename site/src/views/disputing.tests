@@ -1,0 +1,130 @@
+import test_tabs { BrowserTab, css, open_tab, wait }
+import ../playing {
+  accountant, bandmaster, dispute, flatten, give, open_disputing, open_game, open_saved,
+}
+
+with test_tabs
+
+const key = "switchman.logbook"
+const toady = "1-upper-rank-off"
+const toadys_runaway: List<Text> = ["Your three cheeses", "The foreman's teapot"]
+
+fn is_asking(tab: BrowserTab) -> Bool { tab.is_visible("Start afresh?") }
+
+test "a newcomer gets the rival's runaways, and hears its opinion only after the crash" {
+  (track, stance) = each(("lower", "objects"), ("upper", "agrees"))
+  tab = open_game()
+  dispute(tab, toady)
+  expect tab.texts(css(".load h2")) == toadys_runaway
+  expect tab.texts(css(".opponent")) == ["Rival: The Unbending Toady"]
+  expect tab.count(css(".opinion")) == 0 and not tab.screen().contains("Article")
+
+  tab.click(css(".load-{track}"))
+  tab.click(css(".actions .primary"))
+  wait(300ms)
+  expect tab.count(css(".opinion")) == 0
+  wait(3s)
+  expect tab.texts(css(".opinion")) == [
+    "Your rival: Article I of The Unbending Toady {stance}: “Spare the load that belongs to the foreman.”",
+  ]
+  expect not tab.screen().contains("Contradiction")
+}
+
+test "a night that's under way keeps its case, and a rival with nothing to say is silent" {
+  tab = open_saved("1-upper-rank")
+  before = tab.texts(css("main"))
+  dispute(tab, "0-upper-music-off")
+  expect tab.texts(css("main")) == before and tab.is_visible("Shift 1 of 3 · Case 2")
+
+  flatten(tab, each("upper", "lower"))
+  expect tab.texts(css(".opinion"))
+    == ["Your rival: The code of The Unbending Bandmaster is silent about this case."]
+}
+
+test "a first crash that hasn't been explained counts as played" {
+  tab = open_disputing("0-upper", toady)
+  expect tab.texts(css(".charge")) == ["So much for the foreman's lunch. Now tell me why."]
+  expect tab.has_text(css(".opinion"), "Toady objects")
+}
+
+test "the rival outlasts a reload and is in every tab, but isn't in the next night" {
+  other = open_saved("0-upper-number")
+  tab = open_tab("/")
+  dispute(tab, toady)
+  tab.reload()
+  for reader in [tab, other] { expect reader.is_visible("Rival: The Unbending Toady") }
+
+  for button in ["Clock off", "End the night", "Work another night", "Start the night"] {
+    tab.click(button)
+  }
+
+  expect tab.stored(:local, key) == `"1"` and other.count(css(".opponent")) == 0
+}
+
+test "taking the same rival again changes nothing, even from another night's link" {
+  tab = open_game()
+  dispute(tab, toady)
+  saved = tab.stored(:local, key)
+  dispute(tab, each(toady, "0-lower-rank-off"))
+  expect not is_asking(tab) and tab.stored(:local, key) == saved
+  expect tab.texts(css(".load h2")) == toadys_runaway
+}
+
+test "a different rival needs a yes, which starts their night's number afresh" {
+  tab = open_disputing(each(accountant, "0"), bandmaster)
+  saved = tab.stored(:local, key)
+  dispute(tab, toady)
+  expect tab.has_text(css("dialog"), "already has a different rival, The Reasonable Bandmaster.")
+  tab.click("Cancel")
+  expect tab.stored(:local, key) == saved and tab.is_visible("Dispute this code")
+
+  tab.click("Dispute this code")
+  tab.click("Start the night")
+  expect tab.texts(css(".load h2")) == toadys_runaway and tab.is_visible("Shift 1 of 3 · Case 1")
+  expect tab.count(css(".clause")) == 0 and tab.is_visible("Rival: The Unbending Toady")
+}
+
+test "so does a save that can't be read, even one that this tab hadn't heard of" {
+  tab = open_tab("/?night={bandmaster}")
+  tab.store(:local, key, `"0-upper-luck"`, is_heard: each(true, false))
+  tab.click("Dispute this code")
+  expect tab.has_text(css("dialog"), "Your saved night can't be read.")
+  tab.click("Cancel")
+  expect tab.stored(:local, key) == `"0-upper-luck"`
+
+  tab.click("Dispute this code")
+  tab.click("Start the night")
+  expect tab.is_visible("Rival: The Reasonable Bandmaster") and tab.count(css(".notice")) == 0
+}
+
+test "a tab that has missed a move gives the rival to the night as it now stands" {
+  tab = open_tab("/?night={toady}")
+  tab.store(:local, key, `"0-upper-number"`, is_heard: false)
+  tab.click("Dispute this code")
+  expect tab.is_visible("Shift 1 of 3 · Case 2") and tab.is_visible("Rival: The Unbending Toady")
+}
+
+test "a yes doesn't clear a night that another tab has saved since the question" {
+  tab = open_disputing(accountant, bandmaster)
+  dispute(tab, toady)
+  tab.store(:local, key, `"0-upper-number"`, is_heard: each(true, false))
+  wait(1s)
+  tab.click("Start the night")
+  expect tab.stored(:local, key) == `"0-upper-number"`
+  expect tab.is_visible(asking.too_late) and tab.is_visible("Dispute this code")
+}
+
+test "a night that couldn't be saved is kept, and takes the rival all the same" {
+  tab = open_tab("/?night={toady}")
+  tab.click("Take the lever yourself")
+  tab.set_storage_full(true)
+  flatten(tab, "upper")
+  give(tab, ["Number"])
+  tab.back()
+  tab.click("Dispute this code")
+  expect tab.is_visible("Shift 1 of 3 · Case 2") and tab.is_visible("Rival: The Unbending Toady")
+}
+
+test "a damaged link can't be disputed" {
+  expect not open_tab("/?night=0-upper-number").is_visible("Dispute this code")
+}

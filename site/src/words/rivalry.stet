@@ -1,0 +1,32 @@
+// What the page says of the rival's code.
+import ./law
+import ./record
+import ../rules/code { Verdict }
+import ../rules/dilemma { Dilemma, Track }
+import ../rules/judgment { judge }
+import ../rules/rival { Rival }
+
+pub fn name(opponent: Rival) -> Text { "The {record.name(opponent.nickname)}" }
+
+// What their code makes of a crash, with its deciding line.
+pub fn opinion(opponent: Rival, dilemma: Dilemma, flattened: Track) -> Text {
+  claim match opponent.code.verdict(dilemma) {
+    none => result == "The code of {name(opponent)} is silent about this case."
+    some(verdict) => result.starts_with("{law.title(verdict.citation)} of {name(opponent)} ")
+      and result.ends_with(
+        "{if verdict.spare == flattened { "objects" } else { "agrees" }}: {quoted(verdict)}"
+      )
+  }
+
+  match judge(opponent.code, dilemma, flattened) {
+    :silence => "The code of {name(opponent)} is silent about this case."
+    :agreement(verdict) =>
+      "{law.title(verdict.citation)} of {name(opponent)} agrees: {quoted(verdict)}"
+    :contradiction(verdict) =>
+      "{law.title(verdict.citation)} of {name(opponent)} objects: {quoted(verdict)}"
+  }
+}
+
+fn quoted(verdict: Verdict) -> Text {
+  "“{law.sentence(verdict.reason, verdict.citation.clause > 0)}”"
+}
