@@ -68,3 +68,17 @@ pub fn open_disputing(saved: Str, link: Str) -> BrowserTab {
   dispute(tab, link)
   tab
 }
+
+// Copies the link to the tab's finished night, and gives the part that spells the night.
+pub fn copy_link(tab: BrowserTab) -> Text {
+  tab.click("Copy a link for a friend")
+  (tab.copied() else "").cut_text("?night=").1 else panic("the link has no night")
+}
+
+// The numbers of the wrecks that have this mark.
+pub fn marked_wrecks(tab: BrowserTab, mark: Str) -> List<Int> {
+  tab.texts(css("summary:has({mark}) strong")).filter_map(text => text.cut('.').0.to_int())
+}
+
+// The ghost gave up the last shift of this night, after eleven cases.
+pub const meddler = "10-lower-taking_charge" + "-lower-stand".repeat(10)

@@ -1,11 +1,12 @@
 // The end of a night: a nickname, the finished code and the wreckage that shaped it.
-import ./codex { Codex }
+import ./codex { Codex, RivalCodex }
 import ./wreckage { Wreckage }
 import ../drawing/heap { Heap }
 import ../rules/hindsight
 import ../rules/nickname { Nickname }
 import ../rules/night { Night }
 import ../words/record
+import ../words/rivalry
 
 // The children are the buttons for what to do next.
 pub view Reckoning(night: Night, children: view()) {
@@ -26,11 +27,15 @@ pub view Reckoning(night: Night, children: view()) {
           <div><dt>"Exceptions"</dt><dd>"{@tally.exceptions}"</dd></div>
           <div><dt>"Lapses"</dt><dd>"{@tally.lapses}"</dd></div>
         </dl>
+        if night.rival is some(opponent) {
+          <p class="score">{rivalry.condemnation(opponent, night.rounds)}</p>
+        }
         <div class="actions">children()</div>
       </div>
       <Heap rounds={night.rounds} mood={if @tally.condemned > 0 { :triumphant } else { :sulky }}/>
     </section>
     <Codex night={night} title="The Code of the {@nickname}"/>
-    <Wreckage night={night}/>
+    if night.rival is some(opponent) { <RivalCodex opponent={opponent}/> }
+    <Wreckage night={night} critic={night.rival}/>
   </main>
 }

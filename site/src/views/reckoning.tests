@@ -1,6 +1,7 @@
 import test_tabs { BrowserTab, css, open_tab, wait }
 import ../playing {
-  flatten, give, open_after_five_cases, open_at_promised_lunch, open_game, open_saved,
+  accountant, bandmaster, copy_link, flatten, give, marked_wrecks, meddler, open_after_five_cases,
+  open_at_promised_lunch, open_disputing, open_game, open_saved,
 }
 
 with test_tabs
@@ -116,4 +117,32 @@ test "he doesn't say so when the player clocks off, even in the last shift" {
 test "he doesn't say so when the last shift was a full one, though he gave up on an earlier one" {
   tab = open_saved("{seven_cases}-upper-promises" + "-lower-stand".repeat(3))
   expect summing_up(tab) == (11, "59", false)
+}
+
+test "with a rival, the last screen keeps its totals and shows both codes" {
+  tab = open_disputing(accountant, bandmaster)
+  expect summing_up(tab) == (2, "2", false)
+  expect tab.texts(css(".whose")) == ["Your code", "Your rival's code"]
+  expect tab.texts(css(".codex h2"))
+    == ["The Code of the Unbending Accountant", "The Reasonable Bandmaster"]
+  expect tab.texts(css(".codex:not(.rival) .clause p"))
+    == ["Spare the load that outnumbers the other."]
+  expect tab.texts(css(".rival .clause")) == [
+    "Article I Spare the load that can be played.",
+    "Exception 1 Above that, spare the load that can't be replaced.",
+  ]
+  expect tab.texts(css(".score")) == ["Your rival's code condemns 0 of your 2 choices."]
+}
+
+test "the wrecks that the rival condemns are marked and counted, for a friend too" {
+  tab = open_disputing(meddler, "0-upper-number-off")
+  for reader in [tab, open_tab("/?night={copy_link(tab)}", browser: "friend")] {
+    expect marked_wrecks(reader, ".reproach") == [3, 4, 6, 7, 8, 10, 11]
+    expect reader.texts(css(".score")) == ["Your rival's code condemns 7 of your 11 choices."]
+    expect reader.texts(css(".rival .clause p")) == ["Spare the load that outnumbers the other."]
+  }
+}
+
+test "without a rival, nothing on the last screen speaks of one" {
+  expect not open_saved(accountant).screen().lower_ascii().contains("rival")
 }

@@ -37,7 +37,10 @@ pub view SharedNight(text: Str) {
   live night = Logbook.read(text)?.night
 
   if @night is some(night) and night.stage is :over(_) {
-    <p class="notice">"This is a friend's night at the switch, just as they saw it."</p>
+    <p class="notice">
+      "This is a friend's night at the switch, just as they saw it."
+      if night.rival is not none { " So “your code” is theirs, and that's the one you can dispute." }
+    </p>
     <Reckoning night={night}>
       <DisputeButton friend={night}/>
       <OwnGame/>

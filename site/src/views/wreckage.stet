@@ -4,25 +4,27 @@ import ../drawing/things { Figure }
 import ../rules/dilemma { Track }
 import ../rules/hindsight
 import ../rules/night { Night, Round }
+import ../rules/rival { Rival }
 import ../words/loads
 import ../words/record
 
-// `source` is the round that the case on the table was made from.
-pub view Wreckage(night: Night, source: Size? = none) {
+// `source` is the round that the case on the table was made from. With a `critic`, the wrecks that
+// its code condemns are marked too.
+pub view Wreckage(night: Night, source: Size? = none, critic: Rival? = none) {
   <section class="wreckage" aria-label="The wreckage">
     <h2>"The wreckage"</h2>
     if night.rounds.is_empty() { <p class="muted">"None so far. It can't last."</p> }
     <ol>
       for position, round in night.rounds key position {
         <li class.source={source == position}>
-          <Wreck night={night} position={position} round={round}/>
+          <Wreck night={night} position={position} round={round} critic={critic}/>
         </li>
       }
     </ol>
   </section>
 }
 
-view Wreck(night: Night, position: Size, round: Round) {
+view Wreck(night: Night, position: Size, round: Round, critic: Rival?) {
   <details>
     <summary>
       <svg viewBox="-60 -70 120 90" aria-hidden="true">
@@ -35,6 +37,9 @@ view Wreck(night: Night, position: Size, round: Round) {
         <small class="lesson">{record.lesson(round.outcome)}</small>
         if hindsight.condemns(night.code, round) {
           <small class="regret">"Your code condemns this"</small>
+        }
+        if critic is some(opponent) and hindsight.condemns(opponent.code, round) {
+          <small class="reproach">"Your rival's code condemns this"</small>
         }
       </span>
     </summary>

@@ -3,7 +3,9 @@ import ./law
 import ./record
 import ../rules/code { Verdict }
 import ../rules/dilemma { Dilemma, Track }
+import ../rules/hindsight
 import ../rules/judgment { judge }
+import ../rules/night { Round }
 import ../rules/rival { Rival }
 
 pub fn name(opponent: Rival) -> Text { "The {record.name(opponent.nickname)}" }
@@ -29,4 +31,9 @@ pub fn opinion(opponent: Rival, dilemma: Dilemma, flattened: Track) -> Text {
 
 fn quoted(verdict: Verdict) -> Text {
   "“{law.sentence(verdict.reason, verdict.citation.clause > 0)}”"
+}
+
+pub fn condemnation(opponent: Rival, rounds: [Round]) -> Text {
+  condemned = rounds.count(round => hindsight.condemns(opponent.code, round))
+  "Your rival's code condemns {condemned} of your {rounds.size.with_noun("choice", "choices")}."
 }
