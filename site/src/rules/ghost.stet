@@ -3,13 +3,7 @@ import ./code { Code, Verdict }
 import ./dilemma { Dilemma, Track }
 import ./features { distance }
 import ./reason { Idea, Reason, ideas_favoring }
-import ./variations { variations }
-
-// With more changes than this, nobody would recognize the earlier case, so the ghost gives up.
-pub const reach: u8 = 3
-
-// `source` is the position of the earlier case that this one was made from.
-pub data FollowUp { dilemma: Dilemma, source: Size }
+import ./search { FollowUp, reach }
 
 // Whether this reason already overrode all of these objections at once, in an earlier case.
 pub fn has_faced(reason: Reason, objections: [Idea], earlier: Dilemma) -> Bool {
@@ -64,52 +58,12 @@ pub spec fn is_nearest_trap(code: Code, seen: [Dilemma], follow_up: FollowUp) ->
     and has_no_trap_under(code, seen, distance(seen[follow_up.source], follow_up.dilemma))
 }
 
-fn traps_at(code: Code, seen: [Dilemma], changes: u8) -> List<FollowUp> {
-  claim every trap in result {
-    trap.source < seen.size
-      and is_trap(code, seen, trap.dilemma)
-      and distance(seen[trap.source], trap.dilemma) == changes
-  }
-
-  claim if result.is_empty() {
-    every dilemma: Dilemma {
-      every earlier in seen {
-        distance(earlier, dilemma) != changes or not is_trap(code, seen, dilemma)
-      }
-    }
-  }
-
-  var traps = List<FollowUp>()
-  for source, earlier in seen {
-    invariant if traps.is_empty() {
-      every dilemma: Dilemma {
-        every done in seen[..source] {
-          distance(done, dilemma) != changes or not is_trap(code, seen, dilemma)
-        }
-      }
-    }
-
-    found = variations(earlier, changes).filter(dilemma => is_trap(code, seen, dilemma))
-    traps.extend(found.map(dilemma => FollowUp { dilemma, source }))
-  }
-
-  traps
-}
-
 // The traps that tie for the fewest changes. There are none only if none is within reach.
 pub fn nearest_traps(code: Code, seen: [Dilemma]) -> List<FollowUp> {
   claim every trap in result { is_nearest_trap(code, seen, trap) }
   claim if result.is_empty() { has_no_trap_under(code, seen, reach + 1) }
 
-  for changes in 1..reach + 1 {
-    // Every smaller number of changes has been tried in full, so the first trap found is a nearest.
-    invariant has_no_trap_under(code, seen, changes)
-
-    traps = traps_at(code, seen, changes)
-    if not traps.is_empty() { return traps }
-  }
-
-  []
+  search.nearest(seen, dilemma => is_trap(code, seen, dilemma))
 }
 
 // The ghost always has something to say against the verdict in a trap.

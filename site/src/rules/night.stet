@@ -1,11 +1,12 @@
 // One game: three shifts, each with a runaway and then the ghost's follow-ups.
 import ./code { Citation, Code }
 import ./dilemma { Dilemma, Track }
-import ./ghost { FollowUp }
+import ./ghost
 import ./judgment { flaw_in, judge }
 import ./reason { Reason }
 import ./rival { Rival }
 import ./runaways { next_runaway }
+import ./search { FollowUp, reach }
 import ./spite
 
 pub const shifts = 3
@@ -106,7 +107,7 @@ spec fn is_mid_shift(rounds: [Round]) -> Bool {
 
 // A shift only ends when it's had all its cases, or when no trap at all is within reach.
 spec fn is_shift_over(code: Code, rounds: [Round]) -> Bool {
-  not is_mid_shift(rounds) or ghost.has_no_trap_under(code, dilemmas(rounds), ghost.reach + 1)
+  not is_mid_shift(rounds) or ghost.has_no_trap_under(code, dilemmas(rounds), reach + 1)
 }
 
 // There haven't been too many shifts, and none has started later than full ones would have let it.

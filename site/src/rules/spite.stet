@@ -1,8 +1,9 @@
 // Which of the nearest traps the ghost likes best. This is taste, and no rule depends on it.
 import ./code { Code, Verdict }
 import ./dilemma { Dilemma, Track }
-import ./ghost { FollowUp, has_faced }
+import ./ghost { has_faced }
 import ./reason { Idea, ideas_favoring }
+import ./search { FollowUp }
 
 // How much it hurts to override an idea.
 table sting(idea: Idea) -> Int {
