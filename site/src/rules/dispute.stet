@@ -1,0 +1,82 @@
+// How the ghost finds the cases that set the player's code against the rival's.
+import ./code { Code }
+import ./dilemma { Dilemma }
+import ./features { distance }
+import ./reason { Reason, ideas_favoring }
+import ./search { FollowUp, reach }
+
+// The two deciding reasons in a case where the codes spare different loads.
+pub data Clash { mine: Reason, theirs: Reason }
+
+pub fn Clash.of(mine: Code, theirs: Code, dilemma: Dilemma) -> Clash? {
+  claim match (mine.verdict(dilemma), theirs.verdict(dilemma)) {
+    (some(my), some(their)) if my.spare != their.spare => result
+      == Clash { mine: my.reason, theirs: their.reason }
+    else => result is none
+  }
+
+  my = try mine.verdict(dilemma)
+  their = try theirs.verdict(dilemma)
+  if my.spare == their.spare { none } else { Clash { mine: my.reason, theirs: their.reason } }
+}
+
+// Two reasons that have changed sides have still been set against each other.
+pub fn Clash.repeats(self, other: Clash) -> Bool {
+  self == other or (@mine == other.theirs and @theirs == other.mine)
+}
+
+// All that the ghost goes by. `seen` has the night's cases, and `heard` this hearing's clashes.
+pub data Docket { mine: Code, theirs: Code, seen: List<Dilemma>, heard: List<Clash> }
+
+pub fn Docket.is_dispute(self, dilemma: Dilemma) -> Bool {
+  claim result
+    == (Clash.of(@mine, @theirs, dilemma) is some(clash)
+      and (every earlier in @heard { not clash.repeats(earlier) })
+      and (every earlier in @seen { not dilemma.repeats(earlier) }))
+
+  clash = Clash.of(@mine, @theirs, dilemma) else return false
+  not @heard.any(earlier => clash.repeats(earlier))
+    and not @seen.any(earlier => dilemma.repeats(earlier))
+}
+
+// How many more ideas are on the side of the load that the code dooms. It can be below zero.
+fn lead(code: Code, dilemma: Dilemma) -> Int {
+  verdict = code.verdict(dilemma) else panic("both codes speak in a dispute")
+  ideas_favoring(dilemma, verdict.spare.other()).size - ideas_favoring(dilemma, verdict.spare).size
+}
+
+pub spec fn Docket.is_exhausted(self) -> Bool {
+  every dilemma: Dilemma {
+    every earlier in @seen {
+      distance(earlier, dilemma) > reach or not @is_dispute(dilemma)
+    }
+  }
+}
+
+// No dispute at all takes fewer changes, and none that takes as few has a greater lead.
+pub spec fn Docket.is_best(self, chosen: FollowUp) -> Bool {
+  chosen.source < @seen.size
+    and @is_dispute(chosen.dilemma)
+    and distance(@seen[chosen.source], chosen.dilemma) <= reach
+    and every dilemma: Dilemma {
+      every earlier in @seen {
+        not @is_dispute(dilemma)
+          or distance(earlier, dilemma) > distance(@seen[chosen.source], chosen.dilemma)
+          or (distance(earlier, dilemma) == distance(@seen[chosen.source], chosen.dilemma)
+            and lead(@mine, dilemma) <= lead(@mine, chosen.dilemma))
+      }
+    }
+}
+
+// `unplayed` is a case that the player has seen and clocked off from, which loses any further tie.
+pub fn Docket.next_dispute(self, unplayed: Dilemma?) -> FollowUp? {
+  claim match result {
+    some(chosen) => @is_best(chosen)
+    none => @is_exhausted()
+  }
+
+  search.nearest(@seen, dilemma => @is_dispute(dilemma)).max_by(found => {
+    is_familiar = unplayed is some(left) and found.dilemma.repeats(left)
+    (lead(@mine, found.dilemma), not is_familiar, found.source)
+  })
+}

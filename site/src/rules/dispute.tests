@@ -1,0 +1,63 @@
+import ./code { Article }
+import ./dilemma { Load }
+import ./reason { Idea }
+import ./samples { accordions, classic, lunch, promised_lunch }
+
+fn code_of(ideas: [Idea]) -> Code { Code.of([Article { reasons: [Reason.of(ideas)] }]) }
+
+fn between(mine: [Idea], theirs: [Idea], seen: List<Dilemma>) -> Docket {
+  Docket { mine: code_of(mine), theirs: code_of(theirs), seen, heard: [] }
+}
+
+fn next(docket: Docket, unplayed: Dilemma? = none) -> FollowUp {
+  docket.next_dispute(unplayed) else panic("there's no dispute")
+}
+
+const ten_lunches = Dilemma { ..classic, upper: Load { ..lunch, amount: :ten } }
+
+test "both codes have to speak, and spare different loads, in a case that's new" {
+  docket = between([:number], [:music], [classic])
+  expect docket.is_dispute(ten_lunches) and not docket.is_dispute(promised_lunch)
+  expect not docket.is_dispute(Dilemma { ..classic, upper: Load { ..lunch, amount: :six } })
+  expect not docket.is_dispute(Dilemma {
+    ..ten_lunches,
+    lower: Load { ..accordions, thing: :duck },
+  })
+
+  expect not between([:number], [:music], [ten_lunches.mirrored()]).is_dispute(ten_lunches)
+}
+
+test "two reasons are only set against each other once, whichever side each was on" {
+  (number, music, rank) = (Reason.of([:number]), Reason.of([:music]), Reason.of([:rank]))
+  (clash, is_open) = each(
+    (Clash { mine: number, theirs: music }, false),
+    (Clash { mine: music, theirs: number }, false),
+    (Clash { mine: number, theirs: rank }, true),
+    (Clash { mine: rank, theirs: music }, true),
+  )
+  docket = Docket { ..between([:number], [:music], [classic]), heard: [clash] }
+  expect docket.is_dispute(ten_lunches) == is_open
+}
+
+test "the greatest lead beats the latest case, even when it's below zero" {
+  // The lunches have four ideas to the accordions' three, and five if they're promised.
+  chosen = next(between([:number], [:music], [classic, promised_lunch]))
+  expect chosen == FollowUp { dilemma: ten_lunches, source: 0 }
+  expect lead(code_of([:number]), chosen.dilemma) == -1
+}
+
+test "a case that was left on the table is passed over, but only for one that ties with it" {
+  tied = between([:music], [:ownership], [classic])
+  first = next(tied).dilemma
+  second = next(tied, unplayed: first.mirrored()).dilemma
+  expect second != first and distance(classic, second) == distance(classic, first)
+
+  docket = between([:number], [:music], [classic, promised_lunch])
+  expect next(docket, unplayed: ten_lunches).dilemma == ten_lunches
+}
+
+test "he makes three changes if he has to, but not four" {
+  plain = Dilemma { upper: Load { thing: :gnome }, lower: Load { thing: :duck }, heading: :lower }
+  expect distance(plain, next(between([:promises, :music], [:rank], [plain])).dilemma) == 3
+  expect between([:promises, :music], [:rarity, :rank], [plain]).next_dispute(none) is none
+}
