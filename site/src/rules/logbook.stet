@@ -11,14 +11,19 @@ import ./night { Night }
 import ./reason { Idea, Reason }
 import ./rival { Rival }
 
-pub type Move = flatten(Track) | give(Reason) | stand | clock_off
+pub type Move = flatten(Track) | give(Reason) | stand | clock_off | begin_hearing
 
 pub type Logbook { pub readonly night: Night, moves: List<Move> }
   // The code has every reason that's among the moves, and no other.
   claim every reason: Reason { @night.code.has(reason) == @moves.has(:give(reason)) }
 
-  // A night that the player ended is never put down to the ghost, nor the other way round.
-  claim (@night.stage == :over(:clocked_off)) == @moves.has(:clock_off)
+  // What the player ended is never put down to the ghost, nor the other way round.
+  claim (@night.stage == :over(:clocked_off)) == (@moves.last() == :clock_off)
+  claim @moves.count(move => move == :clock_off)
+    == Int(@night.shifts_ending() == :clocked_off) + Int(@night.hearing_ending() == :clocked_off)
+
+  // There's at most one hearing.
+  claim @moves.count(move => move == :begin_hearing) == Int(@night.hearing is not none)
 
 pub fn Logbook.new(number: u16) -> Logbook { Logbook { night: Night(number), moves: [] } }
 
@@ -45,6 +50,7 @@ spec fn is_open(night: Night, move: Move) -> Bool {
     (:explaining(case, _), :stand) => night.code.verdict(case.dilemma) is not none
     (:explaining(case, flattened), :give(reason)) =>
       flaw_in(reason, night.code, case.dilemma, flattened) is none
+    (:over(_), :begin_hearing) => night.rival is not none and night.hearing is none
     else => false
   }
 }
@@ -54,6 +60,7 @@ pub fn Logbook.play(edit self, move: Move) -> Bool {
   claim result == is_open(old @night, move)
   claim if result { @moves == old @moves + [move] } else { identical(self, old self) }
   claim @night.rival == old @night.rival
+  claim if (old @night).shifts_ending() is some(ending) { @night.shifts_ending() == ending }
   claim if result and move is :flatten(track) {
     @night.stage is :explaining(_, hit) and hit == track
   }
@@ -63,6 +70,7 @@ pub fn Logbook.play(edit self, move: Move) -> Bool {
     :give(reason) => @night.give(reason)
     :stand => @night.stand()
     :clock_off => @night.clock_off()
+    :begin_hearing => @night.begin_hearing()
   }
 
   if is_allowed { @moves.push(move) }
@@ -139,12 +147,14 @@ fn word_for(move: Move) -> Text {
     :give(reason) => reason.ideas.map(idea => idea.name).join(".")
     :stand => "stand"
     :clock_off => "off"
+    :begin_hearing => "hearing"
   }
 }
 
 fn move_for(word: Str) -> Move? {
   if word == "stand" { return :stand }
   if word == "off" { return :clock_off }
+  if word == "hearing" { return :begin_hearing }
   if Track.from_name(word) is some(track) { return :flatten(track) }
 
   var ideas = List<Idea>()

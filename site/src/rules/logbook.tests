@@ -1,8 +1,8 @@
 import crc
 import ./dilemma { Load }
 import ./hindsight { Tally, tally }
-import ./night { Case, Outcome }
-import ./reason { ideas_favoring }
+import ./night { Case, Outcome, max_cases }
+import ./reason { ideas_favoring, max_ideas }
 
 test "any night reads back as it was played" (number: u16, moves: List<Move>, ideas: List<Idea>) {
   var logbook = Logbook(number)
@@ -52,20 +52,25 @@ table spelled_outcome(outcome: Outcome) -> Text {
   :lapsed(at)   => "lapsed {at.article} {at.clause}"
 }
 
-// Plays a whole night, giving a reason in each case whose position is a multiple of `patience`.
-fn played(number: u16, patience: Int) -> Logbook {
-  var logbook = Logbook(number)
-  while logbook.night.stage is :choosing(case) {
+// Plays to the next last screen, giving a reason in each case whose position is a multiple of
+// `patience`.
+fn play_on(edit logbook: Logbook, patience: Int) {
+  number = Int(logbook.night.number)
+  while logbook.night.stage.case()?.dilemma is some(dilemma) {
     turn = logbook.night.rounds.size
-    flattened: Track = if (turn + Int(number)) % 3 == 0 { :upper } else { :lower }
+    flattened: Track = if (turn + number) % 3 == 0 { :upper } else { :lower }
+    ideas = ideas_favoring(dilemma, flattened.other())
     expect logbook.play(:flatten(flattened))
     if turn % patience != 0 and logbook.play(:stand) { continue }
 
-    ideas = ideas_favoring(case.dilemma, flattened.other())
-    reason = Reason.of([ideas[turn % ideas.size], ideas[Int(number) % ideas.size]])
+    reason = Reason.of([ideas[turn % ideas.size], ideas[number % ideas.size]])
     expect logbook.play(:give(reason)) or logbook.play(:stand)
   }
+}
 
+fn played(number: u16, patience: Int) -> Logbook {
+  var logbook = Logbook(number)
+  play_on(edit logbook, patience)
   logbook
 }
 
@@ -179,4 +184,32 @@ test "a rival that no night could have written isn't read, even with the right c
     "-wayward-rank-spare-rank-vs-wayward-rank-spare-rank",
   )
   expect Logbook.read(sealed("0-vs{words}")) is none
+}
+
+// A whole night and its hearing, in reply to another.
+fn reply(to: Night, number: u16, patience: Int) -> Logbook {
+  var logbook = played(number, patience)
+  expect logbook.take_rival(Rival.of(to), to.number) and logbook.play(:begin_hearing)
+  play_on(edit logbook, patience)
+  logbook
+}
+
+test "however often two friends reply, each link reads back and stays short" {
+  set_time_limit(120s)
+  var last = played(0, 1)
+  for number in 1..=u16(12) {
+    last = reply(last.night, number, 1)
+    expect Logbook.read(last.text()) == last and last.text().size < 1900
+  }
+}
+
+test "not even the longest words, in every line and every move, would make too long a link" {
+  longest = Reason.of(Idea.all.sorted_by(idea => -idea.name.size)[..max_ideas])
+  earned = Nickname { temperament: :much_amended, idea: :leaving_alone }
+  code = Code.of(List.filled(max_cases, Article { reasons: [longest] }))
+  var logbook = Logbook(65535)
+  expect logbook.take_rival(Rival.from(earned, code) else panic("it's too long"), 65535)
+
+  moves = "-upper-{word_for(:give(longest))}".repeat(max_cases) + "-off-hearing-off"
+  expect "?night={logbook.text()}{moves}".size < 2000
 }

@@ -1,7 +1,10 @@
-// One game: three shifts, each with a runaway and then the ghost's follow-ups.
+// One game: three shifts, each with a runaway and then the ghost's follow-ups. With a rival, a
+// hearing can come after them.
 import ./code { Citation, Code }
 import ./dilemma { Dilemma, Track }
+import ./dispute { Clash }
 import ./ghost
+import ./hearing { Hearing, max_disputes }
 import ./judgment { flaw_in, judge }
 import ./reason { Reason }
 import ./rival { Rival }
@@ -11,10 +14,11 @@ import ./spite
 
 pub const shifts = 3
 pub const cases_per_shift = 4
-pub const max_cases = shifts * cases_per_shift
+pub const max_cases = shifts * cases_per_shift + max_disputes
 
-// A follow-up has the position of the round that it was made from, and a runaway has none.
-pub data Case { dilemma: Dilemma, source: Size? }
+// A follow-up has the position of the round that it was made from, and a runaway has none. Only a
+// dispute has a clash.
+pub data Case { dilemma: Dilemma, source: Size?, clash: Clash? = none }
 
 // A citation is of the reason that was written down, or else of the one that decided the case.
 pub type Outcome = stated(Citation) | excepted(Citation) | accepted(Citation) | lapsed(Citation)
@@ -29,7 +33,11 @@ pub spec fn Round.wrote(self) -> Citation? {
   }
 }
 
-// Why a night is over. Only the last shift counts, whatever the ghost did in earlier ones.
+// Whether the choice went against the code as it then stood.
+pub fn Round.is_defiant(self) -> Bool { @outcome is :excepted(_) | :lapsed(_) }
+
+// Why the shifts are over, or the hearing. Of the shifts, only the last one counts, whatever the
+// ghost did in earlier ones.
 pub type Ending = worked_through | ghost_gave_up | clocked_off
 
 pub type Stage = choosing(Case) | explaining(Case, Track) | over(Ending)
@@ -54,6 +62,7 @@ pub type Night {
   pub readonly rounds: List<Round>,
   pub readonly stage: Stage,
   pub readonly rival: Rival? = none,
+  pub readonly hearing: Hearing? = none,
 }
   // No case is presented twice.
   claim every later in 0..@rounds.size {
@@ -61,20 +70,52 @@ pub type Night {
       not @rounds[later].case.dilemma.repeats(@rounds[earlier].case.dilemma)
     }
   }
-  claim if @stage.case() is some(case) { is_fair(case, @code, @rounds) }
+  claim if @stage.case() is some(case) {
+    every round in @rounds { not case.dilemma.repeats(round.case.dilemma) }
+  }
+
+  // The ghost plays fair, in the shifts and in the hearing.
+  claim if @hearing is some(sitting) {
+    @rival is some(opponent) and sitting.allows(@stage, @code, opponent.code, @rounds)
+  } else if @stage.case() is some(case) {
+    is_fair(case, @code, @rounds) and is_due(case, @code, @rounds)
+  }
 
   // A follow-up in the wreckage was made from a case before it.
   claim every position, round in @rounds {
     if round.case.source is some(source) { source < position }
   }
 
-  // The night keeps to its shifts, so it comes to an end.
-  claim if @stage.case() is some(case) { is_due(case, @code, @rounds) }
-  claim keeps_hours(@rounds)
-  claim @rounds.size <= shifts * cases_per_shift
+  // The night keeps to its shifts, and has only disputes after them, so it comes to an end.
+  claim shift_cases(@rounds, @hearing)
+    <= @rounds.size
+    <= shift_cases(@rounds, @hearing) + max_disputes
+  claim keeps_hours(@rounds[..shift_cases(@rounds, @hearing)])
+  claim shift_cases(@rounds, @hearing) <= shifts * cases_per_shift
+  claim every position, round in @rounds {
+    (round.case.clash is none) == (position < shift_cases(@rounds, @hearing))
+  }
 
-  // A finished night gives the real reason why it ended.
-  claim if @stage is :over(ending) { ending == true_ending(@code, @rounds) }
+  // The shifts give the real reason why they ended, which a hearing then keeps.
+  claim if @hearing is none and @stage is :over(ending) { ending == true_ending(@code, @rounds) }
+
+  // No two reasons are set against each other twice.
+  claim every later in 0..@rounds.size {
+    every earlier in 0..later {
+      if @rounds[later].case.clash is some(clash) and @rounds[earlier].case.clash is some(other) {
+        not clash.repeats(other)
+      }
+    }
+  }
+
+  // In a dispute, to go against one code is to follow the other.
+  claim every round in @rounds {
+    if round.case.clash is not none {
+      @rival is some(opponent)
+        and opponent.code.verdict(round.case.dilemma) is some(theirs)
+        and round.is_defiant() == (theirs.spare != round.flattened)
+    }
+  }
 
   // Every line of the code was written in some round.
   claim every at: Citation {
@@ -88,9 +129,12 @@ pub type Night {
     }
   }
 
+spec fn shift_cases(rounds: [Round], sitting: Hearing?) -> Int { sitting?.start else rounds.size }
+
 // The case is new, and if it's a follow-up, then no trap could be made with fewer changes.
 spec fn is_fair(case: Case, code: Code, rounds: [Round]) -> Bool {
   (every round in rounds { not case.dilemma.repeats(round.case.dilemma) })
+    and case.clash is none
     and if case.source is some(source) {
       ghost.is_nearest_trap(code, dilemmas(rounds), FollowUp { dilemma: case.dilemma, source })
     }
@@ -174,6 +218,19 @@ fn next_stage(number: u16, code: Code, rounds: [Round]) -> Stage {
   // The claim about dawn proves that the runaways never run out, which it wouldn't with a panic.
   runaway = next_runaway(Int(number) * shifts, seen) else return :over(:worked_through)
   :choosing(Case { dilemma: runaway, source: none })
+}
+
+pub fn Night.shifts_ending(self) -> Ending? {
+  if @hearing is some(sitting) { return sitting.shifts_ending }
+  if @stage is :over(ending) { ending } else { none }
+}
+
+pub fn Night.hearing_ending(self) -> Ending? {
+  if @hearing is not none and @stage is :over(ending) { ending } else { none }
+}
+
+pub fn Night.is_hearing_on_offer(self) -> Bool {
+  @stage is :over(_) and @rival is not none and @hearing is none
 }
 
 // Each of the methods below returns false, and changes nothing, if its move isn't allowed now.
@@ -269,7 +326,7 @@ pub fn Night.give(edit self, reason: Reason) -> Bool {
   true
 }
 
-// The player ends the night early, which takes at least one wreck to look back on.
+// The player ends the shifts or the hearing early, which takes at least one wreck to look back on.
 pub fn Night.clock_off(edit self) -> Bool {
   claim result == (old @stage is :choosing(_) and not @rounds.is_empty())
   claim identical(self, Night { ..old self, stage: @stage })
@@ -277,6 +334,25 @@ pub fn Night.clock_off(edit self) -> Bool {
 
   if @stage is not :choosing(_) or @rounds.is_empty() { return false }
   @stage = :over(:clocked_off)
+  true
+}
+
+pub fn Night.begin_hearing(edit self) -> Bool {
+  claim result == (old self).is_hearing_on_offer()
+  claim identical(self, Night { ..old self, stage: @stage, hearing: @hearing })
+  claim @shifts_ending() == (old self).shifts_ending()
+  claim if result { @hearing is not none and moves_on(self) } else { identical(self, old self) }
+
+  (:over(shifts_ending), some(opponent), none) = (@stage, @rival, @hearing) else return false
+  unplayed = if shifts_ending == :clocked_off {
+    next_stage(@number, @code, @rounds).case()?.dilemma
+  } else {
+    none
+  }
+
+  sitting = Hearing { start: @rounds.size, shifts_ending, unplayed }
+  @stage = sitting.next_stage(@code, opponent.code, @rounds)
+  @hearing = sitting
   true
 }
 
@@ -290,6 +366,7 @@ spec fn records_case(before: Night, after: Night) -> Bool {
   before.stage is :explaining(case, flattened)
     and after.number == before.number
     and after.rival == before.rival
+    and after.hearing == before.hearing
     and after.rounds.last() is some(round)
     and after.rounds == before.rounds + [round]
     and round.case == case
@@ -298,13 +375,17 @@ spec fn records_case(before: Night, after: Night) -> Bool {
       == (before.code.verdict(case.dilemma) is some(verdict) and verdict.spare == flattened)
 }
 
-// The next case is waiting for its choice, unless the last shift is over.
+// The next case is waiting for its choice, unless the last shift or the hearing has run its course.
 spec fn moves_on(night: Night) -> Bool {
-  night.stage is :choosing(_) or (night.stage is :over(_) and is_dawn(night.code, night.rounds))
+  night.stage is :choosing(_) | :over(:worked_through | :ghost_gave_up)
+    and (night.stage is :choosing(_)
+      or night.hearing is not none
+      or is_dawn(night.code, night.rounds))
 }
 
 fn Night.record(edit self, round: Round, take code: Code) {
   proved require @stage.case() == round.case
+  proved require round.is_defiant() == (@code.verdict(round.case.dilemma)?.spare == round.flattened)
   proved require if round.wrote() is some(at) {
     code.reason_at(at) is some(reason)
       and code.extends(@code, at, reason)
@@ -314,9 +395,13 @@ fn Night.record(edit self, round: Round, take code: Code) {
   }
 
   claim @rounds == old @rounds + [round] and identical(@code, old code) and @number == old @number
-  claim moves_on(self) and @rival == old @rival
+  claim moves_on(self) and @rival == old @rival and @hearing == old @hearing
 
   @rounds.push(round)
   @code = code
-  @stage = next_stage(@number, @code, @rounds)
+  @stage = if @hearing is some(sitting) and @rival is some(opponent) {
+    sitting.next_stage(@code, opponent.code, @rounds)
+  } else {
+    next_stage(@number, @code, @rounds)
+  }
 }

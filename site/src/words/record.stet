@@ -46,11 +46,11 @@ const concession =
 
 // All that the ghost says on the last screen.
 pub fn parting_words(night: Night) -> List<Text> {
-  claim result.has(concession) == (night.stage == :over(:ghost_gave_up))
+  claim result.has(concession) == (night.shifts_ending() == :ghost_gave_up)
   claim result.last() == last_word(hindsight.tally(night.code, night.rounds))
 
   closing = last_word(hindsight.tally(night.code, night.rounds))
-  if night.stage is :over(:ghost_gave_up) { [concession, closing] } else { [closing] }
+  if night.shifts_ending() == :ghost_gave_up { [concession, closing] } else { [closing] }
 }
 
 fn last_word(tally: Tally) -> Text {

@@ -1,0 +1,72 @@
+import ./dilemma { Load, Track }
+import ./features { distance }
+import ./logbook { Logbook }
+import ./night { Night }
+import ./reason { Reason }
+import ./rival { Rival }
+import ./samples { classic, lunch, promised_lunch }
+
+fn read(text: Str) -> Night { Logbook.read(text)?.night else panic("{text} can't be read") }
+
+fn begun(saved: Str, link: Str) -> Night {
+  var night = read(saved)
+  expect night.take_rival(Rival.of(read(link))) and night.begin_hearing()
+  night
+}
+
+fn on_table(night: Night) -> (Dilemma, Size?) {
+  case = night.stage.case() else panic("the night is over")
+  (case.dilemma, case.source)
+}
+
+const precious = Load { ..lunch, is_promised: true, is_irreplaceable: true }
+
+// The accountant has held firm once against the bandmaster.
+fn at_second_dispute() -> Night {
+  var night = begun("0-upper-number-upper-stand-off", "0-upper-music-upper-stand-lower-rarity-off")
+  expect on_table(night) == (Dilemma { ..promised_lunch, upper: precious }, 1)
+  expect night.flatten(:upper) and night.stand()
+  expect on_table(night) == (Dilemma { ..classic, upper: Load { ..lunch, amount: :ten } }, 0)
+  night
+}
+
+test "a hearing needs a rival and finished shifts, and there's only one" {
+  var alone = read("0-upper-number-off"), working = read("0-upper-number")
+  expect not alone.begin_hearing()
+  expect working.take_rival(Rival.of(alone)) and not working.begin_hearing()
+
+  var night = at_second_dispute()
+  expect not night.begin_hearing() and night.clock_off() and not night.begin_hearing()
+  expect night.hearing_ending() == :clocked_off
+}
+
+test "the next dispute goes by the code as it now stands, and the third is the last" {
+  var night = at_second_dispute()
+  expect night.flatten(:upper) and night.give(Reason.of([:music]))
+  expect on_table(night) == (Dilemma { ..classic, upper: Load { ..precious, amount: :ten } }, 2)
+  expect night.flatten(:upper) and night.stand()
+  expect night.hearing_ending() == :worked_through and night.shifts_ending() == :clocked_off
+  expect score(night.rounds) == Score { held_firm: 2, gave_way: 1 }
+}
+
+test "after a lapse, every pair of reasons has been heard" {
+  var night = at_second_dispute()
+  expect night.flatten(:upper) and night.stand()
+  expect night.hearing_ending() == :ghost_gave_up
+  expect score(night.rounds) == Score { held_firm: 1, gave_way: 1 }
+}
+
+test "following the code and adding a further reason is holding firm" {
+  var night = at_second_dispute()
+  expect night.flatten(:lower) and night.give(Reason.of([:appetite]))
+  expect score(night.rounds) == Score { held_firm: 2, gave_way: 0 }
+}
+
+test "a hearing between two codes that are the same ends at once" {
+  night = begun("0-upper-number-off", "0-upper-number-off")
+  expect night.hearing_ending() == :ghost_gave_up and night.rounds.size == 1
+}
+
+test "the case that the player clocked off from is kept in mind" {
+  expect at_second_dispute().hearing?.unplayed == Dilemma { ..classic, upper: precious }
+}
