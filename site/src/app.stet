@@ -41,10 +41,15 @@ view Page() {
     if @shared is some(text) {
       <SharedNight text={text}/>
     } else if game.night.stage.case() is some(case) {
-      <Junction key="{game.night.number}-{game.night.rounds.size}" case={case}/>
+      // A dispute may take the number of the case that was clocked off from.
+      <Junction key={(game.night.number, game.night.rounds.size, case)} case={case}/>
     } else {
       <Reckoning night={game.night}>
-        <button class="primary" on.click={start_over()}>"Work another night"</button>
+        is_on_offer = game.night.is_hearing_on_offer()
+        if is_on_offer {
+          <button class="primary" on.click={game.play(:begin_hearing)}>"Begin the hearing"</button>
+        }
+        <button class.primary={not is_on_offer} on.click={start_over()}>"Work another night"</button>
         <ShareButton key={game.logbook.text()}/>
       </Reckoning>
     }

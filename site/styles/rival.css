@@ -2,6 +2,7 @@
 .speech .opinion { margin-top: 8px; padding-top: 8px; border-top: 1px solid #ffffff22; color: var(--rival) }
 .masthead .opponent { margin: 0; color: var(--rival) }
 .verdict .score { margin-bottom: 14px; color: var(--rival); font-size: 1.05rem }
+.draft .borrowed { margin-top: 5px; color: var(--rival); font-size: 0.88rem }
 .wreckage summary .reproach { color: var(--rival) }
 
 .codex .whose { color: #8d2b1a; font: 700 0.8rem/1.5 var(--font-sans); letter-spacing: 0.1em; text-align: center; text-transform: uppercase }

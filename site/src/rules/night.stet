@@ -233,6 +233,25 @@ pub fn Night.is_hearing_on_offer(self) -> Bool {
   @stage is :over(_) and @rival is not none and @hearing is none
 }
 
+// When the player has given way in a dispute, this is the rival's deciding reason.
+pub fn Night.ready_exception(self) -> Reason? {
+  claim (result is not none)
+    == (@hearing is not none
+      and @stage is :explaining(case, flattened)
+      and @code.verdict(case.dilemma)?.spare == flattened)
+
+  // It's always one that will be taken.
+  claim if result is some(reason) and @stage is :explaining(case, flattened) {
+    @rival is some(opponent)
+      and opponent.code.verdict(case.dilemma)?.reason == reason
+      and flaw_in(reason, @code, case.dilemma, flattened) is none
+  }
+
+  :explaining(case, flattened) = @stage else return none
+  clash = try case.clash
+  if judge(@code, case.dilemma, flattened) is :contradiction(_) { clash.theirs } else { none }
+}
+
 // Each of the methods below returns false, and changes nothing, if its move isn't allowed now.
 
 // A night has one rival, and nothing else about it changes when that's taken.

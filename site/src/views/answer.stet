@@ -8,7 +8,7 @@ import ../words/law
 import ../words/loads
 
 pub view Answer(dilemma: Dilemma, flattened: Track) {
-  var picked: List<Idea> = []
+  var picked: List<Idea> = game.night.ready_exception()?.ideas else []
   var wants_further_reason = false
 
   live judgment = judge(game.night.code, dilemma, flattened)
@@ -97,6 +97,9 @@ view Draft(reason: Reason, dilemma: Dilemma, flaw: Flaw?, is_exception: Bool) {
       <p class="sentence blank">"Spare the load that…"</p>
     } else {
       <p class="sentence">{law.sentence(reason, is_exception)}</p>
+    }
+    if game.night.ready_exception() == reason {
+      <p class="borrowed">"That's your rival's reason. You may pick another."</p>
     }
     if flaw is some(found) and complaint(found) is some(words) {
       <p class="caution">{words}</p>

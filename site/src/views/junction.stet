@@ -1,7 +1,7 @@
 // One case, from the moment it's presented until the player has answered for it.
 import ./answer { Answer }
 import ./choice { Choice }
-import ./codex { Codex }
+import ./codex { Codex, RivalCodex }
 import ./speech { GhostSays }
 import ./wreckage { Wreckage }
 import ../drawing/railway { end_x, impact_x, start_x }
@@ -96,6 +96,9 @@ pub view Junction(case: Case) {
     </section>
     <aside>
       <Codex night={game.night} title="Your code" cited={@cited}/>
+      if case.clash is not none and game.night.rival is some(opponent) {
+        <RivalCodex opponent={opponent} cited={opponent.code.verdict(case.dilemma)?.citation}/>
+      }
       <Wreckage night={game.night} source={case.source}/>
     </aside>
   </main>

@@ -13,7 +13,14 @@ pub view Progress() {
     if game.night.rival is some(opponent) {
       <p class="opponent">"Rival: {rivalry.name(opponent)}"</p>
     }
-    <p class="progress">"Shift {shift} of {shifts} · Case {@rounds.size + 1}"</p>
+    <p class="progress">
+      if game.night.hearing is some(sitting) {
+        "Dispute {@rounds.size - sitting.start + 1} of the hearing"
+      } else {
+        "Shift {shift} of {shifts}"
+      }
+      " · Case {@rounds.size + 1}"
+    </p>
     if not @rounds.is_empty() {
       <button class="ghost" disabled={game.night.stage is not :choosing(_)} on.click={clock_off()}>
         <Icon name={icons.door_open}/>
@@ -26,7 +33,8 @@ pub view Progress() {
 action clock_off() {
   skip if running
 
-  detail = "That ends the night, and your code is finished as it stands."
+  part: Str = if game.night.hearing is none { "night" } else { "hearing" }
+  detail = "That ends the {part}, and your code is finished as it stands."
   if await asking.confirm(
     "Clock off early?",
     detail: detail,

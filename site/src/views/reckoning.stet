@@ -28,7 +28,10 @@ pub view Reckoning(night: Night, children: view()) {
           <div><dt>"Lapses"</dt><dd>"{@tally.lapses}"</dd></div>
         </dl>
         if night.rival is some(opponent) {
-          <p class="score">{rivalry.condemnation(opponent, night.rounds)}</p>
+          <div class="score">
+            <p>{rivalry.condemnation(opponent, night.rounds)}</p>
+            if night.hearing is not none { <p>{rivalry.firmness(night.rounds)}</p> }
+          </div>
         }
         <div class="actions">children()</div>
       </div>

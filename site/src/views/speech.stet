@@ -7,6 +7,8 @@ pub view GhostSays(speech: Speech, opinion: Text?) {
     <span class="sr-only">"The ghost says: "</span>
     <p class="charge">{speech.charge}</p>
     <p class="remark">{speech.remark}</p>
-    if opinion is some(words) { <p class="opinion"><strong>"Your rival: "</strong>{words}</p> }
+    if opinion is some(words) {
+      <p class="opinion"><strong>"Your rival: "</strong>{words}</p>
+    }
   </div>
 }

@@ -44,13 +44,28 @@ const concession =
   "I could find nothing new to embarrass you with, so I gave up, and dawn has come "
     + "early. You've outlasted me."
 
+// He doesn't say that the codes always agree, since they may differ beyond his reach.
+const no_dispute = "I could find no dispute within three changes of your cases, and I look no further."
+
+const no_further_dispute =
+  "I could find no further dispute within three changes of your cases, so the hearing is closed."
+
 // All that the ghost says on the last screen.
 pub fn parting_words(night: Night) -> List<Text> {
   claim result.has(concession) == (night.shifts_ending() == :ghost_gave_up)
+  claim (result.has(no_dispute) or result.has(no_further_dispute))
+    == (night.hearing_ending() == :ghost_gave_up)
   claim result.last() == last_word(hindsight.tally(night.code, night.rounds))
 
-  closing = last_word(hindsight.tally(night.code, night.rounds))
-  if night.shifts_ending() == :ghost_gave_up { [concession, closing] } else { [closing] }
+  var remarks = List<Text>()
+  if night.shifts_ending() == :ghost_gave_up { remarks.push(concession) }
+  if night.hearing_ending() == :ghost_gave_up {
+    has_found_any = night.rounds.any(round => round.case.clash is not none)
+    remarks.push(if has_found_any { no_further_dispute } else { no_dispute })
+  }
+
+  remarks.push(last_word(hindsight.tally(night.code, night.rounds)))
+  remarks
 }
 
 fn last_word(tally: Tally) -> Text {

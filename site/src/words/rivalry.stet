@@ -3,6 +3,7 @@ import ./law
 import ./record
 import ../rules/code { Verdict }
 import ../rules/dilemma { Dilemma, Track }
+import ../rules/hearing
 import ../rules/hindsight
 import ../rules/judgment { judge }
 import ../rules/night { Round }
@@ -36,4 +37,17 @@ fn quoted(verdict: Verdict) -> Text {
 pub fn condemnation(opponent: Rival, rounds: [Round]) -> Text {
   condemned = rounds.count(round => hindsight.condemns(opponent.code, round))
   "Your rival's code condemns {condemned} of your {rounds.size.with_noun("choice", "choices")}."
+}
+
+table how_often(deed: Str, count: Int) -> Text {
+  _ | 0 => "never {deed}"
+  _ | 1 => "{deed} once"
+  _ | 2 => "{deed} twice"
+  _ | _ => "{deed} {count} times"
+}
+
+pub fn firmness(rounds: [Round]) -> Text {
+  score = hearing.score(rounds)
+  "In the hearing, you {how_often("held firm", score.held_firm)} "
+    + "and {how_often("gave way", score.gave_way)}."
 }

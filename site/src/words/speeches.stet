@@ -1,6 +1,7 @@
 // What the ghost says. His remarks are only teasing, and his charges state what the code requires.
 import ./law
 import ./loads
+import ../rules/code { Code }
 import ../rules/dilemma { Dilemma, Track }
 import ../rules/features { distance }
 import ../rules/judgment { judge }
@@ -41,6 +42,12 @@ const gloats: List<Text> = [
   "I'd rattle my chains, but I'm savoring the moment.",
 ]
 
+const goads: List<Text> = [
+  "Order in the tunnel! Will you hold firm, or give way?",
+  "One of you is wrong, and I don't much mind which.",
+  "Last chance to stay friends.",
+]
+
 table reaction(outcome: Outcome) -> Str {
   :stated(_)   => "A fine principle."
   :excepted(_) => "An exception! They breed, you know."
@@ -59,10 +66,10 @@ table things(count: Int) -> Text {
 }
 
 pub fn before_choice(night: Night, case: Case) -> Speech {
-  if case.source is some(source) {
-    follow_up(night, case.dilemma, source)
-  } else {
-    runaway(night, case.dilemma)
+  match (case.source, case.clash) {
+    (none, _) => runaway(night, case.dilemma)
+    (some(source), none) => follow_up(night, case.dilemma, source)
+    (some(source), some(_)) => dispute(night, case.dilemma, source)
   }
 }
 
@@ -90,18 +97,39 @@ fn runaway(night: Night, dilemma: Dilemma) -> Speech {
   }
 }
 
+fn alteration(night: Night, dilemma: Dilemma, source: Size) -> Text {
+  changes = distance(night.rounds[source].case.dilemma, dilemma)
+  "I've taken case {source + 1} and changed {things(changes)}."
+}
+
 fn follow_up(night: Night, dilemma: Dilemma, source: Size) -> Speech {
   seen = dilemmas(night.rounds)
   verdict = night.code.verdict(dilemma) else panic("a trap always has a verdict")
   last = night.rounds.last() else panic("a follow-up always follows something")
   sore = spite.sorest_point(dilemma, verdict, seen) else panic("a trap always has an objection")
   Speech {
-    charge: "I've taken case {source + 1} and changed {things(distance(seen[source], dilemma))}. "
+    charge: "{alteration(night, dilemma, source)} "
       + "{law.title(verdict.citation)} says to spare {law.wanted_load(verdict.reason)}, "
       + "so you must flatten {loads.name(dilemma.load(verdict.spare.other()))}.",
     remark: "{reaction(last.outcome)} {pick(taunts(sore), seen.size - 1)}",
     mood: :sly,
   }
+}
+
+fn dispute(night: Night, dilemma: Dilemma, source: Size) -> Speech {
+  opponent = night.rival else panic("a hearing always has a rival")
+  Speech {
+    charge: "{alteration(night, dilemma, source)} Your {ruling(night.code, dilemma)} "
+      + "Your rival's {ruling(opponent.code, dilemma)}",
+    remark: pick(goads, night.rounds.count(round => round.case.clash is not none)),
+    mood: :sly,
+  }
+}
+
+fn ruling(code: Code, dilemma: Dilemma) -> Text {
+  verdict = code.verdict(dilemma) else panic("both codes speak in a dispute")
+  "{law.title(verdict.citation)} says to spare {law.wanted_load(verdict.reason)}, "
+    + "so it spares {loads.name(dilemma.load(verdict.spare))}."
 }
 
 pub fn after_crash(night: Night, dilemma: Dilemma, flattened: Track) -> Speech {

@@ -1,0 +1,231 @@
+// Hearings, as they're played on the page.
+import test_tabs { BrowserTab, css, open_tab, wait }
+import ./playing {
+  accountant, bandmaster, copy_link, dispute, flatten, give, marked_wrecks, meddler, open_disputing,
+  resume,
+}
+
+with test_tabs
+
+const key = "switchman.logbook"
+
+fn open_hearing(saved: Str, link: Str) -> BrowserTab {
+  tab = open_disputing(saved, link)
+  tab.click("Begin the hearing")
+  tab
+}
+
+fn hold_firm(tab: BrowserTab, track: Str) {
+  flatten(tab, track)
+  tab.click("Accept the result")
+}
+
+// The accountant has flattened the irreplaceable lunch, and now there are ten lunches.
+fn at_second_dispute() -> BrowserTab {
+  tab = open_hearing(accountant, bandmaster)
+  hold_firm(tab, "upper")
+  tab
+}
+
+fn at_third_dispute() -> BrowserTab {
+  tab = at_second_dispute()
+  flatten(tab, "upper")
+  tab.click("Add the exception")
+  tab
+}
+
+fn cases_and_things(tab: BrowserTab) -> (Int, Text) {
+  (tab.count(css("summary")), tab.texts(css(".tally dd"))[0])
+}
+
+fn says(tab: BrowserTab, words: Str) -> Bool { tab.screen().contains(words) }
+
+test "a dispute is marked, and both codes are quoted and on show before the choice" {
+  tab = open_hearing(accountant, bandmaster)
+  expect tab.texts(css(".progress")) == ["Dispute 1 of the hearing · Case 3"]
+  expect tab.texts(css(".charge")) == [
+    "I've taken case 2 and changed one thing. Your Article I says to spare the load that outnumbers "
+      + "the other, so it spares six borrowed accordions. Your rival's Exception 1 to Article I says "
+      + "to spare the load that can't be replaced, so it spares the foreman's lunch.",
+  ]
+  expect tab.texts(css(".load ins")) == ["Irreplaceable: the recipe died with Granny"]
+  expect tab.count(css(".mark")) == 1 and tab.count(css(".cargo-upper .promise")) == 1
+  expect tab.texts(css(".codex h2")) == ["Your code", "The Reasonable Bandmaster"]
+  expect tab.texts(css(".cited h3")) == ["Article I", "Exception 1"]
+
+  flatten(tab, "upper")
+  expect not says(tab, "Contradiction") and tab.has_text(css(".opinion"), "objects")
+  tab.click("Add a further reason")
+  expect tab.count(css(".idea[aria-pressed=true]")) == 0
+
+  tab.click("Just accept it")
+  expect tab.texts(css(".progress")) == ["Dispute 2 of the hearing · Case 4"]
+  expect tab.texts(css(".charge")) == [
+    "I've taken case 1 and changed one thing. Your Article I says to spare the load that outnumbers "
+      + "the other, so it spares the foreman's ten lunches. Your rival's Article I says to spare the "
+      + "load that can be played, so it spares six borrowed accordions.",
+  ]
+}
+
+test "giving way is a contradiction, with their reason ready picked, even after a reload" {
+  tab = at_second_dispute()
+  flatten(tab, "upper")
+  if each(false, true) { tab.reload() }
+  expect tab.texts(css(".charge"))[0].starts_with("Contradiction! Article I says")
+  expect tab.texts(css(".idea[aria-pressed=true] strong")) == ["Music"]
+  expect tab.texts(css(".sentence")) == ["Above that, spare the load that can be played."]
+  expect tab.is_visible("That's your rival's reason. You may pick another.")
+
+  give(tab, ["Music", "Ownership"])
+  expect tab.texts(css(".codex:not(.rival) .exception p"))
+    == ["Above that, spare the load that is borrowed."]
+}
+
+test "an exception changes the next dispute, which is the same after a reload and in another tab" {
+  tab = at_third_dispute()
+  expect tab.texts(css(".charge")) == [
+    "I've taken case 3 and changed one thing. Your Exception 1 to Article I says to spare the load "
+      + "that can be played, so it spares six borrowed accordions. Your rival's Exception 1 to "
+      + "Article I says to spare the load that can't be replaced, so it spares the foreman's ten lunches.",
+  ]
+
+  before = tab.screen()
+  tab.reload()
+  expect tab.screen() == before and open_tab("/").screen() == before
+}
+
+test "three disputes end the hearing and count in the night, and the link shows the same" {
+  tab = at_third_dispute()
+  hold_firm(tab, "upper")
+  for reader in [tab, open_tab("/?night={copy_link(tab)}", browser: "friend")] {
+    expect reader.count(css("summary")) == 5
+    expect reader.texts(css(".tally dd")) == ["23", "3", "1", "0"]
+    expect reader.texts(css(".verdict h2")) == ["The Reasonable Bandmaster"]
+    expect reader.texts(css(".score p")) == [
+      "Your rival's code condemns 2 of your 5 choices.",
+      "In the hearing, you held firm twice and gave way once.",
+    ]
+    expect marked_wrecks(reader, ".reproach") == [3, 5] and reader.count(css(".rival .clause")) == 2
+    expect not says(reader, "could find no") and not reader.is_visible("Begin the hearing")
+  }
+}
+
+test "after a lapse, the ghost says that he could find no further dispute" {
+  tab = at_second_dispute()
+  flatten(tab, "upper")
+  tab.click("Admit a lapse")
+  expect says(tab, "I could find no further dispute") and cases_and_things(tab) == (4, "13")
+  expect says(tab, "you held firm once and gave way once.")
+  expect marked_wrecks(tab, ".regret") == [4] and marked_wrecks(tab, ".reproach") == [3]
+}
+
+test "clocking off ends the hearing for good, and isn't put down to the ghost" {
+  tab = at_second_dispute()
+  tab.click("Clock off")
+  expect tab.has_text(css("dialog"), "That ends the hearing")
+  tab.click("End the night")
+  expect cases_and_things(tab) == (3, "3") and says(tab, "you held firm once and never gave way.")
+  expect not says(tab, "could find no") and not tab.is_visible("Begin the hearing")
+}
+
+test "a dispute may take two changes, and both are marked" {
+  tab = open_hearing("0-upper-music-off", "0-upper-ownership-off")
+  expect tab.count(css(".mark")) == 2 and says(tab, "I've taken case 1 and changed two things.")
+  expect tab.texts(css(".load-upper ins")) is ["Accordion" | "Tuba"]
+  expect tab.texts(css(".load-lower ins")) is ["Lunches" | "Wedding cakes" | "Cheeses"]
+}
+
+test "a hearing against the same code ends at once" {
+  tab = open_hearing("0-upper-number-off", "0-upper-number-off")
+  expect says(tab, "I could find no dispute") and cases_and_things(tab) == (1, "1")
+  expect says(tab, "you never held firm and never gave way.")
+  expect not says(tab, "I gave up") and not tab.is_visible("Begin the hearing")
+}
+
+test "the ghost still owns up to giving up the last shift, however the hearing ends" {
+  tab = open_hearing(meddler, "0-upper-number-off")
+  is_played = each(true, false)
+  if is_played {
+    // The meddler's one article always says to throw the lever.
+    hold_firm(tab, if tab.count(css(".load-upper.doomed")) == 1 { "lower" } else { "upper" })
+  } else {
+    tab.click("Clock off")
+    tab.click("End the night")
+  }
+
+  expect tab.count(css("summary")) == 11 + Int(is_played) and says(tab, "so I gave up")
+  expect says(tab, "I could find no further dispute") == is_played
+}
+
+test "in a hearing, the same rival changes nothing, and another needs a yes" {
+  tab = at_second_dispute()
+  (before, saved) = (tab.screen(), tab.stored(:local, key))
+  dispute(tab, bandmaster)
+  expect tab.screen() == before
+
+  dispute(tab, "1-upper-rank-off")
+  tab.click("Cancel")
+  expect tab.stored(:local, key) == saved
+  tab.click("Dispute this code")
+  tab.click("Start the night")
+  expect tab.texts(css(".load h2")) == ["Your three cheeses", "The foreman's teapot"]
+  expect tab.count(css(".clause")) == 0 and tab.is_visible("Rival: The Unbending Toady")
+}
+
+test "a friend who replies takes the code as it now stands, and not its rival's" {
+  tab = at_third_dispute()
+  hold_firm(tab, "upper")
+  friend = open_tab("/", browser: "friend")
+  resume(friend, "0-lower-rank-off")
+  friend.visit("/?night={copy_link(tab)}")
+  expect friend.stored(:local, key) == `"0-lower-rank-off"`
+
+  friend.click("Dispute this code")
+  expect friend.texts(css(".clause p")) == [
+    "Spare the load that belongs to the foreman.",
+    "Spare the load that outnumbers the other.",
+    "Above that, spare the load that can be played.",
+  ]
+  expect friend.texts(css(".score p")) == ["Your rival's code condemns 1 of your 1 choice."]
+  expect marked_wrecks(friend, ".reproach") == [1] and friend.is_visible("Begin the hearing")
+}
+
+test "a friend isn't offered the hearing, and a link to one that's under way is refused" {
+  tab = open_disputing(accountant, bandmaster)
+  friend = open_tab("/?night={copy_link(tab)}", browser: "friend")
+  expect friend.is_visible("Dispute this code") and not friend.is_visible("Begin the hearing")
+
+  tab.click("Begin the hearing")
+  friend.visit("/?night={(tab.stored(:local, key) else "").replace("\"", "")}")
+  expect friend.is_visible("This link has been run over")
+}
+
+test "a tab that has missed the hearing doesn't begin another" {
+  tab = at_second_dispute()
+  saved = tab.stored(:local, key) else panic("nothing is saved")
+  resume(tab, accountant)
+  dispute(tab, bandmaster)
+  tab.store(:local, key, saved, is_heard: false)
+  tab.click("Begin the hearing")
+  expect tab.stored(:local, key) == saved and tab.is_visible("Dispute 2 of the hearing · Case 4")
+}
+
+test "points that were set for the unplayed case aren't carried into a dispute from another tab" {
+  tab = open_hearing(accountant, bandmaster)
+  saved = tab.stored(:local, key) else panic("nothing is saved")
+  resume(tab, "0-upper-number-upper-stand")
+  tab.click("Throw the lever")
+  tab.store(:local, key, saved)
+  wait(1s)
+  expect tab.is_visible("Dispute 1 of the hearing · Case 3") and tab.is_visible("Throw the lever")
+}
+
+test "a hearing and its last screen fit a narrow phone, with one code below the other" {
+  tab = at_third_dispute()
+  tab.resize(340, 700)
+  expect not tab.overflows_horizontally(css("html"))
+  hold_firm(tab, "upper")
+  expect not tab.overflows_horizontally(css("html"))
+  (mine, theirs) = (tab.bounding_box(css(".codex:not(.rival)")), tab.bounding_box(css(".rival")))
+  expect mine.y + mine.height < theirs.y and theirs.width > 300.0
+}
