@@ -42,9 +42,10 @@ view Page() {
       <SharedNight text={text}/>
     } else if game.night.stage.case() is some(case) {
       // A dispute may take the number of the case that was clocked off from.
-      <Junction key={(game.night.number, game.night.rounds.size, case)} case={case}/>
+      <Junction key={(game.night.number, game.night.rounds.size, copy case)} case={case}/>
     } else {
-      <Reckoning night={game.night}>
+      // A hearing that ends at once takes away its button, so the focus has to start over.
+      <Reckoning key={game.night.hearing is none} night={game.night}>
         is_on_offer = game.night.is_hearing_on_offer()
         if is_on_offer {
           <button class="primary" on.click={game.play(:begin_hearing)}>"Begin the hearing"</button>

@@ -2,7 +2,7 @@
 import test_tabs { BrowserTab, css, open_tab, wait }
 import ./playing {
   accountant, bandmaster, copy_link, dispute, flatten, give, marked_wrecks, meddler, open_disputing,
-  resume,
+  open_saved, resume,
 }
 
 with test_tabs
@@ -42,7 +42,7 @@ fn says(tab: BrowserTab, words: Str) -> Bool { tab.screen().contains(words) }
 
 test "a dispute is marked, and both codes are quoted and on show before the choice" {
   tab = open_hearing(accountant, bandmaster)
-  expect tab.texts(css(".progress")) == ["Dispute 1 of the hearing · Case 3"]
+  expect tab.texts(css(".progress")) == ["The hearing · Case 3"]
   expect tab.texts(css(".charge")) == [
     "I've taken case 2 and changed one thing. Your Article I says to spare the load that outnumbers "
       + "the other, so it spares six borrowed accordions. Your rival's Exception 1 to Article I says "
@@ -59,7 +59,7 @@ test "a dispute is marked, and both codes are quoted and on show before the choi
   expect tab.count(css(".idea[aria-pressed=true]")) == 0
 
   tab.click("Just accept it")
-  expect tab.texts(css(".progress")) == ["Dispute 2 of the hearing · Case 4"]
+  expect tab.texts(css(".progress")) == ["The hearing · Case 4"]
   expect tab.texts(css(".charge")) == [
     "I've taken case 1 and changed one thing. Your Article I says to spare the load that outnumbers "
       + "the other, so it spares the foreman's ten lunches. Your rival's Article I says to spare the "
@@ -138,7 +138,7 @@ test "a dispute may take two changes, and both are marked" {
 test "a hearing against the same code ends at once" {
   tab = open_hearing("0-upper-number-off", "0-upper-number-off")
   expect says(tab, "I could find no dispute") and cases_and_things(tab) == (1, "1")
-  expect says(tab, "you never held firm and never gave way.")
+  expect says(tab, "you never held firm and never gave way.") and tab.is_focused(css(".verdict h2"))
   expect not says(tab, "I gave up") and not tab.is_visible("Begin the hearing")
 }
 
@@ -207,7 +207,7 @@ test "a tab that has missed the hearing doesn't begin another" {
   dispute(tab, bandmaster)
   tab.store(:local, key, saved, is_heard: false)
   tab.click("Begin the hearing")
-  expect tab.stored(:local, key) == saved and tab.is_visible("Dispute 2 of the hearing · Case 4")
+  expect tab.stored(:local, key) == saved and tab.is_visible("The hearing · Case 4")
 }
 
 test "points that were set for the unplayed case aren't carried into a dispute from another tab" {
@@ -217,7 +217,7 @@ test "points that were set for the unplayed case aren't carried into a dispute f
   tab.click("Throw the lever")
   tab.store(:local, key, saved)
   wait(1s)
-  expect tab.is_visible("Dispute 1 of the hearing · Case 3") and tab.is_visible("Throw the lever")
+  expect tab.is_visible("The hearing · Case 3") and tab.is_visible("Throw the lever")
 }
 
 test "a hearing and its last screen fit a narrow phone, with one code below the other" {
@@ -228,4 +228,11 @@ test "a hearing and its last screen fit a narrow phone, with one code below the 
   expect not tab.overflows_horizontally(css("html"))
   (mine, theirs) = (tab.bounding_box(css(".codex:not(.rival)")), tab.bounding_box(css(".rival")))
   expect mine.y + mine.height < theirs.y and theirs.width > 300.0
+}
+
+test "a double click on a friend's button doesn't begin the hearing as well" {
+  tab = open_saved(accountant)
+  tab.visit("/?night={bandmaster}")
+  tab.double_click("Dispute this code")
+  expect tab.is_visible("Begin the hearing")
 }

@@ -14,11 +14,7 @@ pub view Progress() {
       <p class="opponent">"Rival: {rivalry.name(opponent)}"</p>
     }
     <p class="progress">
-      if game.night.hearing is some(sitting) {
-        "Dispute {@rounds.size - sitting.start + 1} of the hearing"
-      } else {
-        "Shift {shift} of {shifts}"
-      }
+      if game.night.hearing is none { "Shift {shift} of {shifts}" } else { "The hearing" }
       " · Case {@rounds.size + 1}"
     </p>
     if not @rounds.is_empty() {
