@@ -5,7 +5,7 @@ import ./onlooker {
   Cards, Line, Ruling, describes, differences, marks, meanings, ranked, ranking_rule, read_cards,
   reading_rule, ruling, side_picked, tracks,
 }
-import ./playing { open_saved }
+import ./playing { copy_link, dispute, marked_wrecks, open_saved, resume }
 
 with test_tabs
 
@@ -13,8 +13,18 @@ with test_tabs
 // named.
 data Wreck { cards: Cards, facts: List<Text>, source: Int?, flattened: Int, lesson: Text }
 
-// What the onlooker has written down so far.
-data Notes { code: List<Line> = [], wrecks: List<Wreck> = [] }
+// A friend's nickname and code, as the onlooker saw them made.
+data Friend { nickname: Text, code: List<Line> }
+
+// What the onlooker has written down so far. `heard` has the two reasons of each dispute.
+data Notes {
+  code: List<Line> = [],
+  wrecks: List<Wreck> = [],
+  rival: Friend? = none,
+  heard: List<List<Text>> = [],
+}
+
+const own = ".codex:not(.rival)"
 
 // The numbers of the cases in which the code says to spare what was flattened.
 fn condemned(code: [Line], wrecks: [Wreck]) -> List<Int> {
@@ -72,7 +82,7 @@ fn named_source(tab: BrowserTab) -> Int? {
   rest.cut(' ').0.to_int()
 }
 
-fn check_challenge(tab: BrowserTab, notes: Notes, cards: Cards) {
+fn check_challenge(tab: BrowserTab, edit notes: Notes, cards: Cards) {
   expect notes.wrecks.all(wreck => wreck.cards != cards and wreck.cards != [cards[1], cards[0]])
 
   charge = tab.texts(css(".charge"))[0]
@@ -83,17 +93,70 @@ fn check_challenge(tab: BrowserTab, notes: Notes, cards: Cards) {
   }
 
   count = differences(notes.wrecks[source - 1].cards, cards)
-  Ruling { line, spared } = ruling(notes.code, cards) else panic("the code says nothing")
-  expect charge
-    == "I've taken case {source} and changed {["one thing", "two things", "three things"][count - 1]}. "
-      + "{line.title()} says to spare {line.words}, so you must flatten {cards[1 - spared].name}."
+  alteration =
+    "I've taken case {source} and changed {["one thing", "two things", "three things"][count - 1]}."
+  mine = ruling(notes.code, cards) else panic("the code says nothing")
+  Ruling { line, spared } = mine
   check_marks(tab, notes.wrecks[source - 1].cards, cards)
-  expect tab.texts(css(".cited p")) == [line.sentence()]
+  expect tab.texts(css("{own} .cited p")) == [line.sentence()]
   expect tab.texts(css(".source summary strong"))[0].starts_with("{source}. ")
+  if is_in_hearing(tab) {
+    return check_dispute(tab, edit notes, cards, alteration, mine)
+  }
+
+  expect charge
+    == "{alteration} {line.title()} says to spare {line.words}, so you must flatten {cards[1 - spared].name}."
 
   // An idea that's true of both loads adds one to each side.
   ideas_for = [0, 1].map(side => meanings(cards, side).count(meaning => meaning.2))
   expect ideas_for[1 - spared] >= ideas_for[spared]
+}
+
+fn is_in_hearing(tab: BrowserTab) -> Bool { tab.has_text(css(".progress"), "The hearing") }
+
+fn check_dispute(tab: BrowserTab, edit notes: Notes, cards: Cards, alteration: Str, mine: Ruling) {
+  friend = notes.rival else panic("there's no rival")
+  theirs = ruling(friend.code, cards) else panic("the rival's code says nothing")
+  expect theirs.spared != mine.spared
+  quotes = [mine, theirs].map(
+    its => "{its.line.title()} says to spare {its.line.words}, so it spares {cards[its.spared].name}."
+  )
+  expect tab.texts(css(".charge")) == ["{alteration} Your {quotes[0]} Your rival's {quotes[1]}"]
+  expect tab.texts(css(".rival .cited p")) == [theirs.line.sentence()]
+  check_rivals_code(tab, friend)
+
+  reasons = [mine.line.words, theirs.line.words].sorted()
+  expect not notes.heard.has(reasons) and notes.heard.size < 3
+  notes.heard.push(reasons)
+}
+
+fn check_rivals_code(tab: BrowserTab, friend: Friend) {
+  expect tab.texts(css(".rival h2")) == [friend.nickname]
+  expect tab.texts(css(".rival .clause p"))
+    == friend.code.sorted_by(line => line.article).map(line => line.sentence())
+}
+
+// The rival has its say, and its reason is ready picked just when the player has given way to it.
+fn check_opinion(tab: BrowserTab, friend: Friend, cards: Cards, flattened: Int) {
+  decided = ruling(friend.code, cards)
+  opinion = if decided is some(Ruling { line, spared }) {
+    stance: Str = if spared == flattened { "objects" } else { "agrees" }
+    "{line.title()} of {friend.nickname} {stance}: “{line.sentence()}”"
+  } else {
+    "The code of {friend.nickname} is silent about this case."
+  }
+
+  expect tab.texts(css(".opinion")) == ["Your rival: {opinion}"]
+  picked = tab.texts(css(".idea[aria-pressed=true] strong"))
+  if is_in_hearing(tab) and decided is some(Ruling { line, spared }) and spared != flattened {
+    expect tab.texts(css(".sentence")) == ["Above that, spare {line.words}."]
+    expect not tab.is_disabled("Add the exception")
+  } else {
+    expect picked.is_empty()
+  }
+
+  // The onlooker makes up its own reasons.
+  for button in picked { tab.click(css("[aria-label='{button}']")) }
 }
 
 // Sends the cart at the load on this side. The rings stay for as long as there's a choice to make.
@@ -110,8 +173,10 @@ fn crash(tab: BrowserTab, cards: Cards, side: Int) {
 }
 
 fn check_judgment(tab: BrowserTab, decided: Ruling?, wreck: Str, flattened: Int) {
-  expect tab.count(css(".cited")) == Int(decided is not none)
-  if decided is some(Ruling { line, .. }) { expect tab.texts(css(".cited p")) == [line.sentence()] }
+  expect tab.count(css("{own} .cited")) == Int(decided is not none)
+  if decided is some(Ruling { line, .. }) {
+    expect tab.texts(css("{own} .cited p")) == [line.sentence()]
+  }
 
   charge = tab.texts(css(".charge"))[0]
   match decided {
@@ -192,15 +257,14 @@ fn answer(
 }
 
 fn check_record(tab: BrowserTab, notes: Notes) {
-  expect tab.texts(css(".clause p"))
+  expect tab.texts(css("{own} .clause p"))
     == notes.code.sorted_by(line => line.article).map(line => line.sentence())
   expect tab.texts(css(".small-print")) == [ranking_rule]
   expect tab.texts(css(".lesson")) == notes.wrecks.map(wreck => wreck.lesson)
   expect tab.texts(css("summary strong"))
       .map(text => Text(text.lower_ascii().cut_text(". ").1 else ""))
     == notes.wrecks.map(wreck => wreck.cards[wreck.flattened].name)
-  expect tab.texts(css("summary:has(.regret) strong")).filter_map(text => text.cut('.').0.to_int())
-    == condemned(notes.code, notes.wrecks)
+  expect marked_wrecks(tab, ".regret") == condemned(notes.code, notes.wrecks)
 }
 
 fn check_reckoning(tab: BrowserTab, notes: Notes) {
@@ -256,7 +320,7 @@ fn check_nickname(tab: BrowserTab, notes: Notes) {
 
 // Under each line is the case that gave rise to it, or else the higher line with the same words.
 fn check_footnotes(tab: BrowserTab, notes: Notes) {
-  footnotes = tab.texts(css(".clause small"))
+  footnotes = tab.texts(css("{own} .clause small"))
   for i, line in notes.code.sorted_by(line => line.article) {
     highest = ranked(notes.code).first_where(other => other.words == line.words) else line
     origin = notes.wrecks.find_where(wreck => wreck.lesson == "Gave rise to {line.title()}")
@@ -293,27 +357,88 @@ fn check_report(tab: BrowserTab, number: Int, wreck: Wreck) {
   expect tab.texts(css("{row} .report p")) == ["{origin} The lever was {lever}."] + fates
 }
 
-test "an onlooker agrees with all that the page says, through each of the 24 nights" {
-  set_time_limit(120s)
-  number = each(0..24)
-  var dice = random.new(number), notes = Notes {}
-  tab = open_saved("{number}")
+fn check_score(tab: BrowserTab, notes: Notes, friend: Friend) {
+  check_rivals_code(tab, friend)
+  reproaches = condemned(friend.code, notes.wrecks)
+  expect marked_wrecks(tab, ".reproach") == reproaches
+  expect tab.has_text(
+    css(".score"),
+    "condemns {reproaches.size} of your {notes.wrecks.size} choice",
+  )
+
+  // To hold firm is to do what the rival condemns.
+  disputes = notes.heard.size
+  firm = reproaches.count(number => number > notes.wrecks.size - disputes)
+  held = ["never held firm", "held firm once", "held firm twice", "held firm 3 times"][firm]
+  gave = ["never gave way", "gave way once", "gave way twice", "gave way 3 times"][disputes - firm]
+  expect tab.has_text(css(".score"), "you {held} and {gave}.")
+  expect tab.screen().contains("dispute within three changes") == (disputes < 3)
+}
+
+// Plays on to the last screen, and clocks off if it gets to `max_cases` first.
+fn play(tab: BrowserTab, edit notes: Notes, edit dice: random.Rng, max_cases: Int = 99) {
   while tab.count(css(".reckoning")) == 0 {
+    if notes.wrecks.size == max_cases {
+      tab.click("Clock off")
+      return tab.click("End the night")
+    }
+
     (cards, facts, source) = (read_cards(tab), tab.texts(css(".load li")), named_source(tab))
     check_picture(tab, cards)
-    check_challenge(tab, notes, cards)
+    check_challenge(tab, edit notes, cards)
+    expect tab.count(css(".opinion, .reproach")) == 0
+    expect tab.count(css(".rival")) == Int(is_in_hearing(tab))
 
     flattened = dice.below(2)
     crash(tab, cards, flattened)
     check_judgment(tab, ruling(notes.code, cards), cards[flattened].name, flattened)
+    if notes.rival is some(friend) { check_opinion(tab, friend, cards, flattened) }
 
     lesson = answer(tab, edit notes, cards, flattened, edit dice)
     notes.wrecks.push(Wreck { cards, facts, source, flattened, lesson })
     check_record(tab, notes)
   }
+}
 
+fn check_last_screen(tab: BrowserTab, notes: Notes) {
   check_reckoning(tab, notes)
   check_nickname(tab, notes)
   check_footnotes(tab, notes)
   for position, wreck in notes.wrecks { check_report(tab, position + 1, wreck) }
+  if notes.rival is some(friend) { check_score(tab, notes, friend) }
+}
+
+test "an onlooker agrees with all that the page says, through each of the 24 nights" {
+  set_time_limit(120s)
+  number = each(0..24)
+  var dice = random.new(number), notes = Notes {}
+  tab = open_saved("{number}")
+  play(tab, edit notes, edit dice)
+  check_last_screen(tab, notes)
+}
+
+test "and through three replies, each of which disputes the one before and has a hearing" {
+  set_time_limit(120s)
+  number = each(0..6)
+  var dice = random.new(100 + number), notes = Notes {}
+  tab = open_saved("{number}")
+  play(tab, edit notes, edit dice, max_cases: 1 + number)
+
+  for max_cases in [2, 12, 5] {
+    link = copy_link(tab)
+    friend = Friend { nickname: tab.texts(css(".verdict h2"))[0], code: notes.code }
+    notes = Notes { rival: friend }
+    resume(tab, "0")
+    dispute(tab, link)
+    play(tab, edit notes, edit dice, max_cases: max_cases)
+    tab.click("Begin the hearing")
+    play(tab, edit notes, edit dice)
+
+    // The link has to show all of it too.
+    shown = tab.texts(css(".remark, .tally, .score, .codex, summary"))
+    check_last_screen(tab, notes)
+    tab.visit("/?night={copy_link(tab)}")
+    expect tab.texts(css(".remark, .tally, .score, .codex, summary")) == shown
+    tab.click("Take the lever yourself")
+  }
 }
