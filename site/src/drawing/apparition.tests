@@ -77,3 +77,13 @@ test "all of him shows above a heap of any height" {
     expect_whole_ghost(tab)
   }
 }
+
+const old_saves: [u8] = embed "../rules/old_saves.txt"
+
+test "and above the tallest, which has the three layers of a hearing too" {
+  tallest = old_saves.utf8_lossy().lines().first_where(line => line.words().list()[1] == "15")
+    else panic("no save has fifteen cases")
+  tab = open_saved(tallest.cut(' ').0)
+  expect tab.count(css(".layer")) == 15
+  expect_whole_ghost(tab)
+}

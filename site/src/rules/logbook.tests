@@ -106,6 +106,13 @@ fn summary(night: Night) -> Text {
   if night.stage.case() is some(case) { story.add(" {spelled_case(case)}") }
   if night.stage is :explaining(_, flattened) { story.add(" {flattened.name}") }
 
+  if night.rival is some(opponent) {
+    story.add(" {rival_words(opponent).join(" ")}")
+    for ending in [night.shifts_ending(), night.hearing_ending()] {
+      story.add(" {ending?.name else "open"}")
+    }
+  }
+
   Tally { cases, things, accepted, exceptions, lapses, condemned } = tally(night.code, night.rounds)
   "{cases} {things} {accepted} {exceptions} {lapses} {condemned} {crc.crc32(0, story)}"
 }
@@ -115,7 +122,7 @@ fn summary(night: Night) -> Text {
 test "saves and links that were made long ago open with the same cases, code and totals" {
   set_time_limit(120s)
   lines = old_saves.utf8_lossy().lines()
-  expect lines.size >= 63
+  expect lines.size >= 87
   for line in lines {
     saved = line.cut(' ').0
     night = Logbook.read(saved)?.night else panic("{saved} can't be read")

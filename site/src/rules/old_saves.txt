@@ -61,3 +61,27 @@
 11-lower-leaving_alone.fair_warning.appetite-lower-stand-lower-stand-lower-stand-lower-stand-lower-stand-lower-stand-upper-promises-lower-stand-lower-stand-lower-stand 11 59 6 1 3 8 4104498761
 15-upper-number.appetite 1 1 0 0 0 0 3527000234
 17-lower-leaving_alone.music-lower-stand-lower-stand-lower-stand-lower-promises.rank.appetite-upper-stand-lower-stand 7 48 4 0 1 1 3179463124
+0-vs-much_amended-number-spare-number-but-promises.leaving_alone-but-number.self_interest-but-promises-but-number-but-promises.music-spare-promises.rank-spare-number.taking_charge-spare-number.rank-spare-promises.taking_charge-upper-number-lower-promises.leaving_alone-lower-promises.rank-upper-number.self_interest-lower-promises-lower-stand-upper-number-lower-number.taking_charge-lower-number.rank-upper-promises.music-lower-promises.taking_charge-lower-stand-hearing-30773045 12 53 2 5 0 4 3633672720
+1-vs-much_amended-number-spare-number-but-promises.leaving_alone-but-number.self_interest-but-promises-but-number-but-promises.music-spare-promises.rank-spare-number.taking_charge-spare-number.rank-spare-promises.taking_charge-lower-number.taking_charge-lower-stand-off-hearing-upper-leaving_alone.rarity-lower-stand-lower-promises.self_interest-1c9d2db2 5 7 1 2 1 3 1113801732
+2-vs-reasonable-leaving_alone-spare-number.taking_charge-but-leaving_alone.rarity-but-promises.self_interest-lower-number.leaving_alone-upper-stand-lower-stand-lower-stand-upper-taking_charge.appetite-lower-stand-lower-stand-upper-stand-lower-stand-lower-stand-upper-stand-lower-stand-hearing-lower-promises.rarity-upper-taking_charge.rarity-lower-fair_warning.music-46911e7b 15 62 4 3 6 6 2529776928
+3-vs-wayward-fair_warning-spare-number.leaving_alone-but-taking_charge.rarity-but-fair_warning.music-spare-taking_charge.appetite-but-promises.rarity-upper-number.music-lower-leaving_alone.appetite-lower-stand-upper-taking_charge-off-hearing-lower-taking_charge.rank-lower-stand-upper-leaving_alone.rarity-a65b7588 7 27 2 3 0 4 381394057
+4-vs-reasonable-taking_charge-spare-number.music-but-leaving_alone.appetite-but-taking_charge-but-leaving_alone.rarity-spare-taking_charge.rank-lower-number-lower-stand-upper-rarity.rank-lower-stand-lower-ownership-upper-stand-lower-number.ownership-lower-stand-upper-rank.appetite-lower-stand-lower-number.rarity-upper-stand-hearing-lower-stand-lower-ownership.taking_charge-upper-music-24ec8c17 15 33 3 4 4 6 1102587779
+5-vs-much_amended-number-spare-number-but-rarity.rank-but-rank.appetite-but-number.rarity-spare-ownership-spare-number.ownership-spare-ownership.taking_charge-but-music-lower-number.leaving_alone-off-hearing-750a4e2f 1 1 0 0 0 0 515306599
+6-vs-wayward-leaving_alone-spare-number.leaving_alone-spare-leaving_alone-upper-number-lower-leaving_alone.rank-lower-leaving_alone.appetite-upper-ownership.taking_charge-lower-promises.self_interest-lower-taking_charge.self_interest-upper-rarity-lower-ownership.promises-lower-number.rank-upper-fair_warning.self_interest-lower-number.promises-lower-promises-hearing-upper-taking_charge-lower-leaving_alone.rank-lower-stand-79ef71ff 15 51 1 8 0 6 2377878196
+7-vs-much_amended-leaving_alone-spare-number-but-leaving_alone.rank-but-ownership.taking_charge-but-promises.self_interest-but-rarity-but-ownership.promises-but-fair_warning.self_interest-but-number.promises-but-leaving_alone.rank-spare-leaving_alone.appetite-spare-taking_charge.self_interest-spare-number.rank-spare-promises-spare-taking_charge-lower-number.music-lower-stand-upper-leaving_alone.rarity-off-hearing-lower-stand-lower-leaving_alone-upper-stand-f7ff03d3 6 10 2 1 1 3 1685070696
+8-vs-reasonable-number-spare-number.music-but-leaving_alone.rarity-spare-leaving_alone-lower-number-upper-stand-lower-stand-lower-stand-upper-stand-lower-stand-lower-stand-upper-stand-lower-appetite-lower-stand-upper-stand-lower-stand-hearing-lower-ownership.leaving_alone-upper-number.taking_charge-lower-fair_warning.music-789a0953 15 51 6 2 4 9 162585424
+9-vs-wayward-number-spare-number-but-fair_warning.music-spare-appetite-but-ownership.leaving_alone-spare-number.taking_charge-upper-number-lower-leaving_alone-lower-taking_charge.rank-upper-ownership.rarity-lower-promises.taking_charge-off-hearing-lower-stand-upper-leaving_alone.rarity-lower-stand-8b242084 8 24 1 5 1 4 2156257223
+10-vs-much_amended-leaving_alone-spare-number-but-leaving_alone-but-taking_charge.rank-but-ownership.rarity-but-promises.taking_charge-but-leaving_alone.rarity-lower-number.taking_charge-lower-stand-upper-rarity.rank-lower-stand-lower-ownership-upper-stand-lower-number.ownership-lower-stand-upper-rank.music-lower-stand-lower-rarity-upper-stand-hearing-lower-number.fair_warning-lower-stand-upper-promises.appetite-519fb3c9 15 41 4 5 3 7 3543927393
+11-vs-much_amended-promises-spare-number.taking_charge-but-rarity.rank-but-rank.music-but-rarity-but-number.fair_warning-but-promises.appetite-spare-ownership-spare-number.ownership-lower-number.appetite-upper-stand-off-hearing-lower-leaving_alone-lower-stand-upper-taking_charge.music-408f6bf6 5 20 1 1 1 1 4157659573
+12-vs-reasonable-number-spare-number.appetite-spare-leaving_alone-but-taking_charge.music-upper-number-lower-promises.leaving_alone-lower-promises.rank-upper-number.self_interest-lower-promises.taking_charge-lower-promises.self_interest-upper-number-lower-stand-lower-stand-upper-fair_warning.appetite-lower-number.rarity-lower-leaving_alone.rarity-hearing-upper-stand-lower-fair_warning.rank-lower-number.rarity-af168486 15 45 3 8 0 7 814557851
+13-vs-much_amended-number-spare-number-but-promises.leaving_alone-but-number.self_interest-but-promises.taking_charge-but-number-but-fair_warning.appetite-but-number.rarity-but-fair_warning.rank-but-number.rarity-spare-promises.rank-spare-promises.self_interest-spare-leaving_alone.rarity-lower-number.taking_charge-lower-stand-upper-leaving_alone.rarity-lower-stand-off-hearing-3f3d194f 4 6 1 1 1 3 2738191122
+14-vs-wayward-taking_charge-spare-number.taking_charge-but-leaving_alone.rarity-spare-taking_charge-lower-number.leaving_alone-upper-stand-lower-stand-lower-stand-upper-taking_charge.music-lower-stand-lower-stand-upper-stand-lower-music-lower-stand-upper-stand-lower-stand-hearing-lower-leaving_alone.music-upper-stand-lower-taking_charge-fccdb820 15 45 6 1 4 7 2250371231
+15-vs-wayward-taking_charge-spare-number.leaving_alone-spare-taking_charge.music-spare-music-but-taking_charge-spare-leaving_alone.music-upper-number.appetite-off-hearing-b64d6bf0 1 1 0 0 0 0 3739396315
+16-vs-unbending-number-spare-number.appetite-lower-number.taking_charge-lower-stand-upper-rarity.rank-lower-stand-lower-number-upper-stand-lower-number.leaving_alone-lower-stand-upper-leaving_alone-lower-stand-lower-rarity-upper-stand-hearing-lower-number.fair_warning-lower-ownership.taking_charge-upper-promises.fair_warning-e4d98f08 15 41 3 5 3 4 3261159101
+17-vs-much_amended-ownership-spare-number.taking_charge-but-rarity.rank-but-leaving_alone-but-rarity-but-number.fair_warning-but-ownership.taking_charge-spare-number-spare-number.leaving_alone-spare-promises.fair_warning-lower-number.ownership-upper-stand-lower-stand-off-hearing-lower-stand-upper-rarity.appetite-lower-stand-a00589ef 6 16 2 1 2 4 2452124441
+18-vs-wayward-rarity-spare-number.ownership-but-rarity.appetite-upper-number.taking_charge-lower-leaving_alone.rarity-lower-rarity-upper-self_interest-lower-promises.taking_charge-lower-promises.self_interest-upper-number-lower-taking_charge.self_interest-lower-number.rank-upper-self_interest.appetite-lower-stand-lower-stand-hearing-upper-number-lower-number.leaving_alone-lower-leaving_alone-97eee921 15 44 2 5 0 7 3543282632
+19-vs-much_amended-number-spare-number.taking_charge-but-leaving_alone.rarity-but-self_interest-but-number-but-self_interest.appetite-but-number-spare-rarity-spare-promises.taking_charge-spare-promises.self_interest-spare-taking_charge.self_interest-spare-number.rank-spare-number.leaving_alone-spare-leaving_alone-lower-number.appetite-lower-stand-upper-leaving_alone.rarity-lower-stand-lower-stand-off-hearing-upper-stand-lower-taking_charge.appetite-lower-stand-0a58af0c 8 19 4 2 1 2 3314718456
+20-vs-reasonable-appetite-spare-number.appetite-but-leaving_alone.rarity-but-taking_charge.appetite-lower-number-upper-stand-lower-stand-lower-stand-upper-stand-lower-stand-lower-stand-upper-stand-lower-leaving_alone-lower-stand-upper-stand-lower-stand-hearing-lower-stand-upper-number.taking_charge-lower-self_interest-257b9c6b 15 43 7 0 4 4 1349778626
+21-vs-wayward-number-spare-number-spare-leaving_alone-spare-number.taking_charge-spare-self_interest-upper-number.ownership-lower-leaving_alone-off-hearing-8c462ba5 2 7 0 1 0 1 1359888043
+22-vs-reasonable-leaving_alone-spare-number.ownership-but-leaving_alone-spare-leaving_alone.rank-lower-number.self_interest-lower-stand-upper-rarity-lower-stand-lower-number.leaving_alone-upper-stand-lower-leaving_alone-lower-stand-upper-rank.appetite-lower-stand-lower-fair_warning-upper-stand-hearing-lower-leaving_alone-efab1119 13 36 3 3 3 6 2149409425
+23-vs-reasonable-leaving_alone-spare-number.self_interest-but-rarity-but-leaving_alone-spare-number.leaving_alone-spare-leaving_alone-but-fair_warning-spare-rank.appetite-lower-number.leaving_alone-upper-stand-lower-stand-lower-stand-off-hearing-0e479474 4 9 2 0 1 1 3769310038
