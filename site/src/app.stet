@@ -50,7 +50,9 @@ view Page() {
         if is_on_offer {
           <button class="primary" on.click={game.play(:begin_hearing)}>"Begin the hearing"</button>
         }
-        <button class.primary={not is_on_offer} on.click={start_over()}>"Work another night"</button>
+        <button class.primary={not is_on_offer} on.click={start_over()}>
+          "Work another night"
+        </button>
         <ShareButton key={game.logbook.text()}/>
       </Reckoning>
     }

@@ -2,7 +2,7 @@
 import ./code { Code }
 import ./dilemma { Dilemma }
 import ./features { distance }
-import ./reason { Reason, ideas_favoring }
+import ./reason { Idea, Reason, ideas_favoring }
 import ./search { FollowUp, reach }
 
 // The two deciding reasons in a case where the codes spare different loads.
@@ -40,7 +40,15 @@ pub fn Docket.is_dispute(self, dilemma: Dilemma) -> Bool {
 }
 
 // How many more ideas are on the side of the load that the code dooms. It can be below zero.
+spec fn doomed_lead(code: Code, dilemma: Dilemma) -> Int {
+  spared = code.verdict(dilemma)?.spare else return 0
+  Idea.all.count(idea => idea.favors(dilemma, spared.other()))
+    - Idea.all.count(idea => idea.favors(dilemma, spared))
+}
+
 fn lead(code: Code, dilemma: Dilemma) -> Int {
+  claim result == doomed_lead(code, dilemma)
+
   verdict = code.verdict(dilemma) else panic("both codes speak in a dispute")
   ideas_favoring(dilemma, verdict.spare.other()).size - ideas_favoring(dilemma, verdict.spare).size
 }
@@ -63,7 +71,7 @@ pub spec fn Docket.is_best(self, chosen: FollowUp) -> Bool {
         not @is_dispute(dilemma)
           or distance(earlier, dilemma) > distance(@seen[chosen.source], chosen.dilemma)
           or (distance(earlier, dilemma) == distance(@seen[chosen.source], chosen.dilemma)
-            and lead(@mine, dilemma) <= lead(@mine, chosen.dilemma))
+            and doomed_lead(@mine, dilemma) <= doomed_lead(@mine, chosen.dilemma))
       }
     }
 }

@@ -1,6 +1,5 @@
 import ./code { Article }
 import ./dilemma { Load }
-import ./reason { Idea }
 import ./samples { accordions, classic, lunch, promised_lunch }
 
 fn code_of(ideas: [Idea]) -> Code { Code.of([Article { reasons: [Reason.of(ideas)] }]) }

@@ -1,5 +1,4 @@
 import ./dilemma { Load, Track }
-import ./features { distance }
 import ./logbook { Logbook }
 import ./night { Night }
 import ./reason { Reason }

@@ -41,7 +41,8 @@ fn wanted_at(seen: [Dilemma], changes: u8, is_wanted: fn(Dilemma) -> Bool) -> Li
   follow_ups
 }
 
-// All the wanted cases that tie for the fewest changes. There are none only if none is within reach.
+// All the wanted cases that tie for the fewest changes. There are none only if none is within
+// reach.
 pub fn nearest(seen: [Dilemma], is_wanted: fn(Dilemma) -> Bool) -> List<FollowUp> {
   claim every found in result {
     found.source < seen.size
@@ -53,12 +54,11 @@ pub fn nearest(seen: [Dilemma], is_wanted: fn(Dilemma) -> Bool) -> List<FollowUp
   claim every dilemma: Dilemma {
     every source, earlier in seen {
       if is_wanted(dilemma) and 1 <= distance(earlier, dilemma) <= reach {
-        not result.is_empty()
-          and every found in result {
-            distance(seen[found.source], found.dilemma) < distance(earlier, dilemma)
-              or (distance(seen[found.source], found.dilemma) == distance(earlier, dilemma)
-                and result.has(FollowUp { dilemma, source }))
-          }
+        not result.is_empty() and every found in result {
+          distance(seen[found.source], found.dilemma) < distance(earlier, dilemma)
+            or (distance(seen[found.source], found.dilemma) == distance(earlier, dilemma)
+              and result.has(FollowUp { dilemma, source }))
+        }
       }
     }
   }
@@ -66,7 +66,9 @@ pub fn nearest(seen: [Dilemma], is_wanted: fn(Dilemma) -> Bool) -> List<FollowUp
   for changes in 1..reach + 1 {
     // Every smaller number of changes has been tried in full, so the first case found is a nearest.
     invariant every dilemma: Dilemma {
-      every earlier in seen { not (is_wanted(dilemma) and 1 <= distance(earlier, dilemma) < changes) }
+      every earlier in seen {
+        not (is_wanted(dilemma) and 1 <= distance(earlier, dilemma) < changes)
+      }
     }
 
     found = wanted_at(seen, changes, is_wanted)

@@ -39,7 +39,9 @@ pub view SharedNight(text: Str) {
   if @night is some(night) and night.stage is :over(_) {
     <p class="notice">
       "This is a friend's night at the switch, just as they saw it."
-      if night.rival is not none { " So “your code” is theirs, and that's the one you can dispute." }
+      if night.rival is not none {
+        " So “your code” is theirs, and that's the one you can dispute."
+      }
     </p>
     <Reckoning night={night}>
       <DisputeButton friend={night}/>
@@ -54,6 +56,4 @@ pub view SharedNight(text: Str) {
   }
 }
 
-view OwnGame(...button) {
-  <button ... on.click={router.push("?")}>"Take the lever yourself"</button>
-}
+view OwnGame(...button) {<button ... on.click={router.push("?")}>"Take the lever yourself"</button>}

@@ -45,7 +45,8 @@ const concession =
     + "early. You've outlasted me."
 
 // He doesn't say that the codes always agree, since they may differ beyond his reach.
-const no_dispute = "I could find no dispute within three changes of your cases, and I look no further."
+const no_dispute =
+  "I could find no dispute within three changes of your cases, and I look no further."
 
 const no_further_dispute =
   "I could find no further dispute within three changes of your cases, so the hearing is closed."
