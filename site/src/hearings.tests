@@ -187,7 +187,9 @@ test "a friend who replies takes the code as it now stands, and not its rival's"
     "Above that, spare the load that can be played.",
   ]
   expect friend.texts(css(".score p")) == ["Your rival's code condemns 1 of your 1 choice."]
-  expect marked_wrecks(friend, ".reproach") == [1] and friend.is_visible("Begin the hearing")
+  expect friend.texts(css(".reproach"))
+    == ["Your rival's code condemns this, by Exception 1 to Article I"]
+  expect friend.is_visible("Begin the hearing")
 }
 
 test "a friend isn't offered the hearing, and a link to one that's under way is refused" {

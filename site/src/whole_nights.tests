@@ -361,6 +361,10 @@ fn check_score(tab: BrowserTab, notes: Notes, friend: Friend) {
   check_rivals_code(tab, friend)
   reproaches = condemned(friend.code, notes.wrecks)
   expect marked_wrecks(tab, ".reproach") == reproaches
+  expect tab.texts(css(".reproach"))
+    == reproaches
+      .filter_map(number => ruling(friend.code, notes.wrecks[number - 1].cards))
+      .map(decided => "Your rival's code condemns this, by {decided.line.title()}")
   expect tab.has_text(
     css(".score"),
     "condemns {reproaches.size} of your {notes.wrecks.size} choice",

@@ -3,8 +3,10 @@ import ./choice { Facts }
 import ../drawing/things { Figure }
 import ../rules/dilemma { Track }
 import ../rules/hindsight
+import ../rules/judgment { judge }
 import ../rules/night { Night, Round }
 import ../rules/rival { Rival }
+import ../words/law
 import ../words/loads
 import ../words/record
 
@@ -38,8 +40,12 @@ view Wreck(night: Night, position: Size, round: Round, critic: Rival?) {
         if hindsight.condemns(night.code, round) {
           <small class="regret">"Your code condemns this"</small>
         }
-        if critic is some(opponent) and hindsight.condemns(opponent.code, round) {
-          <small class="reproach">"Your rival's code condemns this"</small>
+        if critic is some(opponent)
+            and judge(opponent.code, round.case.dilemma, round.flattened)
+              is :contradiction(verdict) {
+          <small class="reproach">
+            "Your rival's code condemns this, by {law.title(verdict.citation)}"
+          </small>
         }
       </span>
     </summary>
