@@ -220,3 +220,24 @@ test "not even the longest words, in every line and every move, would make too l
   moves = "-upper-{word_for(:give(longest))}".repeat(max_cases) + "-off-hearing-off"
   expect "?night={logbook.text()}{moves}".size < 2000
 }
+
+// Each of these nights leaves a case on the table. As above, don't just put in a new checksum.
+test "hearings that were begun under the original procedure still go as they did" {
+  set_time_limit(120s)
+  rivals = [bandmaster(), Rival.of(read("0-upper-number-lower-promises-off").night)]
+  var checksum = u32(0)
+  for opponent in rivals {
+    for number in 0..u16(6) {
+      shifts = played(number, 2)
+      for cases in 1..=4 {
+        var logbook = Logbook(number)
+        for move in shifts.moves[..2 * cases] + [:clock_off] { expect logbook.play(move) }
+        expect logbook.take_rival(opponent, number) and logbook.play(:begin_hearing)
+        play_on(edit logbook, 2)
+        checksum = crc.crc32(checksum, "{logbook.text()} {summary(logbook.night)}")
+      }
+    }
+  }
+
+  expect checksum == 777488035
+}
