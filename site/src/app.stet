@@ -21,6 +21,9 @@ claim before game.play(move) { move != :clock_off or asking.confirm returned tru
 claim before game.start_next_night() { asking.confirm returned true }
 claim before game.start_afresh(_, _) { asking.confirm returned true }
 
+// The original procedure is only for hearings that were begun under it.
+claim before game.play(move) { move != :begin_hearing(:original) }
+
 view Page() {
   live shared = router.query("night")
 
@@ -48,7 +51,7 @@ view Page() {
       <Reckoning key={game.night.hearing is none} night={game.night}>
         is_on_offer = game.night.is_hearing_on_offer()
         if is_on_offer {
-          <button class="primary" on.click={game.play(:begin_hearing)}>"Begin the hearing"</button>
+          <button class="primary" on.click={game.play(:begin_hearing(:revised))}>"Begin the hearing"</button>
         }
         <button class.primary={not is_on_offer} on.click={start_over()}>
           "Work another night"

@@ -20,9 +20,16 @@ fn hold_firm(tab: BrowserTab, track: Str) {
   tab.click("Accept the result")
 }
 
+// The accountant's hearing against the bandmaster, as it was begun under the original procedure.
+const old_hearing =
+  "0-vs-reasonable-music-spare-music-but-rarity-upper-number-upper-stand-off-hearing-416f93f8"
+
+const before_old_hearing =
+  "0-vs-reasonable-music-spare-music-but-rarity-upper-number-upper-stand-off-18d44f32"
+
 // The accountant has flattened the irreplaceable lunch, and now there are ten lunches.
 fn at_second_dispute() -> BrowserTab {
-  tab = open_hearing(accountant, bandmaster)
+  tab = open_saved(old_hearing)
   hold_firm(tab, "upper")
   tab
 }
@@ -41,7 +48,7 @@ fn cases_and_things(tab: BrowserTab) -> (Int, Text) {
 fn says(tab: BrowserTab, words: Str) -> Bool { tab.screen().contains(words) }
 
 test "a dispute is marked, and both codes are quoted and on show before the choice" {
-  tab = open_hearing(accountant, bandmaster)
+  tab = open_saved(old_hearing)
   expect tab.texts(css(".progress")) == ["The hearing · Case 3"]
   expect tab.texts(css(".charge")) == [
     "I've taken case 2 and changed one thing. Your Article I says to spare the load that outnumbers "
@@ -133,6 +140,43 @@ test "a dispute may take two changes, and both are marked" {
   expect tab.count(css(".mark")) == 2 and says(tab, "I've taken case 1 and changed two things.")
   expect tab.texts(css(".load-upper ins")) is ["Accordion" | "Tuba"]
   expect tab.texts(css(".load-lower ins")) is ["Lunches" | "Wedding cakes" | "Cheeses"]
+}
+
+test "the case that was on the table isn't brought back, even in a night that was saved earlier" {
+  tab = open_disputing(accountant, bandmaster)
+  if each(false, true) { resume(tab, before_old_hearing) }
+  tab.click("Begin the hearing")
+  expect tab.is_visible("The hearing · Case 3") and tab.count(css("summary")) == 2
+  expect says(tab, "I've taken case 1 and changed one thing.") and not says(tab, "condemns")
+  expect tab.texts(css(".load-upper ins")) == ["Irreplaceable: the recipe died with Granny"]
+  expect tab.count(css(".mark")) == 1 and tab.count(css(".scene .promise")) == 0
+}
+
+test "he makes a further change rather than bring it back" {
+  tab = open_hearing("0-upper-number-off", "0-upper-number-lower-promises-off")
+  expect tab.is_visible("The hearing · Case 2")
+    and says(tab, "I've taken case 1 and changed two things.")
+  expect tab.count(css(".mark")) == 2 and tab.count(css(".load ins")) == 2
+  expect tab.texts(css(".load-upper ins")).any(fact => fact.starts_with("You promised to protect"))
+}
+
+test "a hearing that was already begun keeps its cases, in a save and in a link" {
+  tab = open_saved(
+    "0-vs-reasonable-music-spare-music-but-rarity-upper-number-lower-stand-off-hearing-c75d681f"
+  )
+  expect tab.is_visible("The hearing · Case 3")
+    and tab.texts(css(".load-upper h2")) == ["The foreman's lunch"]
+  expect tab.count(css(".cargo-upper .promise")) == 1
+    and tab.count(css(".cargo-upper .rosette")) == 1
+
+  tab.visit(
+    "/?night=0-vs-reasonable-music-spare-music-but-rarity-upper-number-upper-stand-off"
+      + "-hearing-upper-stand-upper-music-upper-stand-baec7734"
+  )
+  expect cases_and_things(tab) == (5, "23") and says(tab, "you held firm twice and gave way once.")
+  third = ".wreckage > ol > li:nth-child(3)"
+  tab.click(css("{third} summary"))
+  expect tab.has_text(css("{third} .report"), "You promised to protect")
 }
 
 test "a hearing against the same code ends at once" {

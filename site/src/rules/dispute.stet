@@ -25,18 +25,36 @@ pub fn Clash.repeats(self, other: Clash) -> Bool {
   self == other or (@mine == other.theirs and @theirs == other.mine)
 }
 
-// All that the ghost goes by. `seen` has the night's cases, and `heard` this hearing's clashes.
-pub data Docket { mine: Code, theirs: Code, seen: List<Dilemma>, heard: List<Clash> }
+// How the ghost chooses. A save holds only the moves, so a hearing keeps the procedure that it was
+// begun under. Only old saves and links have the original one.
+pub type Procedure = original | revised
+
+// All that the ghost goes by. `seen` has the cases that were played, `unplayed` the one that the
+// player clocked off from, and `heard` this hearing's clashes.
+pub data Docket {
+  procedure: Procedure,
+  mine: Code,
+  theirs: Code,
+  seen: List<Dilemma>,
+  unplayed: Dilemma?,
+  heard: List<Clash>,
+}
+
+fn Docket.is_unplayed(self, dilemma: Dilemma) -> Bool {
+  @unplayed is some(left) and dilemma.repeats(left)
+}
 
 pub fn Docket.is_dispute(self, dilemma: Dilemma) -> Bool {
   claim result
     == (Clash.of(@mine, @theirs, dilemma) is some(clash)
       and (every earlier in @heard { not clash.repeats(earlier) })
-      and (every earlier in @seen { not dilemma.repeats(earlier) }))
+      and (every earlier in @seen { not dilemma.repeats(earlier) })
+      and (if @procedure == :revised and @unplayed is some(left) { not dilemma.repeats(left) }))
 
   clash = Clash.of(@mine, @theirs, dilemma) else return false
   not @heard.any(earlier => clash.repeats(earlier))
     and not @seen.any(earlier => dilemma.repeats(earlier))
+    and (@procedure == :original or not @is_unplayed(dilemma))
 }
 
 // How many more ideas are on the side of the load that the code dooms. It can be below zero.
@@ -76,15 +94,14 @@ pub spec fn Docket.is_best(self, chosen: FollowUp) -> Bool {
     }
 }
 
-// `unplayed` is a case that the player has seen and clocked off from, which loses any further tie.
-pub fn Docket.next_dispute(self, unplayed: Dilemma?) -> FollowUp? {
+// Where the original procedure allows the unplayed case, it loses any further tie.
+pub fn Docket.next_dispute(self) -> FollowUp? {
   claim match result {
     some(chosen) => @is_best(chosen)
     none => @is_exhausted()
   }
 
-  search.nearest(@seen, dilemma => @is_dispute(dilemma)).max_by(found => {
-    is_familiar = unplayed is some(left) and found.dilemma.repeats(left)
-    (lead(@mine, found.dilemma), not is_familiar, found.source)
-  })
+  search
+    .nearest(@seen, dilemma => @is_dispute(dilemma))
+    .max_by(found => (lead(@mine, found.dilemma), not @is_unplayed(found.dilemma), found.source))
 }

@@ -5,12 +5,17 @@ import ./samples { accordions, classic, lunch, promised_lunch }
 fn code_of(ideas: [Idea]) -> Code { Code.of([Article { reasons: [Reason.of(ideas)] }]) }
 
 fn between(mine: [Idea], theirs: [Idea], seen: List<Dilemma>) -> Docket {
-  Docket { mine: code_of(mine), theirs: code_of(theirs), seen, heard: [] }
+  Docket {
+    procedure: :revised,
+    mine: code_of(mine),
+    theirs: code_of(theirs),
+    seen,
+    unplayed: none,
+    heard: [],
+  }
 }
 
-fn next(docket: Docket, unplayed: Dilemma? = none) -> FollowUp {
-  docket.next_dispute(unplayed) else panic("there's no dispute")
-}
+fn next(docket: Docket) -> FollowUp { docket.next_dispute() else panic("there's no dispute") }
 
 const ten_lunches = Dilemma { ..classic, upper: Load { ..lunch, amount: :ten } }
 
@@ -45,18 +50,39 @@ test "the greatest lead beats the latest case, even when it's below zero" {
   expect lead(code_of([:number]), chosen.dilemma) == -1
 }
 
-test "a case that was left on the table is passed over, but only for one that ties with it" {
+test "originally, a case that was left on the table was only passed over for one that tied with it" {
   tied = between([:music], [:ownership], [classic])
   first = next(tied).dilemma
-  second = next(tied, unplayed: first.mirrored()).dilemma
+  second = next(Docket { ..tied, procedure: :original, unplayed: first.mirrored() }).dilemma
   expect second != first and distance(classic, second) == distance(classic, first)
 
   docket = between([:number], [:music], [classic, promised_lunch])
-  expect next(docket, unplayed: ten_lunches).dilemma == ten_lunches
+  expect next(Docket { ..docket, procedure: :original, unplayed: ten_lunches }).dilemma
+    == ten_lunches
+}
+
+test "now it never comes back, even upside down" {
+  unplayed = each(ten_lunches, ten_lunches.mirrored())
+  docket = Docket { ..between([:number], [:music], [classic, promised_lunch]), unplayed }
+  expect next(docket).dilemma
+    == Dilemma { ..classic, upper: Load { ..promised_lunch.upper, amount: :ten } }
+}
+
+test "and even if he then finds no dispute" {
+  // No other dispute is within three changes.
+  docket = between([:ownership, :promises, :rarity], [:taking_charge, :rank], [classic])
+  only = Dilemma {
+    upper: lunch,
+    lower: Load { ..accordions, is_promised: true, is_irreplaceable: true },
+    heading: :upper,
+  }
+
+  expect next(docket).dilemma == only
+  expect Docket { ..docket, unplayed: only }.next_dispute() is none
 }
 
 test "he makes three changes if he has to, but not four" {
   plain = Dilemma { upper: Load { thing: :gnome }, lower: Load { thing: :duck }, heading: :lower }
   expect distance(plain, next(between([:promises, :music], [:rank], [plain])).dilemma) == 3
-  expect between([:promises, :music], [:rarity, :rank], [plain]).next_dispute(none) is none
+  expect between([:promises, :music], [:rarity, :rank], [plain]).next_dispute() is none
 }

@@ -1,7 +1,7 @@
 // After the shifts, the ghost can set the player's code against the rival's.
 import ./code { Code }
 import ./dilemma { Dilemma }
-import ./dispute { Clash, Docket }
+import ./dispute { Clash, Docket, Procedure }
 import ./night { Case, Ending, Round, Stage, dilemmas }
 import ./search { FollowUp }
 
@@ -9,15 +9,15 @@ pub const max_disputes = 3
 
 // `start` is how many cases the shifts had, and `unplayed` the one that the player clocked off
 // from.
-pub data Hearing { start: Size, shifts_ending: Ending, unplayed: Dilemma? }
+pub data Hearing { procedure: Procedure, start: Size, shifts_ending: Ending, unplayed: Dilemma? }
 
-pub fn docket(mine: Code, theirs: Code, rounds: [Round]) -> Docket {
+fn Hearing.docket(self, mine: Code, theirs: Code, rounds: [Round]) -> Docket {
   claim every clash: Clash {
     result.heard.has(clash) == any round in rounds { round.case.clash == clash }
   }
 
   heard = rounds.filter_map(round => round.case.clash)
-  Docket { mine, theirs, seen: dilemmas(rounds), heard }
+  Docket { procedure: @procedure, mine, theirs, seen: dilemmas(rounds), unplayed: @unplayed, heard }
 }
 
 // This is a stage that the hearing may be at, after these rounds.
@@ -27,10 +27,10 @@ pub spec fn Hearing.allows(self, stage: Stage, mine: Code, theirs: Code, rounds:
     :choosing(case) | :explaining(case, _) => not is_full
       and case.clash == Clash.of(mine, theirs, case.dilemma)
       and case.source is some(source)
-      and docket(mine, theirs, rounds).is_best(FollowUp { dilemma: case.dilemma, source })
+      and @docket(mine, theirs, rounds).is_best(FollowUp { dilemma: case.dilemma, source })
     :over(:worked_through) => is_full
-    :over(:ghost_gave_up) => not is_full and docket(mine, theirs, rounds).is_exhausted()
-    :over(:clocked_off) => not is_full and not docket(mine, theirs, rounds).is_exhausted()
+    :over(:ghost_gave_up) => not is_full and @docket(mine, theirs, rounds).is_exhausted()
+    :over(:clocked_off) => not is_full and not @docket(mine, theirs, rounds).is_exhausted()
   }
 }
 
@@ -40,7 +40,7 @@ pub fn Hearing.next_stage(self, mine: Code, theirs: Code, rounds: [Round]) -> St
 
   if rounds.size == @start + max_disputes { return :over(:worked_through) }
   FollowUp { dilemma, source } =
-    docket(mine, theirs, rounds).next_dispute(@unplayed) else return :over(:ghost_gave_up)
+    @docket(mine, theirs, rounds).next_dispute() else return :over(:ghost_gave_up)
   :choosing(Case { dilemma, source, clash: Clash.of(mine, theirs, dilemma) })
 }
 

@@ -7,9 +7,9 @@ import ./samples { classic, lunch, promised_lunch }
 
 fn read(text: Str) -> Night { Logbook.read(text)?.night else panic("{text} can't be read") }
 
-fn begun(saved: Str, link: Str) -> Night {
+fn begun(saved: Str, link: Str, procedure: Procedure = :revised) -> Night {
   var night = read(saved)
-  expect night.take_rival(Rival.of(read(link))) and night.begin_hearing()
+  expect night.take_rival(Rival.of(read(link))) and night.begin_hearing(procedure)
   night
 }
 
@@ -20,9 +20,13 @@ fn on_table(night: Night) -> (Dilemma, Size?) {
 
 const precious = Load { ..lunch, is_promised: true, is_irreplaceable: true }
 
-// The accountant has held firm once against the bandmaster.
+// The accountant has held firm once against the bandmaster, in a hearing that was begun long ago.
 fn at_second_dispute() -> Night {
-  var night = begun("0-upper-number-upper-stand-off", "0-upper-music-upper-stand-lower-rarity-off")
+  var night = begun(
+    "0-upper-number-upper-stand-off",
+    "0-upper-music-upper-stand-lower-rarity-off",
+    procedure: :original,
+  )
   expect on_table(night) == (Dilemma { ..promised_lunch, upper: precious }, 1)
   expect night.flatten(:upper) and night.stand()
   expect on_table(night) == (Dilemma { ..classic, upper: Load { ..lunch, amount: :ten } }, 0)
@@ -31,11 +35,13 @@ fn at_second_dispute() -> Night {
 
 test "a hearing needs a rival and finished shifts, and there's only one" {
   var alone = read("0-upper-number-off"), working = read("0-upper-number")
-  expect not alone.begin_hearing()
-  expect working.take_rival(Rival.of(alone)) and not working.begin_hearing()
+  expect not alone.begin_hearing(:revised)
+  expect working.take_rival(Rival.of(alone)) and not working.begin_hearing(:revised)
 
   var night = at_second_dispute()
-  expect not night.begin_hearing() and night.clock_off() and not night.begin_hearing()
+  expect not night.begin_hearing(:revised)
+    and night.clock_off()
+    and not night.begin_hearing(:revised)
   expect night.hearing_ending() == :clocked_off
 }
 
@@ -67,5 +73,7 @@ test "a hearing between two codes that are the same ends at once" {
 }
 
 test "the case that the player clocked off from is kept in mind" {
-  expect at_second_dispute().hearing?.unplayed == Dilemma { ..classic, upper: precious }
+  var night = at_second_dispute()
+  expect night.hearing?.unplayed == Dilemma { ..classic, upper: precious }
+  expect night.clock_off() and night.unplayed == Dilemma { ..classic, upper: precious }
 }

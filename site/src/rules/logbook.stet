@@ -5,13 +5,14 @@
 import crc
 import ./code { Article, Code }
 import ./dilemma { Track }
+import ./dispute { Procedure }
 import ./judgment { flaw_in }
 import ./nickname { Nickname, Temperament }
 import ./night { Night }
 import ./reason { Idea, Reason }
 import ./rival { Rival }
 
-pub type Move = flatten(Track) | give(Reason) | stand | clock_off | begin_hearing
+pub type Move = flatten(Track) | give(Reason) | stand | clock_off | begin_hearing(Procedure)
 
 pub type Logbook { pub readonly night: Night, moves: List<Move> }
   // The code has every reason that's among the moves, and no other.
@@ -23,7 +24,7 @@ pub type Logbook { pub readonly night: Night, moves: List<Move> }
     == Int(@night.shifts_ending() == :clocked_off) + Int(@night.hearing_ending() == :clocked_off)
 
   // There's at most one hearing.
-  claim @moves.count(move => move == :begin_hearing) == Int(@night.hearing is not none)
+  claim @moves.count(move => move is :begin_hearing(_)) == Int(@night.hearing is not none)
 
 pub fn Logbook.new(number: u16) -> Logbook { Logbook { night: Night(number), moves: [] } }
 
@@ -50,7 +51,7 @@ spec fn is_open(night: Night, move: Move) -> Bool {
     (:explaining(case, _), :stand) => night.code.verdict(case.dilemma) is not none
     (:explaining(case, flattened), :give(reason)) =>
       flaw_in(reason, night.code, case.dilemma, flattened) is none
-    (:over(_), :begin_hearing) => night.rival is not none and night.hearing is none
+    (:over(_), :begin_hearing(_)) => night.rival is not none and night.hearing is none
     else => false
   }
 }
@@ -70,7 +71,7 @@ pub fn Logbook.play(edit self, move: Move) -> Bool {
     :give(reason) => @night.give(reason)
     :stand => @night.stand()
     :clock_off => @night.clock_off()
-    :begin_hearing => @night.begin_hearing()
+    :begin_hearing(procedure) => @night.begin_hearing(procedure)
   }
 
   if is_allowed { @moves.push(move) }
@@ -147,14 +148,16 @@ fn word_for(move: Move) -> Text {
     :give(reason) => reason.ideas.map(idea => idea.name).join(".")
     :stand => "stand"
     :clock_off => "off"
-    :begin_hearing => "hearing"
+    :begin_hearing(:original) => "hearing"
+    :begin_hearing(:revised) => "trial"
   }
 }
 
 fn move_for(word: Str) -> Move? {
   if word == "stand" { return :stand }
   if word == "off" { return :clock_off }
-  if word == "hearing" { return :begin_hearing }
+  if word == "hearing" { return :begin_hearing(:original) }
+  if word == "trial" { return :begin_hearing(:revised) }
   if Track.from_name(word) is some(track) { return :flatten(track) }
 
   var ideas = List<Idea>()

@@ -196,7 +196,7 @@ test "a rival that no night could have written isn't read, even with the right c
 // A whole night and its hearing, in reply to another.
 fn reply(to: Night, number: u16, patience: Int) -> Logbook {
   var logbook = played(number, patience)
-  expect logbook.take_rival(Rival.of(to), to.number) and logbook.play(:begin_hearing)
+  expect logbook.take_rival(Rival.of(to), to.number) and logbook.play(:begin_hearing(:revised))
   play_on(edit logbook, patience)
   logbook
 }
@@ -232,7 +232,7 @@ test "hearings that were begun under the original procedure still go as they did
       for cases in 1..=4 {
         var logbook = Logbook(number)
         for move in shifts.moves[..2 * cases] + [:clock_off] { expect logbook.play(move) }
-        expect logbook.take_rival(opponent, number) and logbook.play(:begin_hearing)
+        expect logbook.take_rival(opponent, number) and logbook.play(:begin_hearing(:original))
         play_on(edit logbook, 2)
         checksum = crc.crc32(checksum, "{logbook.text()} {summary(logbook.night)}")
       }

@@ -2,7 +2,7 @@
 // hearing can come after them.
 import ./code { Citation, Code }
 import ./dilemma { Dilemma, Track }
-import ./dispute { Clash }
+import ./dispute { Clash, Procedure }
 import ./ghost
 import ./hearing { Hearing, max_disputes }
 import ./judgment { flaw_in, judge }
@@ -61,6 +61,8 @@ pub type Night {
   pub readonly code: Code,
   pub readonly rounds: List<Round>,
   pub readonly stage: Stage,
+  // The case that was on the table when the player clocked off from the shifts.
+  pub readonly unplayed: Dilemma? = none,
   pub readonly rival: Rival? = none,
   pub readonly hearing: Hearing? = none,
 }
@@ -72,6 +74,14 @@ pub type Night {
   }
   claim if @stage.case() is some(case) {
     every round in @rounds { not case.dilemma.repeats(round.case.dilemma) }
+  }
+
+  // Nor is the one that was left on the table, except in a hearing under the original procedure.
+  claim (@unplayed is not none) == (@shifts_ending() == :clocked_off)
+  claim if @hearing is some(sitting) { sitting.unplayed == @unplayed }
+  claim if @unplayed is some(left) and @hearing?.procedure != :original {
+    (every round in @rounds { not round.case.dilemma.repeats(left) })
+      and if @stage.case() is some(case) { not case.dilemma.repeats(left) }
   }
 
   // The ghost plays fair, in the shifts and in the hearing.
@@ -348,28 +358,30 @@ pub fn Night.give(edit self, reason: Reason) -> Bool {
 // The player ends the shifts or the hearing early, which takes at least one wreck to look back on.
 pub fn Night.clock_off(edit self) -> Bool {
   claim result == (old @stage is :choosing(_) and not @rounds.is_empty())
-  claim identical(self, Night { ..old self, stage: @stage })
+  claim identical(self, Night { ..old self, stage: @stage, unplayed: @unplayed })
   claim @stage == if result { Stage.over(:clocked_off) } else { old @stage }
+  claim @unplayed
+    == if result and @hearing is none { (old @stage).case()?.dilemma } else { old @unplayed }
 
-  if @stage is not :choosing(_) or @rounds.is_empty() { return false }
+  :choosing(case) = @stage else return false
+  if @rounds.is_empty() { return false }
+  if @hearing is none { @unplayed = case.dilemma }
   @stage = :over(:clocked_off)
   true
 }
 
-pub fn Night.begin_hearing(edit self) -> Bool {
+pub fn Night.begin_hearing(edit self, procedure: Procedure) -> Bool {
   claim result == (old self).is_hearing_on_offer()
   claim identical(self, Night { ..old self, stage: @stage, hearing: @hearing })
   claim @shifts_ending() == (old self).shifts_ending()
-  claim if result { @hearing is not none and moves_on(self) } else { identical(self, old self) }
-
-  (:over(shifts_ending), some(opponent), none) = (@stage, @rival, @hearing) else return false
-  unplayed = if shifts_ending == :clocked_off {
-    next_stage(@number, @code, @rounds).case()?.dilemma
+  claim if result {
+    @hearing?.procedure == procedure and moves_on(self)
   } else {
-    none
+    identical(self, old self)
   }
 
-  sitting = Hearing { start: @rounds.size, shifts_ending, unplayed }
+  (:over(shifts_ending), some(opponent), none) = (@stage, @rival, @hearing) else return false
+  sitting = Hearing { procedure, start: @rounds.size, shifts_ending, unplayed: @unplayed }
   @stage = sitting.next_stage(@code, opponent.code, @rounds)
   @hearing = sitting
   true
@@ -384,6 +396,7 @@ pub spec fn Night.differs_only_in_rival(self, other: Night) -> Bool {
 spec fn records_case(before: Night, after: Night) -> Bool {
   before.stage is :explaining(case, flattened)
     and after.number == before.number
+    and after.unplayed == before.unplayed
     and after.rival == before.rival
     and after.hearing == before.hearing
     and after.rounds.last() is some(round)
@@ -415,6 +428,7 @@ fn Night.record(edit self, round: Round, take code: Code) {
 
   claim @rounds == old @rounds + [round] and identical(@code, old code) and @number == old @number
   claim moves_on(self) and @rival == old @rival and @hearing == old @hearing
+  claim @unplayed == old @unplayed
 
   @rounds.push(round)
   @code = code
