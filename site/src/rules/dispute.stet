@@ -30,12 +30,14 @@ pub fn Clash.repeats(self, other: Clash) -> Bool {
 pub type Procedure = original | revised
 
 // All that the ghost goes by. `seen` has the cases that were played, `unplayed` the one that the
-// player clocked off from, and `heard` this hearing's clashes.
+// player clocked off from, and `heard` this hearing's clashes. For each case that was played,
+// `is_condemned` says whether the rival's code goes against what was done there.
 pub data Docket {
   procedure: Procedure,
   mine: Code,
   theirs: Code,
   seen: List<Dilemma>,
+  is_condemned: List<Bool>,
   unplayed: Dilemma?,
   heard: List<Clash>,
 }
@@ -79,17 +81,27 @@ pub spec fn Docket.is_exhausted(self) -> Bool {
   }
 }
 
-// No dispute at all takes fewer changes, and none that takes as few has a greater lead.
+// Of two disputes, one from a condemned wreck comes first, and then the one with the greater lead.
+spec fn Docket.is_as_good(self, chosen: FollowUp, other: FollowUp) -> Bool {
+  if @procedure == :revised
+      and @is_condemned.get(chosen.source) != @is_condemned.get(other.source) {
+    @is_condemned.get(chosen.source) == true
+  } else {
+    doomed_lead(@mine, chosen.dilemma) >= doomed_lead(@mine, other.dilemma)
+  }
+}
+
+// No dispute at all takes fewer changes, and none that takes as few is better.
 pub spec fn Docket.is_best(self, chosen: FollowUp) -> Bool {
   chosen.source < @seen.size
     and @is_dispute(chosen.dilemma)
     and distance(@seen[chosen.source], chosen.dilemma) <= reach
     and every dilemma: Dilemma {
-      every earlier in @seen {
+      every source, earlier in @seen {
         not @is_dispute(dilemma)
           or distance(earlier, dilemma) > distance(@seen[chosen.source], chosen.dilemma)
           or (distance(earlier, dilemma) == distance(@seen[chosen.source], chosen.dilemma)
-            and doomed_lead(@mine, dilemma) <= doomed_lead(@mine, chosen.dilemma))
+            and @is_as_good(chosen, FollowUp { dilemma, source }))
       }
     }
 }
@@ -101,7 +113,8 @@ pub fn Docket.next_dispute(self) -> FollowUp? {
     none => @is_exhausted()
   }
 
-  search
-    .nearest(@seen, dilemma => @is_dispute(dilemma))
-    .max_by(found => (lead(@mine, found.dilemma), not @is_unplayed(found.dilemma), found.source))
+  search.nearest(@seen, dilemma => @is_dispute(dilemma)).max_by(found => {
+    is_on_trial = @procedure == :revised and @is_condemned[found.source]
+    (is_on_trial, lead(@mine, found.dilemma), not @is_unplayed(found.dilemma), found.source)
+  })
 }

@@ -10,6 +10,7 @@ fn between(mine: [Idea], theirs: [Idea], seen: List<Dilemma>) -> Docket {
     mine: code_of(mine),
     theirs: code_of(theirs),
     seen,
+    is_condemned: seen.map(_ => false),
     unplayed: none,
     heard: [],
   }
@@ -48,6 +49,28 @@ test "the greatest lead beats the latest case, even when it's below zero" {
   chosen = next(between([:number], [:music], [classic, promised_lunch]))
   expect chosen == FollowUp { dilemma: ten_lunches, source: 0 }
   expect lead(code_of([:number]), chosen.dilemma) == -1
+}
+
+test "a condemned wreck beats the greatest lead, which settles ties among them" {
+  (procedure, is_condemned, source) = each(
+    (Procedure.revised, [false, true], 1),
+    (Procedure.revised, [true, false], 0),
+    (Procedure.revised, [true, true], 0),
+    (Procedure.original, [false, true], 0),
+  )
+  docket = between([:number], [:music], [classic, promised_lunch])
+  expect next(Docket { ..docket, procedure, is_condemned }).source == source
+}
+
+test "he uses another case if a condemned wreck would take more changes, or gives no dispute" {
+  ducks = Dilemma { ..classic, lower: Load { ..accordions, thing: :duck } }
+  strays = Dilemma { upper: Load { thing: :duck }, lower: Load { thing: :gnome }, heading: :lower }
+  (condemned, changes) = each<(Dilemma, Int?)>((ducks, 2), (strays, none))
+  alone = between([:number, :rank], [:ownership, :music], [condemned])
+  expect alone.next_dispute().map(found => distance(condemned, found.dilemma)) == changes
+
+  docket = Docket { ..alone, seen: [classic, condemned], is_condemned: [false, true] }
+  expect next(docket) == FollowUp { dilemma: ten_lunches, source: 0 }
 }
 
 test "originally, a case that was left on the table was only passed over for one that tied with it" {

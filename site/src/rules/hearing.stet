@@ -2,6 +2,7 @@
 import ./code { Code }
 import ./dilemma { Dilemma }
 import ./dispute { Clash, Docket, Procedure }
+import ./hindsight
 import ./night { Case, Ending, Round, Stage, dilemmas }
 import ./search { FollowUp }
 
@@ -16,8 +17,22 @@ fn Hearing.docket(self, mine: Code, theirs: Code, rounds: [Round]) -> Docket {
     result.heard.has(clash) == any round in rounds { round.case.clash == clash }
   }
 
+  claim every position, round in rounds {
+    result.is_condemned.get(position)
+      == (theirs.verdict(round.case.dilemma)?.spare == round.flattened)
+  }
+
   heard = rounds.filter_map(round => round.case.clash)
-  Docket { procedure: @procedure, mine, theirs, seen: dilemmas(rounds), unplayed: @unplayed, heard }
+  is_condemned = rounds.map(round => hindsight.condemns(theirs, round))
+  Docket {
+    procedure: @procedure,
+    mine,
+    theirs,
+    seen: dilemmas(rounds),
+    is_condemned,
+    unplayed: @unplayed,
+    heard,
+  }
 }
 
 // This is a stage that the hearing may be at, after these rounds.

@@ -3,7 +3,7 @@ import ./logbook { Logbook }
 import ./night { Night }
 import ./reason { Reason }
 import ./rival { Rival }
-import ./samples { classic, lunch, promised_lunch }
+import ./samples { accordions, classic, lunch, promised_lunch }
 
 fn read(text: Str) -> Night { Logbook.read(text)?.night else panic("{text} can't be read") }
 
@@ -76,4 +76,14 @@ test "the case that the player clocked off from is kept in mind" {
   var night = at_second_dispute()
   expect night.hearing?.unplayed == Dilemma { ..classic, upper: precious }
   expect night.clock_off() and night.unplayed == Dilemma { ..classic, upper: precious }
+}
+
+test "he starts from a wreck that the rival condemns, even one of the hearing's own" {
+  var night = begun("0-upper-number-lower-stand-off", "0-upper-music-upper-stand-lower-rarity-off")
+  ten_promised = Dilemma { ..classic, upper: Load { ..promised_lunch.upper, amount: :ten } }
+  expect on_table(night) == (ten_promised, 1)
+  expect night.flatten(:lower) and night.stand()
+  expect on_table(night)
+    == (Dilemma { ..ten_promised, lower: Load { ..accordions, is_irreplaceable: true } }, 2)
+  expect night.flatten(:lower) and night.stand() and night.hearing_ending() == :ghost_gave_up
 }
