@@ -91,7 +91,8 @@ test "giving way is a contradiction, with their reason ready picked, even after 
 test "an exception changes the next dispute, which is the same after a reload and in another tab" {
   tab = at_third_dispute()
   expect tab.texts(css(".charge")) == [
-    "I've taken case 3 and changed one thing. Your Exception 1 to Article I says to spare the load "
+    "I've taken case 3, which your rival's Exception 1 to Article I condemns, and changed one thing. "
+      + "Your Exception 1 to Article I says to spare the load "
       + "that can be played, so it spares six borrowed accordions. Your rival's Exception 1 to "
       + "Article I says to spare the load that can't be replaced, so it spares the foreman's ten lunches.",
   ]
@@ -140,6 +141,65 @@ test "a dispute may take two changes, and both are marked" {
   expect tab.count(css(".mark")) == 2 and says(tab, "I've taken case 1 and changed two things.")
   expect tab.texts(css(".load-upper ins")) is ["Accordion" | "Tuba"]
   expect tab.texts(css(".load-lower ins")) is ["Lunches" | "Wedding cakes" | "Cheeses"]
+}
+
+// The player lapsed in case 2, by flattening the accordions.
+const lapsed = "0-upper-number-lower-stand-off"
+
+test "he starts from the wreck that the rival condemns and says so, and the wreckage marks it" {
+  tab = open_hearing(lapsed, bandmaster)
+  expect tab.is_visible("The hearing · Case 3") and tab.count(css(".cargo-upper .promise")) == 1
+  expect tab.texts(css(".load ins")) == ["Ten of them"] and tab.count(css(".mark")) == 1
+  expect tab.texts(css(".charge")) == [
+    "I've taken case 2, which your rival's Article I condemns, and changed one thing. Your Article I "
+      + "says to spare the load that outnumbers the other, so it spares the foreman's ten lunches. Your "
+      + "rival's Article I says to spare the load that can be played, so it spares six borrowed accordions.",
+  ]
+  expect tab.texts(css(".reproach")) == ["Your rival's code condemns this, by Article I"]
+  expect marked_wrecks(tab, ".reproach") == [2]
+
+  flatten(tab, "lower")
+  expect marked_wrecks(tab, ".reproach") == [2]
+}
+
+test "he names the line that condemns the wreck, which needn't be the one that decides the dispute" {
+  tab = open_hearing(lapsed, bandmaster)
+  hold_firm(tab, "lower")
+  expect tab.is_visible("The hearing · Case 4") and tab.count(css(".mark")) == 1
+  expect tab.texts(css(".load-lower ins")) is [fact] and fact.starts_with("Irreplaceable")
+  expect tab.texts(css(".charge")) == [
+    "I've taken case 3, which your rival's Article I condemns, and changed one thing. Your Article I "
+      + "says to spare the load that outnumbers the other, so it spares the foreman's ten lunches. Your "
+      + "rival's Exception 1 to Article I says to spare the load that can't be replaced, so it spares "
+      + "six borrowed accordions.",
+  ]
+  before = tab.screen()
+  tab.reload()
+  expect tab.screen() == before and marked_wrecks(tab, ".reproach") == [2, 3]
+
+  hold_firm(tab, "lower")
+  for reader in [tab, open_tab("/?night={copy_link(tab)}", browser: "friend")] {
+    expect says(reader, "I could find no further dispute") and cases_and_things(reader) == (4, "19")
+    expect says(reader, "you held firm twice and never gave way.")
+    expect marked_wrecks(reader, ".reproach") == [2, 3, 4]
+  }
+}
+
+test "a condemned wreck beats a later case, but only in the hearing" {
+  tab = open_hearing(lapsed, "0-lower-rank-off")
+  expect tab.is_visible("The hearing · Case 3") and marked_wrecks(tab, ".reproach") == [1]
+  expect says(
+    tab,
+    "I've taken case 1, which your rival's Article I condemns, and changed one thing.",
+  )
+
+  resume(tab, "0-upper-number-lower-stand")
+  dispute(tab, "0-lower-rank-off")
+  expect tab.is_visible("Shift 1 of 3 · Case 3")
+    and tab.texts(css(".load-upper h2")) == ["The foreman's lunch"]
+  expect tab.count(css(".cargo-upper .promise")) == 1
+    and tab.count(css(".cargo-upper .rosette")) == 1
+  expect tab.count(css(".reproach")) == 0 and not says(tab, "rival's")
 }
 
 test "the case that was on the table isn't brought back, even in a night that was saved earlier" {

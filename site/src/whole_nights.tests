@@ -19,6 +19,7 @@ data Friend { nickname: Text, code: List<Line> }
 // What the onlooker has written down so far. `heard` has the two reasons of each dispute.
 data Notes {
   code: List<Line> = [],
+  presented: List<Cards> = [],
   wrecks: List<Wreck> = [],
   rival: Friend? = none,
   heard: List<List<Text>> = [],
@@ -79,12 +80,25 @@ fn check_marks(tab: BrowserTab, before: Cards, after: Cards) {
 
 fn named_source(tab: BrowserTab) -> Int? {
   rest = try tab.texts(css(".charge"))[0].strip_prefix("I've taken case ")
-  rest.cut(' ').0.to_int()
+  rest.cut(' ').0.trim_suffix(",").to_int()
+}
+
+// In a hearing, the ghost has to say so if the rival condemns the case that he started from.
+fn aside(tab: BrowserTab, notes: Notes, source: Int) -> Text {
+  friend = notes.rival else return ""
+  wreck = notes.wrecks[source - 1]
+  Ruling { line, spared } = ruling(friend.code, wreck.cards) else return ""
+  if not is_in_hearing(tab) or spared != wreck.flattened { return "" }
+  ", which your rival's {line.title()} condemns,"
+}
+
+// A case counts as presented from now on, whether it's played or not.
+fn check_is_new(edit notes: Notes, cards: Cards) {
+  expect not notes.presented.has(cards) and not notes.presented.has([cards[1], cards[0]])
+  notes.presented.push(cards)
 }
 
 fn check_challenge(tab: BrowserTab, edit notes: Notes, cards: Cards) {
-  expect notes.wrecks.all(wreck => wreck.cards != cards and wreck.cards != [cards[1], cards[0]])
-
   charge = tab.texts(css(".charge"))[0]
   source = named_source(tab) else {
     expect charge.contains("either {cards[0].name} or {cards[1].name}")
@@ -93,8 +107,7 @@ fn check_challenge(tab: BrowserTab, edit notes: Notes, cards: Cards) {
   }
 
   count = differences(notes.wrecks[source - 1].cards, cards)
-  alteration =
-    "I've taken case {source} and changed {["one thing", "two things", "three things"][count - 1]}."
+  alteration = "I've taken case {source}{aside(tab, notes, source)} and changed {["one thing", "two things", "three things"][count - 1]}."
   mine = ruling(notes.code, cards) else panic("the code says nothing")
   Ruling { line, spared } = mine
   check_marks(tab, notes.wrecks[source - 1].cards, cards)
@@ -124,6 +137,7 @@ fn check_dispute(tab: BrowserTab, edit notes: Notes, cards: Cards, alteration: S
   expect tab.texts(css(".charge")) == ["{alteration} Your {quotes[0]} Your rival's {quotes[1]}"]
   expect tab.texts(css(".rival .cited p")) == [theirs.line.sentence()]
   check_rivals_code(tab, friend)
+  check_reproaches(tab, notes, friend)
 
   reasons = [mine.line.words, theirs.line.words].sorted()
   expect not notes.heard.has(reasons) and notes.heard.size < 3
@@ -357,14 +371,19 @@ fn check_report(tab: BrowserTab, number: Int, wreck: Wreck) {
   expect tab.texts(css("{row} .report p")) == ["{origin} The lever was {lever}."] + fates
 }
 
-fn check_score(tab: BrowserTab, notes: Notes, friend: Friend) {
-  check_rivals_code(tab, friend)
+fn check_reproaches(tab: BrowserTab, notes: Notes, friend: Friend) {
   reproaches = condemned(friend.code, notes.wrecks)
   expect marked_wrecks(tab, ".reproach") == reproaches
   expect tab.texts(css(".reproach"))
     == reproaches
       .filter_map(number => ruling(friend.code, notes.wrecks[number - 1].cards))
       .map(decided => "Your rival's code condemns this, by {decided.line.title()}")
+}
+
+fn check_score(tab: BrowserTab, notes: Notes, friend: Friend) {
+  check_rivals_code(tab, friend)
+  check_reproaches(tab, notes, friend)
+  reproaches = condemned(friend.code, notes.wrecks)
   expect tab.has_text(
     css(".score"),
     "condemns {reproaches.size} of your {notes.wrecks.size} choice",
@@ -382,15 +401,18 @@ fn check_score(tab: BrowserTab, notes: Notes, friend: Friend) {
 // Plays on to the last screen, and clocks off if it gets to `max_cases` first.
 fn play(tab: BrowserTab, edit notes: Notes, edit dice: random.Rng, max_cases: Int = 99) {
   while tab.count(css(".reckoning")) == 0 {
+    cards = read_cards(tab)
+    check_is_new(edit notes, cards)
     if notes.wrecks.size == max_cases {
       tab.click("Clock off")
       return tab.click("End the night")
     }
 
-    (cards, facts, source) = (read_cards(tab), tab.texts(css(".load li")), named_source(tab))
+    (facts, source) = (tab.texts(css(".load li")), named_source(tab))
     check_picture(tab, cards)
     check_challenge(tab, edit notes, cards)
-    expect tab.count(css(".opinion, .reproach")) == 0
+    expect tab.count(css(".opinion")) == 0
+    expect is_in_hearing(tab) or tab.count(css(".reproach")) == 0
     expect tab.count(css(".rival")) == Int(is_in_hearing(tab))
 
     flattened = dice.below(2)

@@ -97,9 +97,10 @@ fn runaway(night: Night, dilemma: Dilemma) -> Speech {
   }
 }
 
-fn alteration(night: Night, dilemma: Dilemma, source: Size) -> Text {
+// `aside` is anything that he has to say about the earlier case.
+fn alteration(night: Night, dilemma: Dilemma, source: Size, aside: Str = "") -> Text {
   changes = distance(night.rounds[source].case.dilemma, dilemma)
-  "I've taken case {source + 1} and changed {things(changes)}."
+  "I've taken case {source + 1}{aside} and changed {things(changes)}."
 }
 
 fn follow_up(night: Night, dilemma: Dilemma, source: Size) -> Speech {
@@ -117,9 +118,25 @@ fn follow_up(night: Night, dilemma: Dilemma, source: Size) -> Speech {
 }
 
 fn dispute(night: Night, dilemma: Dilemma, source: Size) -> Speech {
+  // He calls the wreck condemned just when the rival's code required the other choice there, and
+  // names the line that did.
+  claim night.rival is some(other)
+    and night.rounds.get(source) is some(round)
+    and if other.code.verdict(round.case.dilemma) is some(verdict) and verdict.spare == round.flattened {
+      result.charge.starts_with("I've taken case {source + 1}, which your rival's {law.title(verdict.citation)} condemns,")
+    } else {
+      result.charge.starts_with("I've taken case {source + 1} and changed ")
+    }
+
   opponent = night.rival else panic("a hearing always has a rival")
+  wreck = night.rounds[source]
+  aside: Text = match judge(opponent.code, wreck.case.dilemma, wreck.flattened) {
+    :contradiction(verdict) => ", which your rival's {law.title(verdict.citation)} condemns,"
+    :silence | :agreement(_) => ""
+  }
+
   Speech {
-    charge: "{alteration(night, dilemma, source)} Your {ruling(night.code, dilemma)} "
+    charge: "{alteration(night, dilemma, source, aside: aside)} Your {ruling(night.code, dilemma)} "
       + "Your rival's {ruling(opponent.code, dilemma)}",
     remark: pick(goads, night.rounds.count(round => round.case.clash is not none)),
     mood: :sly,
