@@ -51,7 +51,9 @@ view Page() {
       <Reckoning key={game.night.hearing is none} night={game.night}>
         is_on_offer = game.night.is_hearing_on_offer()
         if is_on_offer {
-          <button class="primary" on.click={game.play(:begin_hearing(:revised))}>"Begin the hearing"</button>
+          <button class="primary" on.click={game.play(:begin_hearing(:revised))}>
+            "Begin the hearing"
+          </button>
         }
         <button class.primary={not is_on_offer} on.click={start_over()}>
           "Work another night"

@@ -4,7 +4,7 @@
 // damaged.
 import crc
 import ./code { Article, Code }
-import ./dilemma { Track }
+import ./dilemma { Dilemma, Track }
 import ./dispute { Procedure }
 import ./judgment { flaw_in }
 import ./nickname { Nickname, Temperament }
@@ -56,6 +56,12 @@ spec fn is_open(night: Night, move: Move) -> Bool {
   }
 }
 
+spec fn has_presented(night: Night, dilemma: Dilemma) -> Bool {
+  night.stage.case()?.dilemma == dilemma
+    or night.unplayed == dilemma
+    or any round in night.rounds { round.case.dilemma == dilemma }
+}
+
 // Returns false, and changes nothing, if the move isn't allowed now.
 pub fn Logbook.play(edit self, move: Move) -> Bool {
   claim result == is_open(old @night, move)
@@ -65,6 +71,23 @@ pub fn Logbook.play(edit self, move: Move) -> Bool {
   claim if result and move is :flatten(track) {
     @night.stage is :explaining(_, hit) and hit == track
   }
+
+  // Whatever has been on the table is remembered for as long as another case could follow, and no
+  // move puts it there again, except in a hearing under the original procedure.
+  claim every earlier: Dilemma {
+    if has_presented(old @night, earlier) {
+      has_presented(@night, earlier) or @night.hearing_ending() is not none
+    }
+  }
+
+  claim if result and @night.stage is :choosing(case) and @night.hearing?.procedure != :original {
+    every earlier: Dilemma {
+      not (has_presented(old @night, earlier) and case.dilemma.repeats(earlier))
+    }
+  }
+
+  claim if result and move is :begin_hearing(procedure) { @night.hearing?.procedure == procedure }
+  claim if old @night.hearing is some(sitting) { @night.hearing == sitting }
 
   is_allowed = match move {
     :flatten(track) => @night.flatten(track)

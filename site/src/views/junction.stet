@@ -99,7 +99,11 @@ pub view Junction(case: Case) {
       if case.clash is not none and game.night.rival is some(opponent) {
         <RivalCodex opponent={opponent} cited={opponent.code.verdict(case.dilemma)?.citation}/>
       }
-      <Wreckage night={game.night} source={case.source} critic={if case.clash is none { none } else { game.night.rival }}/>
+      <Wreckage
+        night={game.night}
+        source={case.source}
+        critic={if case.clash is none { none } else { game.night.rival }}
+      />
     </aside>
   </main>
 }

@@ -122,11 +122,14 @@ fn dispute(night: Night, dilemma: Dilemma, source: Size) -> Speech {
   // names the line that did.
   claim night.rival is some(other)
     and night.rounds.get(source) is some(round)
-    and if other.code.verdict(round.case.dilemma) is some(verdict) and verdict.spare == round.flattened {
-      result.charge.starts_with("I've taken case {source + 1}, which your rival's {law.title(verdict.citation)} condemns,")
-    } else {
-      result.charge.starts_with("I've taken case {source + 1} and changed ")
-    }
+    and if other.code.verdict(round.case.dilemma) is some(verdict)
+        and verdict.spare == round.flattened {
+          result.charge.starts_with(
+            "I've taken case {source + 1}, which your rival's {law.title(verdict.citation)} condemns,"
+          )
+        } else {
+          result.charge.starts_with("I've taken case {source + 1} and changed ")
+        }
 
   opponent = night.rival else panic("a hearing always has a rival")
   wreck = night.rounds[source]
