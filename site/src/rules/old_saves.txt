@@ -85,3 +85,27 @@
 21-vs-wayward-number-spare-number-spare-leaving_alone-spare-number.taking_charge-spare-self_interest-upper-number.ownership-lower-leaving_alone-off-hearing-8c462ba5 2 7 0 1 0 1 1359888043
 22-vs-reasonable-leaving_alone-spare-number.ownership-but-leaving_alone-spare-leaving_alone.rank-lower-number.self_interest-lower-stand-upper-rarity-lower-stand-lower-number.leaving_alone-upper-stand-lower-leaving_alone-lower-stand-upper-rank.appetite-lower-stand-lower-fair_warning-upper-stand-hearing-lower-leaving_alone-efab1119 13 36 3 3 3 6 2149409425
 23-vs-reasonable-leaving_alone-spare-number.self_interest-but-rarity-but-leaving_alone-spare-number.leaving_alone-spare-leaving_alone-but-fair_warning-spare-rank.appetite-lower-number.leaving_alone-upper-stand-lower-stand-lower-stand-off-hearing-0e479474 4 9 2 0 1 1 3769310038
+1-vs-unbending-number-spare-number.music-lower-number.taking_charge-lower-taking_charge-upper-leaving_alone.rarity-lower-promises.self_interest-lower-number.ownership-upper-taking_charge-off-trial-lower-ownership.leaving_alone-lower-stand-upper-taking_charge.fair_warning-f4d702e2 9 13 0 5 1 4 1217900210
+2-vs-wayward-number-spare-number.leaving_alone-lower-number.leaving_alone-upper-taking_charge.rarity-lower-promises-lower-promises.leaving_alone-upper-taking_charge.appetite-lower-promises.rarity-lower-stand-upper-fair_warning-lower-leaving_alone-lower-leaving_alone.self_interest-upper-promises.rarity-off-trial-lower-leaving_alone.fair_warning-d8c2a5f3 12 34 1 8 0 4 1534164048
+3-vs-reasonable-leaving_alone-spare-number.ownership-but-leaving_alone-but-taking_charge.rarity-but-leaving_alone.appetite-upper-number.music-lower-stand-lower-rarity.rank-off-trial-upper-stand-lower-leaving_alone.fair_warning-lower-stand-e3100b53 6 26 2 2 1 2 3590106923
+4-vs-reasonable-rarity-spare-number-but-rarity.rank-spare-ownership-lower-number-lower-stand-upper-rarity.rank-lower-stand-lower-ownership-upper-stand-lower-number.ownership-lower-stand-off-trial-7a5ebf56 8 11 2 1 2 4 2837983050
+5-vs-wayward-appetite-spare-number.appetite-spare-appetite-lower-number.leaving_alone-upper-stand-lower-leaving_alone-lower-stand-upper-taking_charge.appetite-lower-stand-lower-promises.leaving_alone-upper-stand-lower-appetite-lower-stand-upper-rarity.music-lower-stand-trial-lower-stand-upper-stand-lower-promises.music-7e0d8335 15 68 3 3 5 6 1801072341
+6-vs-reasonable-number-spare-number.taking_charge-but-leaving_alone.rarity-but-self_interest-but-number-spare-rarity-spare-promises.taking_charge-spare-promises.self_interest-upper-number-lower-stand-lower-stand-upper-stand-lower-stand-off-trial-76158d5e 5 17 1 0 3 3 1906662646
+7-vs-wayward-number-spare-number.taking_charge-but-leaving_alone.rarity-spare-number.ownership-spare-ownership.leaving_alone-lower-number.music-lower-stand-upper-stand-lower-music-lower-ownership-upper-stand-lower-ownership.leaving_alone-lower-stand-upper-stand-lower-stand-off-trial-lower-leaving_alone.music-upper-stand-lower-stand-12e3846c 13 36 5 0 3 3 254280866
+8-vs-wayward-number-spare-number-but-promises.rarity-spare-number.appetite-spare-appetite-lower-number-upper-stand-off-trial-lower-leaving_alone-lower-ownership.leaving_alone-upper-taking_charge-363a995e 5 20 0 1 1 2 3198099991
+9-vs-much_amended-appetite-spare-number.appetite-but-leaving_alone.rank-but-taking_charge-but-ownership.appetite-but-number.music-but-promises.appetite-spare-promises.taking_charge-spare-rank-upper-number-lower-stand-lower-stand-upper-stand-lower-promises.taking_charge-lower-stand-upper-stand-off-trial-lower-stand-lower-taking_charge.music-upper-stand-6a0c4824 10 31 2 1 5 5 454929493
+10-vs-wayward-leaving_alone-spare-number.self_interest-but-rarity-spare-number.leaving_alone-spare-leaving_alone-but-fair_warning-spare-rank.appetite-lower-number.taking_charge-lower-stand-upper-stand-lower-stand-lower-ownership-upper-stand-lower-stand-lower-stand-upper-rank.music-lower-stand-lower-stand-upper-stand-trial-lower-taking_charge.fair_warning-lower-stand-upper-leaving_alone.rank-00102c53 15 41 6 3 4 8 609634221
+11-vs-unbending-number-spare-number.leaving_alone-lower-number.appetite-upper-stand-lower-stand-lower-stand-off-trial-6e9f6378 4 9 2 0 1 1 3136545651
+12-vs-reasonable-number-spare-number-but-promises.leaving_alone-upper-number-lower-promises.leaving_alone-lower-promises.rank-upper-number.self_interest-lower-promises.taking_charge-lower-promises.self_interest-upper-number-lower-stand-lower-stand-off-trial-upper-stand-lower-taking_charge-8fb3db66 11 27 3 4 0 4 1956835763
+13-vs-reasonable-leaving_alone-spare-number.appetite-but-leaving_alone.rarity-lower-number.taking_charge-off-trial-lower-stand-679d99d6 2 2 1 0 0 0 1490169371
+14-vs-wayward-number-spare-number.leaving_alone-lower-number.leaving_alone-upper-taking_charge.rarity-lower-promises.appetite-lower-leaving_alone.appetite-upper-taking_charge.music-lower-rarity.appetite-off-trial-lower-ownership.appetite-upper-rarity.self_interest-lower-number.leaving_alone-28b9ebb0 9 37 0 7 0 2 3146967287
+15-vs-much_amended-promises-spare-number-but-leaving_alone-but-taking_charge.rank-but-ownership.rarity-but-promises.taking_charge-upper-number.appetite-lower-stand-lower-rarity.self_interest-upper-stand-lower-promises.taking_charge-lower-stand-upper-number.rarity-lower-stand-lower-number.music-upper-stand-lower-rank.music-off-trial-lower-stand-upper-taking_charge.appetite-lower-stand-5963ce20 14 57 3 4 4 7 812190677
+16-vs-wayward-rarity-spare-number.taking_charge-but-rarity.rank-spare-number-lower-number.taking_charge-lower-stand-upper-rarity.rank-off-trial-ecaa54e5 3 5 1 1 0 2 297626628
+17-vs-wayward-number-spare-number.leaving_alone-spare-number.taking_charge-lower-number.ownership-upper-stand-lower-ownership.leaving_alone-lower-stand-upper-number.taking_charge-lower-stand-lower-promises.appetite-upper-stand-off-trial-lower-music-lower-stand-upper-number.taking_charge-73eeda26 11 43 2 2 3 4 3573481980
+18-vs-much_amended-ownership-spare-number-but-leaving_alone.rank-but-ownership.taking_charge-but-promises.self_interest-but-rarity-but-ownership.promises-spare-leaving_alone.appetite-spare-taking_charge.self_interest-upper-number.taking_charge-lower-stand-lower-stand-upper-taking_charge.appetite-lower-promises.taking_charge-lower-stand-upper-number-lower-stand-lower-stand-upper-fair_warning.self_interest-lower-stand-lower-stand-trial-upper-number-lower-fair_warning-lower-fair_warning.self_interest-ccbfec5d 15 45 2 4 5 6 1328356379
+19-vs-reasonable-number-spare-number.taking_charge-but-leaving_alone.rarity-but-leaving_alone.rank-spare-number.ownership-spare-ownership.leaving_alone-lower-number.appetite-lower-stand-upper-stand-lower-appetite-lower-stand-off-trial-upper-stand-lower-number.taking_charge-lower-stand-95e622b1 8 12 3 0 2 2 3169582150
+20-vs-wayward-leaving_alone-spare-number-but-ownership.leaving_alone-spare-number.music-spare-leaving_alone-spare-leaving_alone.self_interest-lower-number-upper-stand-lower-stand-lower-number.music-upper-stand-lower-stand-lower-ownership.leaving_alone-upper-stand-lower-leaving_alone-lower-leaving_alone.self_interest-off-trial-63369f84 10 40 2 1 3 2 3534758636
+21-vs-much_amended-rank-spare-number.music-but-leaving_alone.appetite-but-taking_charge-but-leaving_alone.music-but-number.appetite-but-rarity-but-rank.appetite-spare-promises.appetite-spare-taking_charge.appetite-spare-rank-upper-number.ownership-lower-stand-off-trial-lower-leaving_alone.rarity-upper-stand-lower-promises.leaving_alone-4d5433af 5 20 0 1 2 1 1580953695
+22-vs-unbending-number-spare-number.taking_charge-lower-number.self_interest-lower-stand-upper-stand-lower-stand-lower-number.leaving_alone-upper-stand-lower-stand-off-trial-ba017f57 7 10 3 0 2 2 2402832694
+23-vs-wayward-number-spare-number.ownership-lower-number.leaving_alone-upper-stand-lower-stand-lower-stand-upper-number.taking_charge-lower-stand-lower-stand-upper-stand-lower-leaving_alone.self_interest-lower-stand-upper-stand-lower-stand-trial-df7409d5 12 26 6 0 3 3 4079748772
+0-vs-reasonable-promises-spare-number-but-promises.leaving_alone-spare-promises.rank-upper-number-lower-promises.leaving_alone-lower-promises.rank-upper-number.self_interest-off-trial-lower-promises-lower-promises.taking_charge-3745d974 6 26 0 3 0 1 2231273063
