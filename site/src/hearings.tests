@@ -202,6 +202,14 @@ test "a condemned wreck beats a later case, but only in the hearing" {
   expect tab.count(css(".reproach")) == 0 and not says(tab, "rival's")
 }
 
+// This is the example in README.md's question for the owner.
+test "the fewest changes still come first, and then he doesn't call his case condemned" {
+  tab = open_hearing("0-upper-music-upper-stand-lower-stand-off", "0-upper-number-off")
+  expect marked_wrecks(tab, ".reproach") == [3]
+  expect says(tab, "I've taken case 2 and changed one thing.")
+    and not tab.has_text(css(".speech"), "condemn")
+}
+
 test "the case that was on the table isn't brought back, even in a night that was saved earlier" {
   tab = open_disputing(accountant, bandmaster)
   if each(false, true) { resume(tab, before_old_hearing) }
