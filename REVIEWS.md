@@ -61,3 +61,49 @@ Both are rare, and neither loses data.
 - **Should disputing your own link ask first?** With the save `0-upper-number-lower-stand-off`, open
   the link to that same night. The page calls it a friend's, and one click makes your own code your
   rival. A real friend's code can then only be disputed by starting afresh.
+
+## 2027-01-09, a second review, of 37e299b
+
+The code is as it was for the review above, so its two bugs and three questions still stand.
+
+### What I tried
+
+I drove the released site in Chromium, and looked where that review didn't.
+
+- **Old saves and links.** I built three earlier versions (830a99e, 6a8456f and f1cdb5f) and played
+  180 random nights in them, with 208 disputes under the old procedure. Today's page followed the same
+  save, and showed the same cases, code, wreckage and totals at all 3,704 steps, and from each night's
+  link.
+- **Ways of playing.** Emulated touch, double clicks and taps at nine screen sizes, a phone on its
+  side, the keyboard with Enter held down, forced colors, and the names and focus that a screen reader
+  would get. All eight sounds start, and none does once Sound is turned off in the middle of a run.
+- **What the browser does to a page.** Storage that's blocked outright, storage that fills and is then
+  freed (with one tab and with two), a page that Back restores from memory, a frozen tab, Back and
+  Forward with a question open, and a link by way of index.html with other parameters.
+
+I didn't try other browsers, a real phone or a real screen reader, and didn't listen to the sounds.
+
+### Bugs
+
+One, which is rare and loses no data.
+
+**3. An idea picked in a night that's since been replaced can stick, and then no reason is taken.**
+
+- *Input.* With no save, and all in one tab:
+  1. Open `?night=0-lower-rank-off` and dispute it. Throw the lever, flatten the lunch, and pick
+     Number, but don't write it down.
+  2. Open `?night=0-upper-music-upper-stand-lower-rarity-off`, dispute it, and say yes to starting
+     afresh. Flatten the accordions.
+  3. Press Back twice, which returns to the page of step 1.
+- *Right answer.* A blank reason, and a button that works once Rank, say, is picked. README.md says
+  that the player can always answer, and that the night is the same in every tab.
+- *What it did.* It shows the new night and asks "Why spare the foreman's lunch?", but the reason
+  already reads "Spare the load that outnumbers the other", which is untrue of the lunch. Number isn't
+  among the ideas on offer, so it can't be unpicked. "Write it in my code" stays disabled for all 15
+  ways of picking the four that are, and nothing says why. There's no other way on until a reload,
+  which clears it. The same happens if step 2 is done in a second tab while the first is frozen, as a
+  browser may do to a tab in the background. It doesn't if the first tab is awake.
+
+### For the owner to decide
+
+Nothing new.
