@@ -2,7 +2,7 @@
 import test_tabs { BrowserTab, css, open_tab, wait }
 import ./playing {
   accountant, bandmaster, copy_link, dispute, flatten, give, marked_wrecks, meddler, open_disputing,
-  open_saved, resume,
+  open_game, open_saved, resume,
 }
 
 with test_tabs
@@ -226,6 +226,37 @@ test "he makes a further change rather than bring it back" {
     and says(tab, "I've taken case 1 and changed two things.")
   expect tab.count(css(".mark")) == 2 and tab.count(css(".load ins")) == 2
   expect tab.texts(css(".load-upper ins")).any(fact => fact.starts_with("You promised to protect"))
+}
+
+const first_runaway: List<Text> = ["The foreman's lunch", "Six borrowed accordions"]
+
+test "nor is the case that a rival's night replaced, whether it was looked at or not" {
+  tab = if each(true, false) { open_game() } else { open_tab("/?night=15-upper-number-off") }
+  dispute(tab, "15-upper-number-off")
+  flatten(tab, "upper")
+  give(tab, ["Appetite"])
+  expect tab.texts(css(".load h2")).has("The foreman's ten garden gnomes")
+
+  for button in ["Clock off", "End the night", "Begin the hearing"] { tab.click(button) }
+  expect tab.texts(css(".load h2")) != first_runaway
+  expect says(tab, "I've taken case 1") and says(tab, "and changed two things.")
+  expect tab.count(css(".mark")) == 2 and tab.count(css(".load ins")) == 2
+  before = tab.screen()
+  tab.reload()
+  expect tab.screen() == before and tab.count(css("summary")) == 1
+
+  hold_firm(tab, "upper")
+  friend = open_tab("/?night={copy_link(tab)}", browser: "friend")
+  for reader in [tab, friend] {
+    reader.click(css(".wreckage > ol > li:nth-child(2) summary"))
+  }
+
+  expect friend.texts(css(".wreckage")) == tab.texts(css(".wreckage"))
+}
+
+test "a night that already had its rival goes on as it did, even with the replaced case" {
+  tab = open_saved("15-vs-unbending-number-spare-number-upper-appetite-off-trial-14d2fb82")
+  expect tab.is_visible("The hearing · Case 2") and tab.texts(css(".load h2")) == first_runaway
 }
 
 test "a hearing that was already begun keeps its cases, in a save and in a link" {

@@ -30,6 +30,14 @@ test "a newcomer gets the rival's runaways, and hears its opinion only after the
   expect not tab.screen().contains("Contradiction")
 }
 
+test "the case on the table stays there if the rival's night opens with it too" {
+  tab = open_game()
+  before = tab.texts(css("main"))
+  dispute(tab, "24-upper-number-off")
+  expect tab.texts(css("main")) == before and tab.is_visible("Rival: The Unbending Accountant")
+  expect tab.texts(css(".load h2")) == ["The foreman's lunch", "Six borrowed accordions"]
+}
+
 test "a night that's under way keeps its case, and a rival with nothing to say is silent" {
   tab = open_saved("1-upper-rank")
   before = tab.texts(css("main"))
