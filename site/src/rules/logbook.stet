@@ -40,6 +40,15 @@ pub fn Logbook.take_rival(edit self, taken: Rival, number: u16) -> Bool {
     @night.differs_only_in_rival(old @night)
   }
 
+  // As with a move, whatever has been on the table is remembered, and isn't put there again.
+  claim every earlier: Dilemma {
+    if has_presented(old @night, earlier) {
+      has_presented(@night, earlier)
+        and (@night.stage == old @night.stage
+          or (@night.stage is :choosing(case) and not case.dilemma.repeats(earlier)))
+    }
+  }
+
   if @night.rival is none and @moves.is_empty() { @night = Night(number) }
   @night.take_rival(taken)
 }
