@@ -245,7 +245,7 @@ test "nor is the case that a rival's night replaced, whether it was looked at or
   tab.reload()
   expect tab.screen() == before and tab.count(css("summary")) == 1
 
-  hold_firm(tab, "upper")
+  hold_firm(tab, "lower")
   friend = open_tab("/?night={copy_link(tab)}", browser: "friend")
   for reader in [tab, friend] {
     reader.click(css(".wreckage > ol > li:nth-child(2) summary"))

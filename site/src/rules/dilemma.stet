@@ -55,3 +55,8 @@ pub fn Dilemma.repeats(self, other: Dilemma) -> Bool {
 
   self == other or self == other.mirrored()
 }
+
+// The same, for a case that a night may or may not have set aside without playing it.
+pub fn Dilemma.brings_back(self, set_aside: Dilemma?) -> Bool {
+  set_aside is some(other) and @repeats(other)
+}

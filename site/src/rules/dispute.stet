@@ -30,8 +30,9 @@ pub fn Clash.repeats(self, other: Clash) -> Bool {
 pub type Procedure = original | revised
 
 // All that the ghost goes by. `seen` has the cases that were played, `unplayed` the one that the
-// player clocked off from, and `heard` this hearing's clashes. For each case that was played,
-// `is_condemned` says whether the rival's code goes against what was done there.
+// player clocked off from, `replaced` the one that taking the rival took off the table, and `heard`
+// this hearing's clashes. For each case that was played, `is_condemned` says whether the rival's
+// code goes against what was done there.
 pub data Docket {
   procedure: Procedure,
   mine: Code,
@@ -39,11 +40,8 @@ pub data Docket {
   seen: List<Dilemma>,
   is_condemned: List<Bool>,
   unplayed: Dilemma?,
+  replaced: Dilemma?,
   heard: List<Clash>,
-}
-
-fn Docket.is_unplayed(self, dilemma: Dilemma) -> Bool {
-  @unplayed is some(left) and dilemma.repeats(left)
 }
 
 pub fn Docket.is_dispute(self, dilemma: Dilemma) -> Bool {
@@ -51,12 +49,14 @@ pub fn Docket.is_dispute(self, dilemma: Dilemma) -> Bool {
     == (Clash.of(@mine, @theirs, dilemma) is some(clash)
       and (every earlier in @heard { not clash.repeats(earlier) })
       and (every earlier in @seen { not dilemma.repeats(earlier) })
+      and (if @replaced is some(gone) { not dilemma.repeats(gone) })
       and (if @procedure == :revised and @unplayed is some(left) { not dilemma.repeats(left) }))
 
   clash = Clash.of(@mine, @theirs, dilemma) else return false
   not @heard.any(earlier => clash.repeats(earlier))
     and not @seen.any(earlier => dilemma.repeats(earlier))
-    and (@procedure == :original or not @is_unplayed(dilemma))
+    and not dilemma.brings_back(@replaced)
+    and (@procedure == :original or not dilemma.brings_back(@unplayed))
 }
 
 // How many more ideas are on the side of the load that the code dooms. It can be below zero.
@@ -115,6 +115,11 @@ pub fn Docket.next_dispute(self) -> FollowUp? {
 
   search.nearest(@seen, dilemma => @is_dispute(dilemma)).max_by(found => {
     is_on_trial = @procedure == :revised and @is_condemned[found.source]
-    (is_on_trial, lead(@mine, found.dilemma), not @is_unplayed(found.dilemma), found.source)
+    (
+      is_on_trial,
+      lead(@mine, found.dilemma),
+      not found.dilemma.brings_back(@unplayed),
+      found.source,
+    )
   })
 }

@@ -12,6 +12,7 @@ fn between(mine: [Idea], theirs: [Idea], seen: List<Dilemma>) -> Docket {
     seen,
     is_condemned: seen.map(_ => false),
     unplayed: none,
+    replaced: none,
     heard: [],
   }
 }

@@ -42,28 +42,45 @@ spec fn embarrasses(verdict: Verdict, seen: [Dilemma], dilemma: Dilemma) -> Bool
     and every earlier in seen { not has_faced(verdict.reason, objections, earlier) }
 }
 
-// No trap at all can be made from any earlier case with fewer changes than this.
-pub spec fn has_no_trap_under(code: Code, seen: [Dilemma], changes: Int) -> Bool {
+// No trap at all can be made from any earlier case with fewer changes than this. `replaced` was
+// presented but never played, so it's no use as a trap, and no reason has faced it.
+pub spec fn has_no_trap_under(
+  code: Code,
+  seen: [Dilemma],
+  replaced: Dilemma?,
+  changes: Int,
+) -> Bool {
   every dilemma: Dilemma {
     every earlier in seen {
-      distance(earlier, dilemma) >= changes or not is_trap(code, seen, dilemma)
+      distance(earlier, dilemma) >= changes
+        or not is_trap(code, seen, dilemma)
+        or dilemma.brings_back(replaced)
     }
   }
 }
 
-pub spec fn is_nearest_trap(code: Code, seen: [Dilemma], follow_up: FollowUp) -> Bool {
+pub spec fn is_nearest_trap(
+  code: Code,
+  seen: [Dilemma],
+  replaced: Dilemma?,
+  follow_up: FollowUp,
+) -> Bool {
   follow_up.source < seen.size
     and is_trap(code, seen, follow_up.dilemma)
+    and not follow_up.dilemma.brings_back(replaced)
     and distance(seen[follow_up.source], follow_up.dilemma) <= reach
-    and has_no_trap_under(code, seen, distance(seen[follow_up.source], follow_up.dilemma))
+    and has_no_trap_under(code, seen, replaced, distance(seen[follow_up.source], follow_up.dilemma))
 }
 
 // The traps that tie for the fewest changes. There are none only if none is within reach.
-pub fn nearest_traps(code: Code, seen: [Dilemma]) -> List<FollowUp> {
-  claim every trap in result { is_nearest_trap(code, seen, trap) }
-  claim if result.is_empty() { has_no_trap_under(code, seen, reach + 1) }
+pub fn nearest_traps(code: Code, seen: [Dilemma], replaced: Dilemma? = none) -> List<FollowUp> {
+  claim every trap in result { is_nearest_trap(code, seen, replaced, trap) }
+  claim if result.is_empty() { has_no_trap_under(code, seen, replaced, reach + 1) }
 
-  search.nearest(seen, dilemma => is_trap(code, seen, dilemma))
+  search.nearest(
+    seen,
+    dilemma => is_trap(code, seen, dilemma) and not dilemma.brings_back(replaced),
+  )
 }
 
 // The ghost always has something to say against the verdict in a trap.

@@ -8,9 +8,14 @@ import ./search { FollowUp }
 
 pub const max_disputes = 3
 
-// `start` is how many cases the shifts had, and `unplayed` the one that the player clocked off
-// from.
-pub data Hearing { procedure: Procedure, start: Size, shifts_ending: Ending, unplayed: Dilemma? }
+// `start` is how many cases the shifts had. `unplayed` and `replaced` are the night's.
+pub data Hearing {
+  procedure: Procedure,
+  start: Size,
+  shifts_ending: Ending,
+  unplayed: Dilemma?,
+  replaced: Dilemma?,
+}
 
 fn Hearing.docket(self, mine: Code, theirs: Code, rounds: [Round]) -> Docket {
   claim every clash: Clash {
@@ -31,6 +36,7 @@ fn Hearing.docket(self, mine: Code, theirs: Code, rounds: [Round]) -> Docket {
     seen: dilemmas(rounds),
     is_condemned,
     unplayed: @unplayed,
+    replaced: @replaced,
     heard,
   }
 }

@@ -14,7 +14,8 @@ import ./rival { Rival }
 
 pub type Move = flatten(Track) | give(Reason) | stand | clock_off | begin_hearing(Procedure)
 
-pub type Logbook { pub readonly night: Night, moves: List<Move> }
+// `former_number` is the night's number before it took its rival's, if that replaced a case.
+pub type Logbook { pub readonly night: Night, moves: List<Move>, former_number: u16? = none }
   // The code has every reason that's among the moves, and no other.
   claim every reason: Reason { @night.code.has(reason) == @moves.has(:give(reason)) }
 
@@ -22,6 +23,10 @@ pub type Logbook { pub readonly night: Night, moves: List<Move> }
   claim (@night.stage == :over(:clocked_off)) == (@moves.last() == :clock_off)
   claim @moves.count(move => move == :clock_off)
     == Int(@night.shifts_ending() == :clocked_off) + Int(@night.hearing_ending() == :clocked_off)
+
+  // Until there's a move or a rival, the case on the table is the only one that's been presented.
+  claim if @moves.is_empty() { @night.rounds.is_empty() and @night.stage is :choosing(_) }
+  claim if @night.rival is none { @night.replaced is none }
 
   // There's at most one hearing.
   claim @moves.count(move => move is :begin_hearing(_)) == Int(@night.hearing is not none)
@@ -40,6 +45,14 @@ pub fn Logbook.take_rival(edit self, taken: Rival, number: u16) -> Bool {
     @night.differs_only_in_rival(old @night)
   }
 
+  // The only case that's ever set aside as replaced is one that really left the table.
+  claim @night.replaced
+    == if @night.stage == old @night.stage {
+      old @night.replaced
+    } else {
+      (old @night).stage.case()?.dilemma
+    }
+
   // As with a move, whatever has been on the table is remembered, and isn't put there again.
   claim every earlier: Dilemma {
     if has_presented(old @night, earlier) {
@@ -49,7 +62,12 @@ pub fn Logbook.take_rival(edit self, taken: Rival, number: u16) -> Bool {
     }
   }
 
-  if @night.rival is none and @moves.is_empty() { @night = Night(number) }
+  if @night.rival is none and @moves.is_empty() {
+    replaced = if Night(number).stage == @night.stage { none } else { @night.stage.case()?.dilemma }
+    if replaced is not none { @former_number = @night.number }
+    @night = Night(number, replaced: replaced)
+  }
+
   @night.take_rival(taken)
 }
 
@@ -68,6 +86,7 @@ spec fn is_open(night: Night, move: Move) -> Bool {
 spec fn has_presented(night: Night, dilemma: Dilemma) -> Bool {
   night.stage.case()?.dilemma == dilemma
     or night.unplayed == dilemma
+    or night.replaced == dilemma
     or any round in night.rounds { round.case.dilemma == dilemma }
 }
 
@@ -75,7 +94,7 @@ spec fn has_presented(night: Night, dilemma: Dilemma) -> Bool {
 pub fn Logbook.play(edit self, move: Move) -> Bool {
   claim result == is_open(old @night, move)
   claim if result { @moves == old @moves + [move] } else { identical(self, old self) }
-  claim @night.rival == old @night.rival
+  claim @night.rival == old @night.rival and @night.replaced == old @night.replaced
   claim if (old @night).shifts_ending() is some(ending) { @night.shifts_ending() == ending }
   claim if result and move is :flatten(track) {
     @night.stage is :explaining(_, hit) and hit == track
@@ -111,33 +130,42 @@ pub fn Logbook.play(edit self, move: Move) -> Bool {
 }
 
 // The night's number and then its moves, as in "0-upper-number.music-lower-stand-off". A rival
-// goes before the moves and a checksum after them, so that no cut leaves a whole night behind.
+// goes before the moves and a checksum after them, so that no cut leaves a whole night behind. A
+// former number goes before the rival, as in "15-was-0-vs-…".
 pub fn Logbook.text(self) -> Text {
   moves = @moves.map(move => "-{word_for(move)}").join("")
   opponent = @night.rival else return "{@night.number}{moves}"
-  body = "{@night.number}-vs-{rival_words(opponent).join("-")}{moves}"
+  former: Text = if @former_number is some(number) { "-was-{number}" } else { "" }
+  body = "{@night.number}{former}-vs-{rival_words(opponent).join("-")}{moves}"
   "{body}-{checksum(body)}"
 }
 
 pub fn Logbook.read(text: Str) -> Logbook? {
   words = text.split('-').list()
-  number = try u16.of(try words[0].to_int())
-  var logbook = Logbook(number), first_move = 1, end = words.size
-  if words.get(1) == "vs" {
+  number = try read_number(words[0])
+  var logbook = Logbook(number), next = 1, end = words.size
+  if words is [_, "was", former, "vs", ..] {
+    logbook = Logbook(try read_number(former))
+    next += 2
+  }
+
+  if words.get(next) == "vs" {
     (body, sum) = text.cut_last('-')
     if sum != checksum(body) { return none }
     end -= 1
-    (opponent, length) = try read_rival(words[2..end])
+    (opponent, length) = try read_rival(words[next + 1..end])
     _ = logbook.take_rival(opponent, number)
-    first_move = 2 + length
+    next += 1 + length
   }
 
-  for word in words[first_move..end] {
+  for word in words[next..end] {
     if not logbook.play(try move_for(word)) { return none }
   }
 
   logbook
 }
+
+fn read_number(word: Str) -> u16? { u16.of(try word.to_int()) }
 
 fn checksum(body: Str) -> Text { Int(crc.crc32(0, body)).hex(8) }
 

@@ -152,6 +152,23 @@ test "a night takes its rival's number only if nothing has been flattened" {
   expect not logbook.take_rival(bandmaster(), 9) and logbook.night.number == number
 }
 
+test "a night that takes its rival's number remembers the case that this replaced, if it did" {
+  (own, theirs) = (each(u16(0), 7, 24, 65535), each(u16(0), 15, 24))
+  var logbook = Logbook(own)
+  expect logbook.take_rival(bandmaster(), theirs) and logbook.night.stage == Night(theirs).stage
+  expect logbook.night.rounds.is_empty() and Logbook.read(logbook.text()) == logbook
+
+  // The runaways come round again after 24 nights.
+  (replaced, former) = if own % 24 == theirs % 24 {
+    (none, "")
+  } else {
+    (Night(own).stage.case()?.dilemma, "-was-{own}")
+  }
+
+  expect logbook.night.replaced == replaced
+  expect logbook.text() == sealed("{theirs}{former}-vs-reasonable-music-spare-music-but-rarity")
+}
+
 test "a rival changes no case, whenever it's taken" {
   alone = played(each(u16(0), 5, 13), 2)
   var early = Logbook(alone.night.number), late = copy alone
@@ -163,7 +180,8 @@ test "a rival changes no case, whenever it's taken" {
 }
 
 test "with a rival, a text that's cut short or has lost or changed a letter isn't read" {
-  text = sealed("0-vs-reasonable-music-spare-music-but-rarity-upper-number-off")
+  text =
+    sealed("0{each("", "-was-15")}-vs-reasonable-music-spare-music-but-rarity-upper-number-off")
   for at in 2..text.size {
     expect Logbook.read(text[..at]) is none
     expect Logbook.read("{text[..at]}{text[at + 1..]}") is none
@@ -214,7 +232,7 @@ test "not even the longest words, in every line and every move, would make too l
   longest = Reason.of(Idea.all.sorted_by(idea => -idea.name.size)[..max_ideas])
   earned = Nickname { temperament: :much_amended, idea: :leaving_alone }
   code = Code.of(List.filled(max_cases, Article { reasons: [longest] }))
-  var logbook = Logbook(65535)
+  var logbook = Logbook(65534)
   expect logbook.take_rival(Rival.from(earned, code) else panic("it's too long"), 65535)
 
   moves = "-upper-{word_for(:give(longest))}".repeat(max_cases) + "-off-hearing-off"

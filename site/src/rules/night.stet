@@ -63,6 +63,8 @@ pub type Night {
   pub readonly stage: Stage,
   // The case that was on the table when the player clocked off from the shifts.
   pub readonly unplayed: Dilemma? = none,
+  // The case that was on the table until the night took its rival's number.
+  pub readonly replaced: Dilemma? = none,
   pub readonly rival: Rival? = none,
   pub readonly hearing: Hearing? = none,
 }
@@ -84,11 +86,18 @@ pub type Night {
       and if @stage.case() is some(case) { not case.dilemma.repeats(left) }
   }
 
+  // Nor is the one that was replaced, in any shift or hearing.
+  claim if @hearing is some(sitting) { sitting.replaced == @replaced }
+  claim if @replaced is some(gone) {
+    (every round in @rounds { not round.case.dilemma.repeats(gone) })
+      and if @stage.case() is some(case) { not case.dilemma.repeats(gone) }
+  }
+
   // The ghost plays fair, in the shifts and in the hearing.
   claim if @hearing is some(sitting) {
     @rival is some(opponent) and sitting.allows(@stage, @code, opponent.code, @rounds)
   } else if @stage.case() is some(case) {
-    is_fair(case, @code, @rounds) and is_due(case, @code, @rounds)
+    is_fair(case, @code, @rounds, @replaced) and is_due(case, @code, @rounds, @replaced)
   }
 
   // A follow-up in the wreckage was made from a case before it.
@@ -107,7 +116,9 @@ pub type Night {
   }
 
   // The shifts give the real reason why they ended, which a hearing then keeps.
-  claim if @hearing is none and @stage is :over(ending) { ending == true_ending(@code, @rounds) }
+  claim if @hearing is none and @stage is :over(ending) {
+    ending == true_ending(@code, @rounds, @replaced)
+  }
 
   // No two reasons are set against each other twice.
   claim every later in 0..@rounds.size {
@@ -142,11 +153,15 @@ pub type Night {
 spec fn shift_cases(rounds: [Round], sitting: Hearing?) -> Int { sitting?.start else rounds.size }
 
 // The case is new, and if it's a follow-up, then no trap could be made with fewer changes.
-spec fn is_fair(case: Case, code: Code, rounds: [Round]) -> Bool {
+spec fn is_fair(case: Case, code: Code, rounds: [Round], replaced: Dilemma?) -> Bool {
   (every round in rounds { not case.dilemma.repeats(round.case.dilemma) })
+    and not case.dilemma.brings_back(replaced)
     and case.clash is none
     and if case.source is some(source) {
-      ghost.is_nearest_trap(code, dilemmas(rounds), FollowUp { dilemma: case.dilemma, source })
+      ghost.is_nearest_trap(code, dilemmas(rounds), replaced, FollowUp {
+        dilemma: case.dilemma,
+        source,
+      })
     }
 }
 
@@ -160,8 +175,8 @@ spec fn is_mid_shift(rounds: [Round]) -> Bool {
 }
 
 // A shift only ends when it's had all its cases, or when no trap at all is within reach.
-spec fn is_shift_over(code: Code, rounds: [Round]) -> Bool {
-  not is_mid_shift(rounds) or ghost.has_no_trap_under(code, dilemmas(rounds), reach + 1)
+spec fn is_shift_over(code: Code, rounds: [Round], replaced: Dilemma?) -> Bool {
+  not is_mid_shift(rounds) or ghost.has_no_trap_under(code, dilemmas(rounds), replaced, reach + 1)
 }
 
 // There haven't been too many shifts, and none has started later than full ones would have let it.
@@ -173,51 +188,53 @@ spec fn keeps_hours(rounds: [Round]) -> Bool {
     }
 }
 
-spec fn is_dawn(code: Code, rounds: [Round]) -> Bool {
-  shifts_begun(rounds) == shifts and is_shift_over(code, rounds)
+spec fn is_dawn(code: Code, rounds: [Round], replaced: Dilemma?) -> Bool {
+  shifts_begun(rounds) == shifts and is_shift_over(code, rounds, replaced)
 }
 
 // If it's dawn in the middle of a shift, then no trap at all was within reach.
-spec fn true_ending(code: Code, rounds: [Round]) -> Ending {
-  if not is_dawn(code, rounds) { return :clocked_off }
+spec fn true_ending(code: Code, rounds: [Round], replaced: Dilemma?) -> Ending {
+  if not is_dawn(code, rounds, replaced) { return :clocked_off }
   if is_mid_shift(rounds) { :ghost_gave_up } else { :worked_through }
 }
 
 // It's time for a case of this kind.
-spec fn is_due(case: Case, code: Code, rounds: [Round]) -> Bool {
+spec fn is_due(case: Case, code: Code, rounds: [Round], replaced: Dilemma?) -> Bool {
   if case.source is none {
-    is_shift_over(code, rounds) and shifts_begun(rounds) < shifts
+    is_shift_over(code, rounds, replaced) and shifts_begun(rounds) < shifts
   } else {
     is_mid_shift(rounds)
   }
 }
 
 // The first night is number 0. Each starts with the runaways that the night before didn't reach.
-pub fn Night.new(number: u16) -> Night {
+pub fn Night.new(number: u16, replaced: Dilemma? = none) -> Night {
   claim result.number == number and result.stage is :choosing(_) and result.rival is none
   claim result.rounds.is_empty() and every at: Citation { result.code.reason_at(at) is none }
+  claim result.replaced == replaced
 
   code = Code()
-  Night { number, code, rounds: [], stage: next_stage(number, code, []) }
+  Night { number, code, rounds: [], stage: next_stage(number, code, [], replaced), replaced }
 }
 
-fn next_stage(number: u16, code: Code, rounds: [Round]) -> Stage {
+fn next_stage(number: u16, code: Code, rounds: [Round], replaced: Dilemma?) -> Stage {
   proved require keeps_hours(rounds)
 
   claim result is not :explaining(_, _)
   claim if result.case() is some(case) {
-    is_fair(case, code, rounds) and is_due(case, code, rounds)
+    is_fair(case, code, rounds, replaced) and is_due(case, code, rounds, replaced)
   }
 
   claim if result is :over(ending) {
-    is_dawn(code, rounds) and ending == true_ending(code, rounds)
+    is_dawn(code, rounds, replaced) and ending == true_ending(code, rounds, replaced)
   }
 
   seen = dilemmas(rounds)
   is_follow_up_due = rounds.find_last_where(round => round.case.source is none) is some(shift_start)
     and rounds.size - shift_start < cases_per_shift
   if is_follow_up_due
-      and spite.favorite(code, seen, ghost.nearest_traps(code, seen)) is some(trap) {
+      and spite.favorite(code, seen, ghost.nearest_traps(code, seen, replaced: replaced))
+        is some(trap) {
     return :choosing(Case { dilemma: trap.dilemma, source: trap.source })
   }
 
@@ -225,8 +242,10 @@ fn next_stage(number: u16, code: Code, rounds: [Round]) -> Stage {
     return :over(if is_follow_up_due { :ghost_gave_up } else { :worked_through })
   }
 
+  presented = if replaced is some(gone) { seen + [gone] } else { seen }
+
   // The claim about dawn proves that the runaways never run out, which it wouldn't with a panic.
-  runaway = next_runaway(Int(number) * shifts, seen) else return :over(:worked_through)
+  runaway = next_runaway(Int(number) * shifts, presented) else return :over(:worked_through)
   :choosing(Case { dilemma: runaway, source: none })
 }
 
@@ -381,7 +400,14 @@ pub fn Night.begin_hearing(edit self, procedure: Procedure) -> Bool {
   }
 
   (:over(shifts_ending), some(opponent), none) = (@stage, @rival, @hearing) else return false
-  sitting = Hearing { procedure, start: @rounds.size, shifts_ending, unplayed: @unplayed }
+  sitting = Hearing {
+    procedure,
+    start: @rounds.size,
+    shifts_ending,
+    unplayed: @unplayed,
+    replaced: @replaced,
+  }
+
   @stage = sitting.next_stage(@code, opponent.code, @rounds)
   @hearing = sitting
   true
@@ -397,6 +423,7 @@ spec fn records_case(before: Night, after: Night) -> Bool {
   before.stage is :explaining(case, flattened)
     and after.number == before.number
     and after.unplayed == before.unplayed
+    and after.replaced == before.replaced
     and after.rival == before.rival
     and after.hearing == before.hearing
     and after.rounds.last() is some(round)
@@ -412,7 +439,7 @@ spec fn moves_on(night: Night) -> Bool {
   night.stage is :choosing(_) | :over(:worked_through | :ghost_gave_up)
     and (night.stage is :choosing(_)
       or night.hearing is not none
-      or is_dawn(night.code, night.rounds))
+      or is_dawn(night.code, night.rounds, night.replaced))
 }
 
 fn Night.record(edit self, round: Round, take code: Code) {
@@ -428,13 +455,13 @@ fn Night.record(edit self, round: Round, take code: Code) {
 
   claim @rounds == old @rounds + [round] and identical(@code, old code) and @number == old @number
   claim moves_on(self) and @rival == old @rival and @hearing == old @hearing
-  claim @unplayed == old @unplayed
+  claim @unplayed == old @unplayed and @replaced == old @replaced
 
   @rounds.push(round)
   @code = code
   @stage = if @hearing is some(sitting) and @rival is some(opponent) {
     sitting.next_stage(@code, opponent.code, @rounds)
   } else {
-    next_stage(@number, @code, @rounds)
+    next_stage(@number, @code, @rounds, @replaced)
   }
 }

@@ -67,6 +67,35 @@ test "any player gets through three shifts, and never sees a case again" (
   expect seen.all(a => seen.count(b => a == b or a == b.mirrored()) == 1)
 }
 
+// Plays the shifts and a hearing, and gives their cases.
+fn cases_of(take night: Night, opponent: Rival, turns: [Turn]) -> List<Dilemma> {
+  expect night.take_rival(opponent)
+  for turn in turns {
+    _ = night.begin_hearing(:revised)
+    if night.stage is not :over(_) { take_turn(edit night, turn) }
+  }
+
+  expect night.rounds.count(round => round.case.source is none) == 3
+  dilemmas(night.rounds)
+}
+
+test "whichever case of a night was replaced, it never comes up, and those before it are the same" (
+  number: u16,
+  turns: [Turn; 15],
+  pick: u8,
+  is_upside_down: Bool,
+) {
+  set_time_limit(120s)
+  opponent = Rival.of(after_counting())
+  usual = cases_of(Night(number), opponent, turns)
+  position = Int(pick) % usual.size
+  gone = usual[position]
+  replaced = if is_upside_down { gone.mirrored() } else { gone }
+  cases = cases_of(Night(number, replaced: replaced), opponent, turns)
+  expect not cases.has(gone) and not cases.has(gone.mirrored())
+  expect cases[..position] == usual[..position]
+}
+
 test "someone who always obeys their code gets three follow-ups in each shift" {
   var night = after_counting()
   while night.stage is :choosing(case) {

@@ -49,18 +49,20 @@ const runaways: List<Dilemma> = [
   },
 ]
 
-// The first runaway that hasn't been seen, going round the list from position `start`.
+// The first runaway that hasn't been seen, going round the list from position `start`, and ending
+// with that one as it is on the next lap.
 pub fn next_runaway(start: Size, seen: [Dilemma]) -> Dilemma? {
   claim if result is some(runaway) {
     every earlier in seen { not runaway.repeats(earlier) }
   }
 
-  // The list is longer than the two shifts before the last, so a night never runs out.
-  claim if seen.size < runaways.size { result is not none }
+  // That's more than a replaced case and the two shifts before the last, so a night never runs out.
+  claim if seen.size <= runaways.size { result is not none }
 
   cut = start % runaways.size
   lap = start / runaways.size
   in_turn = (runaways[cut..] + runaways[..cut]).map(runaway => restocked(runaway, lap))
+    + [restocked(runaways[cut], lap + 1)]
   proof some_is_unseen(in_turn, seen)
   in_turn.first_where(runaway => not seen.any(earlier => runaway.repeats(earlier)))
 }

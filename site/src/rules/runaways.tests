@@ -2,7 +2,8 @@ test "the runaways are all different, and one that's been seen is skipped" {
   expect runaways.all(a => runaways.count(b => a.repeats(b)) == 1)
   expect next_runaway(0, [runaways[0].mirrored()]) == runaways[1]
   expect next_runaway(8, [runaways[8]]) == runaways[0]
-  expect next_runaway(4, runaways) is none
+  expect next_runaway(4, runaways) == restocked(runaways[4], 1)
+  expect next_runaway(4, runaways + [restocked(runaways[4], 1)]) is none
 }
 
 test "no runaway comes round again for twenty-four nights" {
