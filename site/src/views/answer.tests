@@ -1,5 +1,5 @@
-import test_tabs { css }
-import ../playing { flatten, give, open_at_promised_lunch, open_game, open_saved }
+import test_tabs { css, wait }
+import ../playing { dispute, flatten, give, open_at_promised_lunch, open_game, open_saved }
 
 with test_tabs
 
@@ -102,4 +102,20 @@ test "another idea can make a reason decide more cases, so the page doesn't call
   expect tab.texts(css(".caution"))
     == ["This would turn your code against your choice in cases 1 and 2."]
   expect tab.has_text(css("legend"), "Pick up to") and not tab.has_text(css("legend"), "narrower")
+}
+
+test "an idea that was picked in a night that's since been replaced doesn't stick" {
+  tab = open_game()
+  dispute(tab, "0-lower-rank-off")
+  flatten(tab, "upper")
+  tab.click("Number")
+  afresh = `"0-vs-reasonable-music-spare-music-but-rarity-lower-d3a7f9a3"`
+  tab.store(:local, "switchman.logbook", afresh)
+  wait(1s)
+  expect tab.has_text(css("legend"), "Why spare the foreman's lunch?")
+  expect tab.texts(css(".sentence")) == ["Spare the load that…"]
+
+  give(tab, ["Rank"])
+  expect tab.texts(css(".clause h3, .clause p"))
+    == ["Article I", "Spare the load that belongs to the foreman."]
 }
