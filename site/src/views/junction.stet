@@ -46,6 +46,15 @@ pub view Junction(case: Case) {
   // On a small screen, the last answer was given with the picture scrolled away.
   task show_from_top { Window.scroll("html", 0, 0) }
 
+  // Another night may have this very case, so the points and the answer go by the whole save.
+  live save = game.logbook.text()
+
+  task put_lever_back {
+    restart on @save
+
+    @points = case.dilemma.heading
+  }
+
   // The choice counts at once, so nothing that interrupts the run can undo it.
   action release() {
     skip if running
@@ -82,7 +91,7 @@ pub view Junction(case: Case) {
       />
       <GhostSays speech={@speech} opinion={@opinion}/>
       if @has_crashed {
-        <Answer dilemma={case.dilemma} flattened={@aim}/>
+        <Answer key={@save} dilemma={case.dilemma} flattened={@aim}/>
       } else {
         <Choice
           dilemma={case.dilemma}
