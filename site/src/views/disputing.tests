@@ -136,3 +136,48 @@ test "a night that couldn't be saved is kept, and takes the rival all the same" 
 test "a damaged link can't be disputed" {
   expect not open_tab("/?night=0-upper-number").is_visible("Dispute this code")
 }
+
+// The Wayward Accountant, whose code is the one line about number.
+const own_night = "0-upper-number-lower-stand-off"
+const own_code_question = "Dispute your own code?"
+
+test "a code that's the same as yours needs a yes, whoever's link it is, and a friend's doesn't" {
+  tab = open_saved(own_night)
+  for link in [own_night, "0-upper-number-off"] {
+    dispute(tab, link)
+    expect tab.is_visible(own_code_question)
+    expect tab.has_text(css("dialog"), "This code is the same as yours")
+    expect tab.has_text(css("dialog"), "a night has only one rival")
+    tab.click("Cancel")
+    expect tab.stored(:local, key) == "\"{own_night}\"" and tab.is_visible("Dispute this code")
+    expect tab.texts(css(".notice"))
+      == ["This is a friend's night at the switch, just as they saw it."]
+  }
+
+  dispute(tab, "0-lower-rank-off")
+  expect tab.count(css("dialog")) == 0 and tab.texts(css(".rival h2")) == ["The Unbending Toady"]
+}
+
+test "a yes to your own code takes it as the rival, and keeps your night" {
+  tab = open_saved(own_night)
+  before = tab.texts(css("summary strong, .codex:not(.rival) .clause"))
+  dispute(tab, own_night)
+  tab.click("Take it as my rival")
+  expect tab.texts(css(".rival h2")) == ["The Wayward Accountant"]
+    and tab.count(css("summary")) == 2
+  expect tab.texts(css("summary strong, .codex:not(.rival) .clause")) == before
+}
+
+test "a yes to your own code doesn't count once another tab has moved the night on" {
+  tab = open_disputing(own_night, own_night)
+  tab.store(:local, key, `"1-upper-rank"`, is_heard: each(true, false))
+  wait(1s)
+  tab.click("Take it as my rival")
+  expect tab.stored(:local, key) == `"1-upper-rank"`
+  expect tab.is_visible(asking.too_late) and tab.is_visible("Dispute this code")
+}
+
+test "the same code is taken with no question while the shifts are still on" {
+  tab = open_disputing("0-upper-number-lower-stand", "0-upper-number-off")
+  expect tab.count(css("dialog")) == 0 and tab.is_visible("Rival: The Unbending Accountant")
+}
