@@ -21,6 +21,14 @@ claim before game.play(move) { move != :clock_off or asking.confirm returned tru
 claim before game.start_next_night() { asking.confirm returned true }
 claim before game.start_afresh(_, _) { asking.confirm returned true }
 
+// Nor does a finished night spend its one rival on its own code without a yes.
+claim before game.take_rival(opponent, _) {
+  game.night.stage is not :over(_)
+    or game.night.rival is not none
+    or opponent.code != game.night.code
+    or asking.confirm returned true
+}
+
 // The original procedure is only for hearings that were begun under it.
 claim before game.play(move) { move != :begin_hearing(:original) }
 
