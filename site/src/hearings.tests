@@ -279,7 +279,9 @@ test "a hearing that was already begun keeps its cases, in a save and in a link"
 }
 
 test "a hearing against the same code ends at once" {
-  tab = open_hearing("0-upper-number-off", "0-upper-number-off")
+  tab = open_disputing("0-upper-number-off", "0-upper-number-off")
+  tab.click("Take it as my rival")
+  tab.click("Begin the hearing")
   expect says(tab, "I could find no dispute") and cases_and_things(tab) == (1, "1")
   expect says(tab, "you never held firm and never gave way.") and tab.is_focused(css(".verdict h2"))
   expect not says(tab, "I gave up") and not tab.is_visible("Begin the hearing")

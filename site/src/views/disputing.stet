@@ -25,10 +25,26 @@ action dispute(opponent: Rival, number: u16) {
 
     game.start_afresh(opponent, number)
   } else {
+    if is_own_code(opponent) {
+      detail = "This code is the same as yours, line for line, and a night has only one rival."
+      if not await asking.confirm(
+        "Dispute your own code?",
+        detail: detail,
+        accept: "Take it as my rival",
+      ) {
+        return
+      }
+    }
+
     game.take_rival(opponent, number)
   }
 
   if game.night.rival == opponent { router.push("?") } else { toasts.show(asking.too_late) }
+}
+
+// A finished night that took its own code as its one rival would have nothing to dispute.
+fn is_own_code(opponent: Rival) -> Bool {
+  game.night.stage is :over(_) and game.night.rival is none and opponent.code == game.night.code
 }
 
 // Why the saved night can't simply take this rival.

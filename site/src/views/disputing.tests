@@ -1,6 +1,6 @@
 import test_tabs { BrowserTab, css, open_tab, wait }
 import ../playing {
-  accountant, bandmaster, dispute, flatten, give, open_disputing, open_game, open_saved,
+  accountant, bandmaster, dispute, flatten, give, open_disputing, open_game, open_saved, resume,
 }
 
 with test_tabs
@@ -175,6 +175,27 @@ test "a yes to your own code doesn't count once another tab has moved the night 
   tab.click("Take it as my rival")
   expect tab.stored(:local, key) == `"1-upper-rank"`
   expect tab.is_visible(asking.too_late) and tab.is_visible("Dispute this code")
+}
+
+test "the question goes by the night as it now stands, even if this tab hadn't heard" {
+  tab = open_tab("/?night={own_night}")
+  tab.store(:local, key, "\"{own_night}\"", is_heard: false)
+  tab.click("Dispute this code")
+  expect tab.is_visible(own_code_question)
+}
+
+test "there's no question if a line differs, even only in its place, or that's the rival already" {
+  tab = open_disputing(
+    "0-upper-number-upper-music-off",
+    each("0-upper-music-upper-number-off", "0-upper-number-off"),
+  )
+  expect tab.count(css("dialog")) == 0 and tab.is_visible("Begin the hearing")
+
+  resume(tab, own_night)
+  dispute(tab, own_night)
+  tab.click("Take it as my rival")
+  dispute(tab, own_night)
+  expect tab.count(css("dialog")) == 0 and tab.is_visible("Begin the hearing")
 }
 
 test "the same code is taken with no question while the shifts are still on" {
