@@ -1,5 +1,5 @@
 import test_tabs { css, open_tab, wait }
-import ../playing { open_after_five_cases, open_at_promised_lunch, open_saved }
+import ../playing { copy_link, open_after_five_cases, open_at_promised_lunch, open_saved }
 
 with test_tabs
 
@@ -32,6 +32,27 @@ test "looking at a friend's night leaves your own as it was" {
 test "a link that's damaged or cut short says so" {
   for text in ["0-upper-numb", "0-upper-number", "nonsense"] {
     expect open_tab("/?night={text}").is_visible("This link has been run over")
+  }
+}
+
+// Cut at its dot, this is still a whole night, whose exception has lost an idea.
+const long_night = "0-upper-number" + "-upper-stand".repeat(10) + "-upper-rarity.fair_warning"
+
+test "a link with no rival is refused if it's cut in its last reason, but an old link still opens" {
+  tab = open_saved(long_night)
+  link = copy_link(tab)
+  expect tab.stored(:local, "switchman.logbook") == "\"{long_night}\""
+  for whole in [link, long_night] {
+    tab.visit("/?night={whole}")
+    expect tab.count(css("summary")) == 12
+    expect tab.texts(css(".exception p")) == [
+      "Above that, spare the load that can't be replaced and that wasn't left past a Keep Clear sign.",
+    ]
+  }
+
+  for cut in [link.cut('.').0, link.cut_last('-').0, link[..link.size - 1], link[..1], ""] {
+    tab.visit("/?night={cut}")
+    expect tab.is_visible("This link has been run over")
   }
 }
 
