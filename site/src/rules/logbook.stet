@@ -140,6 +140,9 @@ pub fn Logbook.text(self) -> Text {
   "{body}-{checksum(body)}"
 }
 
+// What a link spells the night with.
+pub fn Logbook.link(self) -> Text { @text() }
+
 pub fn Logbook.read(text: Str) -> Logbook? {
   words = text.split('-').list()
   number = try read_number(words[0])

@@ -192,6 +192,31 @@ test "with a rival, a text that's cut short or has lost or changed a letter isn'
   expect Logbook.read(text.replace("-off", "")) is none
 }
 
+fn opens_as_link(text: Str) -> Bool { Logbook.read(text)?.night.stage is some(:over(_)) }
+
+test "any night's link opens that night, and opens none once it's cut or loses or changes a letter" {
+  set_time_limit(120s)
+  var logbook = Logbook(each(u16(0), 7, 10, 65535))
+  if each(false, true) { expect logbook.take_rival(bandmaster(), 7) }
+  for move in played(logbook.night.number, each(1, 2)).moves[..2 * each(1, 5)] {
+    expect logbook.play(move)
+  }
+
+  if each(true, false) { play_on(edit logbook, 1) } else { expect logbook.play(:clock_off) }
+  if logbook.play(:begin_hearing(:revised)) { play_on(edit logbook, 1) }
+
+  link = logbook.link()
+  expect Logbook.read(link) == logbook and opens_as_link(link)
+  for at in 0..link.size {
+    (before, after) = (link[..at], link[at + 1..])
+    expect not opens_as_link(before) and not opens_as_link("{before}{after}")
+    for letter in "01aA.-+".chars {
+      changed = "{before}{letter}{after}"
+      expect changed == link or not opens_as_link(changed)
+    }
+  }
+}
+
 test "a rival that no night could have written isn't read, even with the right checksum" {
   expect Logbook.read(sealed("0-vs-wayward-rank-spare-rank")) is not none
   words = each(

@@ -16,7 +16,7 @@ pub view ShareButton() {
   action copy_link() {
     skip if running
 
-    link = "{window.origin}{router.url.cut('#').0.cut('?').0}?night={game.logbook.text()}"
+    link = "{window.origin}{router.url.cut('#').0.cut('?').0}?night={game.logbook.link()}"
     if await Copier.write(link) is :copied {
       toasts.show("Link copied. Let them argue.", kind: :success)
     } else {
