@@ -133,15 +133,18 @@ pub fn Logbook.play(edit self, move: Move) -> Bool {
 // goes before the moves and a checksum after them, so that no cut leaves a whole night behind. A
 // former number goes before the rival, as in "15-was-0-vs-…".
 pub fn Logbook.text(self) -> Text {
-  moves = @moves.map(move => "-{word_for(move)}").join("")
-  opponent = @night.rival else return "{@night.number}{moves}"
+  opponent = @night.rival else return "{@night.number}{@move_words()}"
   former: Text = if @former_number is some(number) { "-was-{number}" } else { "" }
-  body = "{@night.number}{former}-vs-{rival_words(opponent).join("-")}{moves}"
-  "{body}-{checksum(body)}"
+  sealed("{@night.number}{former}-vs-{rival_words(opponent).join("-")}{@move_words()}")
 }
 
-// What a link spells the night with.
-pub fn Logbook.link(self) -> Text { @text() }
+// A link always has a checksum. With no rival, "alone" says that one is due, or else a cut could
+// leave what looks like an old link, which has none.
+pub fn Logbook.link(self) -> Text {
+  if @night.rival is none { sealed("{@night.number}-alone{@move_words()}") } else { @text() }
+}
+
+fn Logbook.move_words(self) -> Text { @moves.map(move => "-{word_for(move)}").join("") }
 
 pub fn Logbook.read(text: Str) -> Logbook? {
   words = text.split('-').list()
@@ -152,13 +155,17 @@ pub fn Logbook.read(text: Str) -> Logbook? {
     next += 2
   }
 
-  if words.get(next) == "vs" {
-    (body, sum) = text.cut_last('-')
-    if sum != checksum(body) { return none }
+  has_rival = words.get(next) == "vs"
+  if has_rival or words.get(next) == "alone" {
+    if text != sealed(text.cut_last('-').0) { return none }
+    next += 1
     end -= 1
-    (opponent, length) = try read_rival(words[next + 1..end])
+  }
+
+  if has_rival {
+    (opponent, length) = try read_rival(words[next..end])
     _ = logbook.take_rival(opponent, number)
-    next += 1 + length
+    next += length
   }
 
   for word in words[next..end] {
@@ -170,7 +177,7 @@ pub fn Logbook.read(text: Str) -> Logbook? {
 
 fn read_number(word: Str) -> u16? { u16.of(try word.to_int()) }
 
-fn checksum(body: Str) -> Text { Int(crc.crc32(0, body)).hex(8) }
+fn sealed(body: Str) -> Text { "{body}-{Int(crc.crc32(0, body)).hex(8)}" }
 
 // A nickname and then each line of a code, as in "reasonable-music-spare-music-but-rarity".
 fn rival_words(opponent: Rival) -> List<Text> {

@@ -136,8 +136,6 @@ fn bandmaster() -> Rival {
   Rival.of(read("0-upper-music-upper-stand-lower-rarity-off").night)
 }
 
-fn sealed(body: Str) -> Text { "{body}-{checksum(body)}" }
-
 test "a rival is written before the moves, with a checksum after them" {
   var logbook = read("0-upper-number-off")
   expect logbook.take_rival(bandmaster(), 7)
@@ -249,7 +247,7 @@ test "however often two friends reply, each link reads back and stays short" {
   var last = played(0, 1)
   for number in 1..=u16(12) {
     last = reply(last.night, number, 1)
-    expect Logbook.read(last.text()) == last and last.text().size < 1900
+    expect Logbook.read(last.link()) == last and last.link().size < 1900
   }
 }
 
@@ -261,7 +259,7 @@ test "not even the longest words, in every line and every move, would make too l
   expect logbook.take_rival(Rival.from(earned, code) else panic("it's too long"), 65535)
 
   moves = "-upper-{word_for(:give(longest))}".repeat(max_cases) + "-off-hearing-off"
-  expect "?night={logbook.text()}{moves}".size < 2000
+  expect "?night={logbook.link()}{moves}".size < 2000
 }
 
 // Each of these nights leaves a case on the table. As above, don't just put in a new checksum.

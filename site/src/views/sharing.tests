@@ -9,7 +9,8 @@ test "a friend who follows the link sees the same reckoning, and can then play t
   tab.click("End the night")
   tab.click("Copy a link for a friend")
   query = (tab.copied() else "").cut('?').1 else panic("the link has no query")
-  expect query == "night=0-upper-number-upper-stand-lower-stand-lower-promises-lower-stand-off"
+  expect query
+    == "night=0-alone-upper-number-upper-stand-lower-stand-lower-promises-lower-stand-off-14f71429"
 
   friend = open_tab("/?{query}", browser: "friend")
   for part in [css(".verdict h2"), css(".tally dd"), css(".clause"), css("summary")] {
@@ -68,18 +69,18 @@ test "a link that the browser won't copy is shown, and never outlasts its night"
   tab = open_saved("0-upper-number-off")
   expect tab.count(field) == 0
   tab.click("Copy a link for a friend")
-  expect tab.value(field) == "https://page.test/?night=0-upper-number-off"
+  expect tab.value(field) == "https://page.test/?night=0-alone-upper-number-off-8968fc6c"
 
   // The second of these has the same number as the night that it replaces.
-  (saved, nickname) = each(
-    ("1-upper-rank-off", "The Unbending Toady"),
-    ("0-lower-appetite-off", "The Unbending Gourmand"),
+  (saved, link, nickname) = each(
+    ("1-upper-rank-off", "1-alone-upper-rank-off-bd0e1881", "The Unbending Toady"),
+    ("0-lower-appetite-off", "0-alone-lower-appetite-off-13a91761", "The Unbending Gourmand"),
   )
   tab.store(:local, "switchman.logbook", "\"{saved}\"")
   wait(1s)
   expect tab.texts(css(".verdict h2")) == [nickname]
-  expect tab.count(field) == 0 or tab.value(field) == "https://page.test/?night={saved}"
+  expect tab.count(field) == 0 or tab.value(field) == "https://page.test/?night={link}"
 
   tab.click("Copy a link for a friend")
-  expect tab.value(field) == "https://page.test/?night={saved}"
+  expect tab.value(field) == "https://page.test/?night={link}"
 }
