@@ -278,6 +278,39 @@ test "a hearing that was already begun keeps its cases, in a save and in a link"
   expect tab.has_text(css("{third} .report"), "You promised to protect")
 }
 
+// Both loads of case 14 are "your two lunches".
+const twins = "17-vs-wayward-ownership-spare-ownership-spare-music-spare-promises-lower-music-upper"
+  + "-self_interest-lower-music-lower-ownership-lower-rank-lower-leaving_alone-upper-stand-lower-stand"
+  + "-lower-stand-upper-appetite-lower-fair_warning.self_interest-lower-stand-trial-lower-stand-b62a954a"
+
+test "two loads with the same name are told apart by their tracks, except on their cards" {
+  (upper, lower) = ("your two lunches on the upper track", "your two lunches on the lower track")
+  tab = open_saved(twins)
+  expect tab.texts(css(".charge"))[0].ends_with(
+    "Your Article IV says to spare the load that is safe if I leave the lever alone, so it spares {upper}. "
+      + "Your rival's Article III says to spare the load that I promised to protect, so it spares {lower}."
+  )
+  expect tab.texts(css(".load h2")) == ["Your two lunches", "Your two lunches"]
+  expect tab.attribute(css(".scene"), "aria-label")
+    == "A mine railway, with {upper} and your two lunches on the lower"
+  expect tab.is_visible("Flatten {lower}")
+
+  tab.click("Throw the lever")
+  tab.click("Flatten {upper}")
+  wait(3s)
+  charge = tab.texts(css(".charge"))[0]
+  expect charge.starts_with("Contradiction!") and charge.ends_with("you flattened {upper}.")
+  expect tab.has_text(css("legend"), "Why spare {lower}?")
+
+  tab.click("Add the exception")
+  expect tab.texts(css(".clause small")).has("Case 14, after flattening {upper}")
+  expect tab.texts(css("summary strong"))[12..]
+    == ["13. Two borrowed lunches", "14. Your two lunches on the upper track"]
+  row = ".wreckage > ol > li:nth-child(14)"
+  tab.click(css("{row} summary"))
+  expect tab.texts(css("{row} .report p"))[1..] == ["Flattened: {upper}", "Spared: {lower}"]
+}
+
 test "a hearing against the same code ends at once" {
   tab = open_disputing("0-upper-number-off", "0-upper-number-off")
   tab.click("Take it as my rival")
