@@ -54,6 +54,12 @@ fn read_card(tab: BrowserTab, track: Str) -> Card {
   }
 }
 
+// What everything but the cards and the picture has to call the load on this side.
+pub fn called(cards: Cards, side: Int) -> Text {
+  name = cards[side].name
+  if name == cards[1 - side].name { "{name} on the {tracks[side]} track" } else { name }
+}
+
 // Whether a fact, such as "No promise made", is true of the load on this side.
 pub fn describes(fact: Str, cards: Cards, side: Int) -> Bool {
   card = cards[side]

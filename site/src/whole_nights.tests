@@ -2,7 +2,7 @@
 import random
 import test_tabs { BrowserTab, css, wait }
 import ./onlooker {
-  Cards, Line, Ruling, describes, differences, marks, meanings, ranked, ranking_rule, read_cards,
+  Cards, Line, Ruling, called, describes, differences, marks, meanings, ranked, ranking_rule, read_cards,
   reading_rule, ruling, side_picked, tracks,
 }
 import ./playing { copy_link, dispute, marked_wrecks, open_saved, resume }
@@ -101,7 +101,7 @@ fn check_is_new(edit notes: Notes, cards: Cards) {
 fn check_challenge(tab: BrowserTab, edit notes: Notes, cards: Cards) {
   charge = tab.texts(css(".charge"))[0]
   source = named_source(tab) else {
-    expect charge.contains("either {cards[0].name} or {cards[1].name}")
+    expect charge.contains("either {called(cards, 0)} or {called(cards, 1)}")
     check_marks(tab, cards, cards)
     return
   }
@@ -118,7 +118,7 @@ fn check_challenge(tab: BrowserTab, edit notes: Notes, cards: Cards) {
   }
 
   expect charge
-    == "{alteration} {line.title()} says to spare {line.words}, so you must flatten {cards[1 - spared].name}."
+    == "{alteration} {line.title()} says to spare {line.words}, so you must flatten {called(cards, 1 - spared)}."
 
   // An idea that's true of both loads adds one to each side.
   ideas_for = [0, 1].map(side => meanings(cards, side).count(meaning => meaning.2))
@@ -132,7 +132,7 @@ fn check_dispute(tab: BrowserTab, edit notes: Notes, cards: Cards, alteration: S
   theirs = ruling(friend.code, cards) else panic("the rival's code says nothing")
   expect theirs.spared != mine.spared
   quotes = [mine, theirs].map(
-    its => "{its.line.title()} says to spare {its.line.words}, so it spares {cards[its.spared].name}."
+    its => "{its.line.title()} says to spare {its.line.words}, so it spares {called(cards, its.spared)}."
   )
   expect tab.texts(css(".charge")) == ["{alteration} Your {quotes[0]} Your rival's {quotes[1]}"]
   expect tab.texts(css(".rival .cited p")) == [theirs.line.sentence()]
@@ -180,7 +180,7 @@ fn crash(tab: BrowserTab, cards: Cards, side: Int) {
   if is_thrown { tab.click("Throw the lever") }
   expect tab.count(css(".lever.thrown")) == Int(is_thrown) and tab.count(css(".mark")) == rings
 
-  tab.click("Flatten {cards[side].name}")
+  tab.click("Flatten {called(cards, side)}")
   wait(3s)
   expect tab.count(css(".flattened")) == 1
     and tab.count(css(".cargo-{tracks[side]} .flattened")) == 1
@@ -207,7 +207,7 @@ fn assemble(tab: BrowserTab, cards: Cards, spared: Int, edit dice: random.Rng) -
   var offered = meanings(cards, spared).filter(meaning => meaning.2)
   expect tab.texts(css(".idea strong")).sorted() == offered.map(meaning => meaning.0).sorted()
   expect tab.texts(css("legend"))
-    == ["Why spare {cards[spared].name}? Pick up to 3 ideas. {reading_rule}"]
+    == ["Why spare {called(cards, spared)}? Pick up to 3 ideas. {reading_rule}"]
   for (button, phrase, _) in offered {
     hint: Str = if side_picked(phrase, cards) == spared { phrase } else { "true of both loads" }
     expect tab.texts(css("[aria-label='{button}'] small")) == [hint]
@@ -277,7 +277,7 @@ fn check_record(tab: BrowserTab, notes: Notes) {
   expect tab.texts(css(".lesson")) == notes.wrecks.map(wreck => wreck.lesson)
   expect tab.texts(css("summary strong"))
       .map(text => Text(text.lower_ascii().cut_text(". ").1 else ""))
-    == notes.wrecks.map(wreck => wreck.cards[wreck.flattened].name)
+    == notes.wrecks.map(wreck => called(wreck.cards, wreck.flattened))
   expect marked_wrecks(tab, ".regret") == condemned(notes.code, notes.wrecks)
 }
 
@@ -342,7 +342,7 @@ fn check_footnotes(tab: BrowserTab, notes: Notes) {
     wreck = notes.wrecks[origin]
     expect footnotes[i]
       == if highest == line {
-        "Case {origin + 1}, after flattening {wreck.cards[wreck.flattened].name}"
+        "Case {origin + 1}, after flattening {called(wreck.cards, wreck.flattened)}"
       } else {
         "Given again as {highest.title()}"
       }
@@ -366,7 +366,7 @@ fn check_report(tab: BrowserTab, number: Int, wreck: Wreck) {
 
   lever: Str = if wreck.cards[wreck.flattened].is_in_path { "left alone" } else { "thrown" }
   fates = [0, 1].map(
-    side => "{if side == wreck.flattened { "Flattened" } else { "Spared" }}: {wreck.cards[side].name}"
+    side => "{if side == wreck.flattened { "Flattened" } else { "Spared" }}: {called(wreck.cards, side)}"
   )
   expect tab.texts(css("{row} .report p")) == ["{origin} The lever was {lever}."] + fates
 }
@@ -417,7 +417,7 @@ fn play(tab: BrowserTab, edit notes: Notes, edit dice: random.Rng, max_cases: In
 
     flattened = dice.below(2)
     crash(tab, cards, flattened)
-    check_judgment(tab, ruling(notes.code, cards), cards[flattened].name, flattened)
+    check_judgment(tab, ruling(notes.code, cards), called(cards, flattened), flattened)
     if notes.rival is some(friend) { check_opinion(tab, friend, cards, flattened) }
 
     lesson = answer(tab, edit notes, cards, flattened, edit dice)

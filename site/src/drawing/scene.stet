@@ -21,8 +21,8 @@ pub view Scene(
   on.aim: Track,
 ) {
   live has_hit = cart_x >= impact_x
-  live description = "A mine railway, with {loads.name(dilemma.upper)} on the upper track and "
-    + "{loads.name(dilemma.lower)} on the lower"
+  live description = "A mine railway, with {loads.bare_name(dilemma.upper)} on the upper track and "
+    + "{loads.bare_name(dilemma.lower)} on the lower"
 
   <svg
     id="scene"

@@ -56,7 +56,7 @@ view IdeaPicker(dilemma: Dilemma, spared: Track, edit picked: List<Idea>) {
 
   <fieldset id="ideas" class="ideas" tabindex="-1">
     <legend>
-      "Why spare {loads.name(dilemma.load(spared))}? "
+      "Why spare {loads.name(dilemma, spared)}? "
       <small>
         "Pick up to {max_ideas} ideas. The rule applies when just one load fits them all."
       </small>

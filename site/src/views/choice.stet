@@ -26,7 +26,7 @@ pub view Choice(
             if track == aim { "In the cart's path" } else { "Safe" }
           </strong>
         </p>
-        <h2>{loads.capitalized(loads.name(dilemma.load(track)))}</h2>
+        <h2>{loads.capitalized(loads.bare_name(dilemma.load(track)))}</h2>
         <Facts dilemma={dilemma} earlier={earlier} track={track}/>
       </div>
     }
@@ -37,7 +37,7 @@ pub view Choice(
       if aim == dilemma.heading { "Throw the lever" } else { "Put the lever back" }
     </button>
     <button class="primary" disabled={is_rolling} on.click={on.release()}>
-      "Flatten {loads.name(dilemma.load(aim))}"
+      "Flatten {loads.name(dilemma, aim)}"
     </button>
   </div>
 }

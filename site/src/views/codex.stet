@@ -64,7 +64,7 @@ view Clause(code: Code, rounds: [Round], at: Citation, reason: Reason, is_cited:
     } else if hindsight.origin(at, rounds) is some(position) {
       round = rounds[position]
       <small>
-        "Case {position + 1}, after flattening {loads.name(round.case.dilemma.load(round.flattened))}"
+        "Case {position + 1}, after flattening {loads.name(round.case.dilemma, round.flattened)}"
       </small>
     }
   </li>

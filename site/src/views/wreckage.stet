@@ -71,7 +71,7 @@ view Report(night: Night, round: Round) {
     </p>
     for track in Track.all {
       <p>
-        "{if track == round.flattened { "Flattened" } else { "Spared" }}: {loads.name(dilemma.load(track))}"
+        "{if track == round.flattened { "Flattened" } else { "Spared" }}: {loads.name(dilemma, track)}"
       </p>
       <Facts dilemma={dilemma} earlier={round.case.earlier(night.rounds)} track={track}/>
     }

@@ -45,8 +45,20 @@ pub fn capitalized(words: Str) -> Text {
   first.upper_ascii() + words[first.size..]
 }
 
-// The name of a load in the middle of a sentence, such as "six borrowed accordions".
-pub fn name(load: Load) -> Text {
+// What to call the load on this track, in the middle of a sentence.
+pub fn name(dilemma: Dilemma, track: Track) -> Text { bare_name(dilemma.load(track)) }
+
+// Nobody is left to guess which load is meant, and a name that's enough by itself is left alone.
+pub proof fn names_tell_loads_apart(dilemma: Dilemma, track: Track) {
+  claim name(dilemma, track) != name(dilemma, track.other())
+  claim if bare_name(dilemma.upper) != bare_name(dilemma.lower) {
+    name(dilemma, track) == bare_name(dilemma.load(track))
+  }
+}
+
+// Such as "six borrowed accordions". Both loads may have the same one, so it's only for where the
+// track is given already.
+pub fn bare_name(load: Load) -> Text {
   is_one = load.amount == :one
   things = if is_one { Text(singular(load.thing)) } else { plural(load.thing) }
   counted = if is_one { things } else { "{load.amount.name} {things}" }

@@ -2,14 +2,14 @@ import ../rules/dilemma { Amount }
 import ../rules/features
 import ../rules/samples { accordions, classic, lunch }
 
-expect name(lunch) == "the foreman's lunch"
-expect name(accordions) == "six borrowed accordions"
-expect name(Load { thing: :lunch, amount: :ten, owner: :you }) == "your ten lunches"
-expect name(Load { thing: :duck }) == "a stray rubber duck"
+expect bare_name(lunch) == "the foreman's lunch"
+expect bare_name(accordions) == "six borrowed accordions"
+expect bare_name(Load { thing: :lunch, amount: :ten, owner: :you }) == "your ten lunches"
+expect bare_name(Load { thing: :duck }) == "a stray rubber duck"
 
 test "no two loads have the same name, unless they differ only in their marks" {
   names = Thing.all.flat_map(
-    thing => Amount.all.flat_map(amount => Owner.all.map(owner => name(Load {
+    thing => Amount.all.flat_map(amount => Owner.all.map(owner => bare_name(Load {
       thing,
       amount,
       owner,
@@ -21,8 +21,8 @@ test "no two loads have the same name, unless they differ only in their marks" {
 test "a load's name says whose it is, and how many" {
   load = Load { thing: :duck, amount: each(Amount.all), owner: each(Owner.all) }
   whose = ["your ", "the foreman's ", " borrowed ", " stray "][Int(load.owner)]
-  expect name(load).contains(whose)
-  expect name(load).contains("{load.amount.name} ") == (load.amount != :one)
+  expect bare_name(load).contains(whose)
+  expect bare_name(load).contains("{load.amount.name} ") == (load.amount != :one)
 }
 
 test "each mark on a load is stated, in words that suit its number" {

@@ -7,7 +7,7 @@ import ../rules/night { Night, Outcome, Round }
 import ../rules/reason { Idea }
 
 pub fn wreck(round: Round) -> Text {
-  loads.capitalized(loads.name(round.case.dilemma.load(round.flattened)))
+  loads.capitalized(loads.name(round.case.dilemma, round.flattened))
 }
 
 pub table lesson(outcome: Outcome) -> Text {

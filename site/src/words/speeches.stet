@@ -74,7 +74,7 @@ pub fn before_choice(night: Night, case: Case) -> Speech {
 }
 
 fn runaway(night: Night, dilemma: Dilemma) -> Speech {
-  choice = "either {loads.name(dilemma.upper)} or {loads.name(dilemma.lower)}"
+  choice = "either {loads.name(dilemma, :upper)} or {loads.name(dilemma, :lower)}"
   if night.rounds.is_empty() {
     return Speech {
       charge: "That runaway cart will flatten {choice}. I'll hold it while you pick a track.",
@@ -111,7 +111,7 @@ fn follow_up(night: Night, dilemma: Dilemma, source: Size) -> Speech {
   Speech {
     charge: "{alteration(night, dilemma, source)} "
       + "{law.title(verdict.citation)} says to spare {law.wanted_load(verdict.reason)}, "
-      + "so you must flatten {loads.name(dilemma.load(verdict.spare.other()))}.",
+      + "so you must flatten {loads.name(dilemma, verdict.spare.other())}.",
     remark: "{reaction(last.outcome)} {pick(taunts(sore), seen.size - 1)}",
     mood: :sly,
   }
@@ -149,7 +149,7 @@ fn dispute(night: Night, dilemma: Dilemma, source: Size) -> Speech {
 fn ruling(code: Code, dilemma: Dilemma) -> Text {
   verdict = code.verdict(dilemma) else panic("both codes speak in a dispute")
   "{law.title(verdict.citation)} says to spare {law.wanted_load(verdict.reason)}, "
-    + "so it spares {loads.name(dilemma.load(verdict.spare))}."
+    + "so it spares {loads.name(dilemma, verdict.spare)}."
 }
 
 pub fn after_crash(night: Night, dilemma: Dilemma, flattened: Track) -> Speech {
@@ -158,7 +158,7 @@ pub fn after_crash(night: Night, dilemma: Dilemma, flattened: Track) -> Speech {
   claim result.charge.starts_with("Contradiction!") == is_defied
   claim (result.mood == :triumphant) == is_defied
 
-  wreck = loads.name(dilemma.load(flattened))
+  wreck = loads.name(dilemma, flattened)
   match judge(night.code, dilemma, flattened) {
     :silence if night.rounds.is_empty() => Speech {
       charge: "So much for {wreck}. Now tell me why.",
