@@ -46,7 +46,10 @@ pub fn capitalized(words: Str) -> Text {
 }
 
 // What to call the load on this track, in the middle of a sentence.
-pub fn name(dilemma: Dilemma, track: Track) -> Text { bare_name(dilemma.load(track)) }
+pub fn name(dilemma: Dilemma, track: Track) -> Text {
+  bare = bare_name(dilemma.load(track))
+  if bare == bare_name(dilemma.load(track.other())) { "{bare} on the {track.name} track" } else { bare }
+}
 
 // Nobody is left to guess which load is meant, and a name that's enough by itself is left alone.
 pub proof fn names_tell_loads_apart(dilemma: Dilemma, track: Track) {
