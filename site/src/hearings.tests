@@ -202,7 +202,7 @@ test "a condemned wreck beats a later case, but only in the hearing" {
   expect tab.count(css(".reproach")) == 0 and not says(tab, "rival's")
 }
 
-// This is the example in README.md's question for the owner.
+// The owner has ruled on this very example. A dispute from wreck 3 would take two changes.
 test "the fewest changes still come first, and then he doesn't call his case condemned" {
   tab = open_hearing("0-upper-music-upper-stand-lower-stand-off", "0-upper-number-off")
   expect marked_wrecks(tab, ".reproach") == [3]
