@@ -122,7 +122,7 @@ fn summary(night: Night) -> Text {
 test "saves and links that were made long ago open with the same cases, code and totals" {
   set_time_limit(120s)
   lines = old_saves.utf8_lossy().lines()
-  expect lines.size >= 111
+  expect lines.size >= 123
   for line in lines {
     saved = line.cut(' ').0
     night = Logbook.read(saved)?.night else panic("{saved} can't be read")

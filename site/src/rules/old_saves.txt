@@ -109,3 +109,15 @@
 22-vs-unbending-number-spare-number.taking_charge-lower-number.self_interest-lower-stand-upper-stand-lower-stand-lower-number.leaving_alone-upper-stand-lower-stand-off-trial-ba017f57 7 10 3 0 2 2 2402832694
 23-vs-wayward-number-spare-number.ownership-lower-number.leaving_alone-upper-stand-lower-stand-lower-stand-upper-number.taking_charge-lower-stand-lower-stand-upper-stand-lower-leaving_alone.self_interest-lower-stand-upper-stand-lower-stand-trial-df7409d5 12 26 6 0 3 3 4079748772
 0-vs-reasonable-promises-spare-number-but-promises.leaving_alone-spare-promises.rank-upper-number-lower-promises.leaving_alone-lower-promises.rank-upper-number.self_interest-off-trial-lower-promises-lower-promises.taking_charge-3745d974 6 26 0 3 0 1 2231273063
+15-vs-unbending-number-spare-number-upper-appetite-off-trial-14d2fb82 1 1 0 0 0 0 2210110737
+15-was-0-vs-unbending-number-spare-number-upper-appetite-off-trial-c92761a4 1 1 0 0 0 0 1532246569
+4-was-1-vs-wayward-number-spare-number.taking_charge-spare-number.ownership-lower-number-lower-stand-upper-rarity.rank-lower-stand-lower-ownership-upper-stand-lower-number.ownership-lower-stand-upper-rank.appetite-lower-stand-lower-number.rarity-upper-stand-trial-lower-number-f2a651d5 13 29 2 4 4 4 2407016576
+8-was-2-vs-wayward-number-spare-number.leaving_alone-spare-taking_charge.appetite-lower-number-upper-stand-lower-number.leaving_alone-lower-stand-upper-taking_charge.appetite-lower-stand-lower-promises.rarity-upper-stand-lower-appetite-lower-stand-upper-promises.rank-lower-stand-trial-lower-leaving_alone.fair_warning-upper-stand-lower-ownership.leaving_alone-618f2e6e 15 51 4 3 3 7 217692132
+12-was-3-vs-wayward-appetite-spare-number.music-spare-promises.appetite-spare-number.appetite-upper-number-lower-stand-lower-rarity-upper-stand-lower-promises.taking_charge-lower-stand-upper-number-lower-stand-lower-stand-upper-stand-lower-number.rank-lower-stand-trial-upper-fair_warning-lower-stand-lower-promises.fair_warning-7cff2f01 15 51 5 4 3 9 2628763534
+16-was-4-vs-wayward-number-spare-number-lower-number.taking_charge-lower-stand-upper-rarity.rank-lower-stand-lower-number-upper-stand-lower-number.leaving_alone-lower-stand-upper-leaving_alone-lower-stand-lower-rarity-upper-stand-trial-lower-number.fair_warning-lower-stand-e9f56972 14 39 3 4 4 6 28229709
+20-was-5-vs-wayward-appetite-spare-number.leaving_alone-spare-taking_charge.appetite-spare-appetite-lower-number-upper-stand-lower-number.leaving_alone-lower-stand-upper-stand-lower-stand-lower-ownership.leaving_alone-upper-stand-lower-leaving_alone-lower-stand-upper-ownership-lower-stand-trial-lower-stand-upper-stand-lower-number.taking_charge-0fe3733f 15 49 5 2 4 5 394945453
+0-alone-upper-number-lower-stand-off-b32819cf 2 7 0 0 1 1 366427611
+5-alone-lower-number.leaving_alone-upper-stand-lower-leaving_alone-lower-stand-upper-taking_charge.appetite-lower-stand-lower-promises.leaving_alone-upper-stand-lower-appetite-lower-stand-upper-rarity.music-lower-stand-cda66ad7 12 47 2 3 4 5 2582831057
+10-alone-lower-number.taking_charge-lower-stand-upper-rarity.rank-lower-stand-lower-ownership-upper-stand-lower-number.ownership-lower-stand-upper-rank.music-lower-stand-lower-rarity-upper-stand-877c3569 12 35 3 3 3 6 181145314
+15-alone-upper-number.appetite-lower-stand-lower-rarity.self_interest-upper-stand-lower-promises.taking_charge-lower-stand-upper-number.rarity-lower-stand-lower-number.music-upper-stand-lower-rank.music-lower-stand-1cad5898 12 37 2 3 4 6 2299061460
+20-alone-lower-number-upper-stand-lower-number.leaving_alone-lower-stand-upper-stand-lower-stand-lower-ownership.leaving_alone-upper-stand-lower-leaving_alone-lower-stand-upper-ownership-lower-stand-2708fad1 12 44 4 2 3 4 3486881668
