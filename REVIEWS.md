@@ -1,5 +1,8 @@
 # Reviews
 
+The ticket "Mend five rare derailments" settled the three bugs and three questions of the first two
+reviews.
+
 ## 2027-01-09, of 346f459
 
 ### What I tried
