@@ -2,8 +2,8 @@
 import random
 import test_tabs { BrowserTab, css, wait }
 import ./onlooker {
-  Cards, Line, Ruling, called, describes, differences, marks, meanings, ranked, ranking_rule, read_cards,
-  reading_rule, ruling, side_picked, tracks,
+  Cards, Line, Ruling, called, describes, differences, marks, meanings, ranked, ranking_rule,
+  read_cards, reading_rule, ruling, side_picked, tracks,
 }
 import ./playing { copy_link, dispute, marked_wrecks, open_saved, resume }
 

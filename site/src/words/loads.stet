@@ -48,7 +48,11 @@ pub fn capitalized(words: Str) -> Text {
 // What to call the load on this track, in the middle of a sentence.
 pub fn name(dilemma: Dilemma, track: Track) -> Text {
   bare = bare_name(dilemma.load(track))
-  if bare == bare_name(dilemma.load(track.other())) { "{bare} on the {track.name} track" } else { bare }
+  if bare == bare_name(dilemma.load(track.other())) {
+    "{bare} on the {track.name} track"
+  } else {
+    bare
+  }
 }
 
 // Nobody is left to guess which load is meant, and a name that's enough by itself is left alone.
