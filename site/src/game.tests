@@ -1,5 +1,8 @@
 import test_tabs { css, open_tab, wait }
-import ./playing { flatten, give, open_at_promised_lunch, open_game, open_saved }
+import ./playing {
+  clock_off, flatten, give, open_at_promised_lunch, open_game, open_saved, save_elsewhere, save_in,
+  work_another_night,
+}
 
 with test_tabs
 
@@ -44,17 +47,17 @@ test "an answer in another tab, while the cart is rolling here, moves this one o
 
 test "a tab that has missed a move doesn't save over it, and catches up" {
   tab = open_saved("0-upper-number-lower")
-  tab.store(:local, "switchman.logbook", `"0-upper-number-lower-promises"`, is_heard: false)
+  save_elsewhere(tab, "0-upper-number-lower-promises", is_heard: false)
   tab.click("Admit a lapse")
-  expect tab.stored(:local, "switchman.logbook") == `"0-upper-number-lower-promises"`
+  expect save_in(tab) == "0-upper-number-lower-promises"
   expect tab.texts(css(".clause h3")) == ["Article I", "Exception 1"]
 }
 
 test "a tab that has missed a choice doesn't get a second go at the case" {
   tab = open_saved("0")
-  tab.store(:local, "switchman.logbook", `"0-upper"`, is_heard: false)
+  save_elsewhere(tab, "0-upper", is_heard: false)
   flatten(tab, "lower")
-  expect tab.stored(:local, "switchman.logbook") == `"0-upper"`
+  expect save_in(tab) == "0-upper"
   expect tab.texts(css(".charge")) == ["So much for the foreman's lunch. Now tell me why."]
 }
 
@@ -62,11 +65,10 @@ test "two tabs that both ask for another night only start one" {
   first = open_saved("0-upper-number-off")
   second = open_tab("/")
   first.click("Work another night")
-  second.click("Work another night")
-  second.click("Start the night")
+  work_another_night(second)
   flatten(second, "upper")
   first.click("Start the night")
-  expect first.stored(:local, "switchman.logbook") == `"1-upper"`
+  expect save_in(first) == "1-upper"
 }
 
 test "a yes to clearing one night doesn't clear the next, which another tab has played since" {
@@ -74,15 +76,13 @@ test "a yes to clearing one night doesn't clear the next, which another tab has 
   forgotten.click("Work another night")
 
   other = open_tab("/")
-  other.click("Work another night")
-  other.click("Start the night")
+  work_another_night(other)
   flatten(other, "upper")
   give(other, ["Rank"])
-  other.click("Clock off")
-  other.click("End the night")
+  clock_off(other)
 
   forgotten.click("Start the night")
-  expect other.stored(:local, "switchman.logbook") == `"1-upper-rank-off"`
+  expect save_in(other) == "1-upper-rank-off"
 }
 
 test "a yes to ending one night doesn't end the next, which another tab has begun since" {
@@ -90,15 +90,13 @@ test "a yes to ending one night doesn't end the next, which another tab has begu
   forgotten.click("Clock off")
 
   other = open_tab("/")
-  other.click("Clock off")
-  other.click("End the night")
-  other.click("Work another night")
-  other.click("Start the night")
+  clock_off(other)
+  work_another_night(other)
   flatten(other, "upper")
   give(other, ["Rank"])
 
   forgotten.click("End the night")
-  expect other.stored(:local, "switchman.logbook") == `"1-upper-rank"`
+  expect save_in(other) == "1-upper-rank"
 }
 
 test "a finished night is kept if the player thinks better of clearing it" {
@@ -110,18 +108,15 @@ test "a finished night is kept if the player thinks better of clearing it" {
 
 test "the night after the last one that can be numbered is the first again" {
   tab = open_saved("65535-upper-number-off")
-  tab.click("Work another night")
-  tab.click("Start the night")
-  expect tab.stored(:local, "switchman.logbook") == `"0"`
+  work_another_night(tab)
+  expect save_in(tab) == "0"
 }
 
 test "a damaged save starts a new night" {
-  tab = open_game()
-  tab.store(:local, "switchman.logbook", `"0-upper-luck"`)
-  tab.reload()
+  tab = open_saved("0-upper-luck")
   flatten(tab, "upper")
   give(tab, ["Number"])
-  expect tab.stored(:local, "switchman.logbook") == `"0-upper-number"`
+  expect save_in(tab) == "0-upper-number"
 }
 
 test "the game goes on when nothing can be saved" {

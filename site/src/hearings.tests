@@ -1,13 +1,11 @@
 // Hearings, as they're played on the page.
 import test_tabs { BrowserTab, css, open_tab, wait }
 import ./playing {
-  accountant, bandmaster, copy_link, dispute, flatten, give, marked_wrecks, meddler, open_disputing,
-  open_game, open_saved, resume,
+  accountant, bandmaster, clock_off, copy_link, dispute, flatten, give, marked_wrecks, meddler,
+  open_disputing, open_game, open_saved, resume, save_elsewhere, save_in,
 }
 
 with test_tabs
-
-const key = "switchman.logbook"
 
 fn open_hearing(saved: Str, link: Str) -> BrowserTab {
   tab = open_disputing(saved, link)
@@ -237,7 +235,8 @@ test "nor is the case that a rival's night replaced, whether it was looked at or
   give(tab, ["Appetite"])
   expect tab.texts(css(".load h2")).has("The foreman's ten garden gnomes")
 
-  for button in ["Clock off", "End the night", "Begin the hearing"] { tab.click(button) }
+  clock_off(tab)
+  tab.click("Begin the hearing")
   expect tab.texts(css(".load h2")) != first_runaway
   expect says(tab, "I've taken case 1") and says(tab, "and changed two things.")
   expect tab.count(css(".mark")) == 2 and tab.count(css(".load ins")) == 2
@@ -327,8 +326,7 @@ test "the ghost still owns up to giving up the last shift, however the hearing e
     // The meddler's one article always says to throw the lever.
     hold_firm(tab, if tab.count(css(".load-upper.doomed")) == 1 { "lower" } else { "upper" })
   } else {
-    tab.click("Clock off")
-    tab.click("End the night")
+    clock_off(tab)
   }
 
   expect tab.count(css("summary")) == 11 + Int(is_played) and says(tab, "so I gave up")
@@ -337,13 +335,13 @@ test "the ghost still owns up to giving up the last shift, however the hearing e
 
 test "in a hearing, the same rival changes nothing, and another needs a yes" {
   tab = at_second_dispute()
-  (before, saved) = (tab.screen(), tab.stored(:local, key))
+  (before, saved) = (tab.screen(), save_in(tab))
   dispute(tab, bandmaster)
   expect tab.screen() == before
 
   dispute(tab, "1-upper-rank-off")
   tab.click("Cancel")
-  expect tab.stored(:local, key) == saved
+  expect save_in(tab) == saved
   tab.click("Dispute this code")
   tab.click("Start the night")
   expect tab.texts(css(".load h2")) == ["Your three cheeses", "The foreman's teapot"]
@@ -356,7 +354,7 @@ test "a friend who replies takes the code as it now stands, and not its rival's"
   friend = open_tab("/", browser: "friend")
   resume(friend, "0-lower-rank-off")
   friend.visit("/?night={copy_link(tab)}")
-  expect friend.stored(:local, key) == `"0-lower-rank-off"`
+  expect save_in(friend) == "0-lower-rank-off"
 
   friend.click("Dispute this code")
   expect friend.texts(css(".clause p")) == [
@@ -376,26 +374,26 @@ test "a friend isn't offered the hearing, and a link to one that's under way is 
   expect friend.is_visible("Dispute this code") and not friend.is_visible("Begin the hearing")
 
   tab.click("Begin the hearing")
-  friend.visit("/?night={(tab.stored(:local, key) else "").replace("\"", "")}")
+  friend.visit("/?night={save_in(tab)}")
   expect friend.is_visible("This link has been run over")
 }
 
 test "a tab that has missed the hearing doesn't begin another" {
   tab = at_second_dispute()
-  saved = tab.stored(:local, key) else panic("nothing is saved")
+  saved = save_in(tab)
   resume(tab, accountant)
   dispute(tab, bandmaster)
-  tab.store(:local, key, saved, is_heard: false)
+  save_elsewhere(tab, saved, is_heard: false)
   tab.click("Begin the hearing")
-  expect tab.stored(:local, key) == saved and tab.is_visible("The hearing · Case 4")
+  expect save_in(tab) == saved and tab.is_visible("The hearing · Case 4")
 }
 
 test "points that were set for the unplayed case aren't carried into a dispute from another tab" {
   tab = open_hearing(accountant, bandmaster)
-  saved = tab.stored(:local, key) else panic("nothing is saved")
+  saved = save_in(tab)
   resume(tab, "0-upper-number-upper-stand")
   tab.click("Throw the lever")
-  tab.store(:local, key, saved)
+  save_elsewhere(tab, saved)
   wait(1s)
   expect tab.is_visible("The hearing · Case 3") and tab.is_visible("Throw the lever")
 }

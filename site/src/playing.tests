@@ -8,15 +8,29 @@ pub fn open_game() -> BrowserTab {
   tab
 }
 
-// Carries on with a night that was saved, such as "0-upper-number".
-pub fn resume(tab: BrowserTab, logbook: Str) {
-  tab.store(:local, "switchman.logbook", "\"{logbook}\"")
+// This isn't taken from the game, so that the tests notice if old saves are no longer found.
+pub const save_key = "switchman.logbook"
+
+// Stores a save, such as "0-upper-number", as another tab would.
+pub fn save_elsewhere(tab: BrowserTab, save: Str, is_heard: Bool = true) {
+  tab.store(:local, save_key, "\"{save}\"", is_heard: is_heard)
+}
+
+// The save that's stored now, without the quotes that it has to be wrapped in.
+pub fn save_in(tab: BrowserTab) -> Text {
+  stored = tab.stored(:local, save_key) else panic("nothing is saved")
+  stored.strip_prefix("\"")?.strip_suffix("\"") else panic("{stored} isn't in quotes")
+}
+
+// Carries on with a night that was saved.
+pub fn resume(tab: BrowserTab, save: Str) {
+  save_elsewhere(tab, save)
   tab.reload()
 }
 
-pub fn open_saved(logbook: Str) -> BrowserTab {
+pub fn open_saved(save: Str) -> BrowserTab {
   tab = open_game()
-  resume(tab, logbook)
+  resume(tab, save)
   tab
 }
 
@@ -29,6 +43,16 @@ pub fn flatten(tab: BrowserTab, track: Str) {
 pub fn give(tab: BrowserTab, ideas: [Str]) {
   for idea in ideas { tab.click(css("[aria-label='{idea}']")) }
   tab.click(css(".draft .primary"))
+}
+
+pub fn clock_off(tab: BrowserTab) {
+  tab.click("Clock off")
+  tab.click("End the night")
+}
+
+pub fn work_another_night(tab: BrowserTab) {
+  tab.click("Work another night")
+  tab.click("Start the night")
 }
 
 // The lunch is flattened for the sake of number, and the ghost brings it back with a promise.

@@ -5,7 +5,7 @@ import ./onlooker {
   Cards, Line, Ruling, called, describes, differences, marks, meanings, ranked, ranking_rule,
   read_cards, reading_rule, ruling, side_picked, tracks,
 }
-import ./playing { copy_link, dispute, marked_wrecks, open_saved, resume }
+import ./playing { clock_off, copy_link, dispute, marked_wrecks, open_saved, resume }
 
 with test_tabs
 
@@ -403,10 +403,7 @@ fn play(tab: BrowserTab, edit notes: Notes, edit dice: random.Rng, max_cases: In
   while tab.count(css(".reckoning")) == 0 {
     cards = read_cards(tab)
     check_is_new(edit notes, cards)
-    if notes.wrecks.size == max_cases {
-      tab.click("Clock off")
-      return tab.click("End the night")
-    }
+    if notes.wrecks.size == max_cases { return clock_off(tab) }
 
     (facts, source) = (tab.texts(css(".load li")), named_source(tab))
     check_picture(tab, cards)

@@ -1,5 +1,7 @@
 import test_tabs { css, wait }
-import ../playing { dispute, flatten, give, open_at_promised_lunch, open_game, open_saved }
+import ../playing {
+  dispute, flatten, give, open_at_promised_lunch, open_game, open_saved, save_elsewhere,
+}
 
 with test_tabs
 
@@ -109,8 +111,7 @@ test "an idea that was picked in a night that's since been replaced doesn't stic
   dispute(tab, "0-lower-rank-off")
   flatten(tab, "upper")
   tab.click("Number")
-  afresh = `"0-vs-reasonable-music-spare-music-but-rarity-lower-d3a7f9a3"`
-  tab.store(:local, "switchman.logbook", afresh)
+  save_elsewhere(tab, "0-vs-reasonable-music-spare-music-but-rarity-lower-d3a7f9a3")
   wait(1s)
   expect tab.has_text(css("legend"), "Why spare the foreman's lunch?")
   expect tab.texts(css(".sentence")) == ["Spare the load that…"]

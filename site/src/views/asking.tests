@@ -1,5 +1,5 @@
 import test_tabs { css, wait }
-import ../playing { open_saved }
+import ../playing { clock_off, open_saved, save_elsewhere, save_in }
 
 with test_tabs
 
@@ -19,24 +19,23 @@ test "a yes changes the night that was asked about, and nothing that another tab
   (question, latest, is_heard) = (each(Question.all), each(saves), each(true, false))
   tab = open_saved(question.asked_about)
   tab.click(question.button)
-  tab.store(:local, "switchman.logbook", "\"{latest}\"", is_heard: is_heard)
+  save_elsewhere(tab, latest, is_heard: is_heard)
   wait(1s)
   tab.click(question.yes)
 
   expected: Str = if latest == question.asked_about { question.result } else { latest }
-  expect tab.stored(:local, "switchman.logbook") == "\"{expected}\""
+  expect save_in(tab) == expected
 }
 
 test "someone whose yes comes too late is told so, and can ask again" {
   notice = "The night has moved on in another tab, so this one has left it alone."
   tab = open_saved("0-upper-number")
   tab.click("Clock off")
-  tab.store(:local, "switchman.logbook", `"0-upper-number-lower-stand"`)
+  save_elsewhere(tab, "0-upper-number-lower-stand")
   tab.click("End the night")
   expect tab.is_visible(notice) and tab.is_visible("Shift 1 of 3 · Case 3")
 
   wait(10s)
-  tab.click("Clock off")
-  tab.click("End the night")
+  clock_off(tab)
   expect tab.count(css(".reckoning")) == 1 and not tab.is_visible(notice)
 }

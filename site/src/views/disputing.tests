@@ -1,11 +1,11 @@
 import test_tabs { BrowserTab, css, open_tab, wait }
 import ../playing {
-  accountant, bandmaster, dispute, flatten, give, open_disputing, open_game, open_saved, resume,
+  accountant, bandmaster, clock_off, dispute, flatten, give, open_disputing, open_game, open_saved,
+  resume, save_elsewhere, save_in, work_another_night,
 }
 
 with test_tabs
 
-const key = "switchman.logbook"
 const toady = "1-upper-rank-off"
 const toadys_runaway: List<Text> = ["Your three cheeses", "The foreman's teapot"]
 
@@ -62,29 +62,27 @@ test "the rival outlasts a reload and is in every tab, but isn't in the next nig
   tab.reload()
   for reader in [tab, other] { expect reader.is_visible("Rival: The Unbending Toady") }
 
-  for button in ["Clock off", "End the night", "Work another night", "Start the night"] {
-    tab.click(button)
-  }
-
-  expect tab.stored(:local, key) == `"1"` and other.count(css(".opponent")) == 0
+  clock_off(tab)
+  work_another_night(tab)
+  expect save_in(tab) == "1" and other.count(css(".opponent")) == 0
 }
 
 test "taking the same rival again changes nothing, even from another night's link" {
   tab = open_game()
   dispute(tab, toady)
-  saved = tab.stored(:local, key)
+  saved = save_in(tab)
   dispute(tab, each(toady, "0-lower-rank-off"))
-  expect not is_asking(tab) and tab.stored(:local, key) == saved
+  expect not is_asking(tab) and save_in(tab) == saved
   expect tab.texts(css(".load h2")) == toadys_runaway
 }
 
 test "a different rival needs a yes, which starts their night's number afresh" {
   tab = open_disputing(each(accountant, "0"), bandmaster)
-  saved = tab.stored(:local, key)
+  saved = save_in(tab)
   dispute(tab, toady)
   expect tab.has_text(css("dialog"), "already has a different rival, The Reasonable Bandmaster.")
   tab.click("Cancel")
-  expect tab.stored(:local, key) == saved and tab.is_visible("Dispute this code")
+  expect save_in(tab) == saved and tab.is_visible("Dispute this code")
 
   tab.click("Dispute this code")
   tab.click("Start the night")
@@ -94,11 +92,11 @@ test "a different rival needs a yes, which starts their night's number afresh" {
 
 test "so does a save that can't be read, even one that this tab hadn't heard of" {
   tab = open_tab("/?night={bandmaster}")
-  tab.store(:local, key, `"0-upper-luck"`, is_heard: each(true, false))
+  save_elsewhere(tab, "0-upper-luck", is_heard: each(true, false))
   tab.click("Dispute this code")
   expect tab.has_text(css("dialog"), "Your saved night can't be read.")
   tab.click("Cancel")
-  expect tab.stored(:local, key) == `"0-upper-luck"`
+  expect save_in(tab) == "0-upper-luck"
 
   tab.click("Dispute this code")
   tab.click("Start the night")
@@ -107,7 +105,7 @@ test "so does a save that can't be read, even one that this tab hadn't heard of"
 
 test "a tab that has missed a move gives the rival to the night as it now stands" {
   tab = open_tab("/?night={toady}")
-  tab.store(:local, key, `"0-upper-number"`, is_heard: false)
+  save_elsewhere(tab, "0-upper-number", is_heard: false)
   tab.click("Dispute this code")
   expect tab.is_visible("Shift 1 of 3 · Case 2") and tab.is_visible("Rival: The Unbending Toady")
 }
@@ -115,10 +113,10 @@ test "a tab that has missed a move gives the rival to the night as it now stands
 test "a yes doesn't clear a night that another tab has saved since the question" {
   tab = open_disputing(accountant, bandmaster)
   dispute(tab, toady)
-  tab.store(:local, key, `"0-upper-number"`, is_heard: each(true, false))
+  save_elsewhere(tab, "0-upper-number", is_heard: each(true, false))
   wait(1s)
   tab.click("Start the night")
-  expect tab.stored(:local, key) == `"0-upper-number"`
+  expect save_in(tab) == "0-upper-number"
   expect tab.is_visible(asking.too_late) and tab.is_visible("Dispute this code")
 }
 
@@ -149,7 +147,7 @@ test "a code that's the same as yours needs a yes, whoever's link it is, and a f
     expect tab.has_text(css("dialog"), "This code is the same as yours")
     expect tab.has_text(css("dialog"), "a night has only one rival")
     tab.click("Cancel")
-    expect tab.stored(:local, key) == "\"{own_night}\"" and tab.is_visible("Dispute this code")
+    expect save_in(tab) == own_night and tab.is_visible("Dispute this code")
     expect tab.texts(css(".notice"))
       == ["This is a friend's night at the switch, just as they saw it."]
   }
@@ -170,16 +168,16 @@ test "a yes to your own code takes it as the rival, and keeps your night" {
 
 test "a yes to your own code doesn't count once another tab has moved the night on" {
   tab = open_disputing(own_night, own_night)
-  tab.store(:local, key, `"1-upper-rank"`, is_heard: each(true, false))
+  save_elsewhere(tab, "1-upper-rank", is_heard: each(true, false))
   wait(1s)
   tab.click("Take it as my rival")
-  expect tab.stored(:local, key) == `"1-upper-rank"`
+  expect save_in(tab) == "1-upper-rank"
   expect tab.is_visible(asking.too_late) and tab.is_visible("Dispute this code")
 }
 
 test "the question goes by the night as it now stands, even if this tab hadn't heard" {
   tab = open_tab("/?night={own_night}")
-  tab.store(:local, key, "\"{own_night}\"", is_heard: false)
+  save_elsewhere(tab, own_night, is_heard: false)
   tab.click("Dispute this code")
   expect tab.is_visible(own_code_question)
 }

@@ -1,6 +1,6 @@
 // What's been picked on the page, and not yet saved, never outlasts the night as it then stood.
 import test_tabs { BrowserTab, css, wait }
-import ../playing { open_saved }
+import ../playing { open_saved, save_elsewhere, save_in }
 
 with test_tabs
 
@@ -44,7 +44,7 @@ test "however the page learns that the night has changed, it shows what a reload
   expect on_show(tab) != untouched
 
   // A page that has missed the change learns of it when it next tries to save.
-  tab.store(:local, "switchman.logbook", "\"{after}\"", is_heard: is_heard)
+  save_elsewhere(tab, after, is_heard: is_heard)
   if not is_heard { tab.click(css(".actions .primary")) }
   wait(3s)
   shown = on_show(tab)
@@ -56,7 +56,7 @@ test "but what's been picked stays if the night hasn't changed" {
   tab = open_saved(each(lookalikes))
   pick_something(tab)
   picked = on_show(tab)
-  tab.store(:local, "switchman.logbook", tab.stored(:local, "switchman.logbook"))
+  save_elsewhere(tab, save_in(tab))
   wait(1s)
   expect on_show(tab) == picked
 }

@@ -1,9 +1,7 @@
 import test_tabs { BrowserTab, css, wait }
-import ../playing { flatten, give, open_game, open_saved }
+import ../playing { flatten, give, open_game, open_saved, save_in, save_key }
 
 with test_tabs
-
-const key = "switchman.logbook"
 
 const notice = "Your saved night couldn't be read, so here's the first night again. "
   + "Playing will replace that save."
@@ -13,7 +11,7 @@ test "a save that can't be replayed is kept, with a notice, until a move replace
   expect tab.is_visible(notice) and tab.is_visible("Shift 1 of 3 · Case 1")
   expect tab.texts(css(".load h2")) == ["The foreman's lunch", "Six borrowed accordions"]
   tab.reload()
-  expect tab.is_visible(notice) and tab.stored(:local, key) == `"0-upper-luck"`
+  expect tab.is_visible(notice) and save_in(tab) == "0-upper-luck"
 
   tab.visit("/?night=0-upper-number-off")
   expect tab.is_visible("The Unbending Accountant") and not tab.is_visible(notice)
@@ -21,7 +19,7 @@ test "a save that can't be replayed is kept, with a notice, until a move replace
   expect tab.is_visible(notice)
 
   flatten(tab, "upper")
-  expect tab.stored(:local, key) == `"0-upper"` and not tab.is_visible(notice)
+  expect save_in(tab) == "0-upper" and not tab.is_visible(notice)
 }
 
 test "there's no notice on a first visit, or with a night that has only just begun" {
@@ -29,6 +27,7 @@ test "there's no notice on a first visit, or with a night that has only just beg
   expect not open_saved("0").is_visible(notice)
 }
 
+// `stored` is the raw data, with its wrapping, since that can be damaged too.
 table Save      | stored: Str                | is_sound: Bool {
   fresh         | `"1"`                      | true
   begun         | `"0-upper-number"`         | true
@@ -80,7 +79,7 @@ fn take_step(tab: BrowserTab, step: Step) {
       tab.set_storage_full(false)
     }
     :saved_elsewhere(save, is_heard) => {
-      tab.store(:local, key, save.stored, is_heard: is_heard)
+      tab.store(:local, save_key, save.stored, is_heard: is_heard)
       wait(1s)
     }
   }
@@ -90,17 +89,17 @@ fn take_step(tab: BrowserTab, step: Step) {
 // Only a move may replace such a save, and only once the player has been told of it.
 fn watch_over(first: Save, steps: [Step]) -> BrowserTab {
   tab = open_game()
-  tab.store(:local, key, first.stored)
+  tab.store(:local, save_key, first.stored)
   tab.reload()
   expect tab.is_visible(notice) == not first.is_sound
 
   var has_heard = true, told_of = List<Text?>()
   for step in steps {
-    before = tab.stored(:local, key)
+    before = tab.stored(:local, save_key)
     if has_heard and tab.is_visible(notice) { told_of.push(before) }
     take_step(tab, step)
 
-    after = tab.stored(:local, key)
+    after = tab.stored(:local, save_key)
     match step {
       :saved_elsewhere(_, is_heard) => if after != before { has_heard = is_heard }
       :move if told_of.has(before) => has_heard = true
@@ -111,7 +110,7 @@ fn watch_over(first: Save, steps: [Step]) -> BrowserTab {
     }
 
     if has_heard { expect tab.is_visible(notice) == is_damaged(after) }
-    expect tab.stored_keys(:local) == [key]
+    expect tab.stored_keys(:local) == [save_key]
   }
 
   tab
@@ -119,7 +118,7 @@ fn watch_over(first: Save, steps: [Step]) -> BrowserTab {
 
 test "every kind of damaged save gets the notice, is replaced by a move, and leaves no copy" {
   tab = watch_over(each(Save.all.filter(save => not save.is_sound)), [:reload, :move])
-  expect tab.stored(:local, key) == `"0-upper"`
+  expect save_in(tab) == "0-upper"
 }
 
 test "a move that can't be saved doesn't replace the save, so the notice stays" {

@@ -1,7 +1,8 @@
 import test_tabs { BrowserTab, css, open_tab, wait }
 import ../playing {
-  accountant, bandmaster, copy_link, flatten, give, marked_wrecks, meddler, open_after_five_cases,
-  open_at_promised_lunch, open_disputing, open_game, open_saved,
+  accountant, bandmaster, clock_off, copy_link, flatten, give, marked_wrecks, meddler,
+  open_after_five_cases, open_at_promised_lunch, open_disputing, open_game, open_saved, save_in,
+  work_another_night,
 }
 
 with test_tabs
@@ -14,11 +15,6 @@ const giving_up =
 // up on shift 2, and shift 3's runaway is on the table.
 const ten_cases = "10-lower-taking_charge" + "-lower-stand".repeat(9)
 const seven_cases = "11-lower-leaving_alone.fair_warning.appetite" + "-lower-stand".repeat(6)
-
-fn clock_off(tab: BrowserTab) {
-  tab.click("Clock off")
-  tab.click("End the night")
-}
 
 test "the reckoning adds up the night, and heaps its wreckage in order" {
   tab = open_after_five_cases()
@@ -57,8 +53,7 @@ test "someone who never touches the lever gets through twelve cases, and then st
   expect tab.texts(css(".verdict h2")) == ["The Unbending Bystander"]
   expect tab.has_text(css(".remark"), "condemns nothing")
 
-  tab.click("Work another night")
-  tab.click("Start the night")
+  work_another_night(tab)
   expect tab.texts(css(".load h2")) == ["Your three cheeses", "The foreman's teapot"]
   expect tab.count(css(".clause")) == 0 and tab.count(css("summary")) == 0
 }
@@ -77,19 +72,16 @@ test "when the ghost gives up in the last shift, dawn comes early, and that's a 
   friend = open_tab("/?night={ten_cases}-lower-stand", browser: "friend")
   expect friend.texts(css("summary")) == tab.texts(css("summary"))
 
-  tab.click("Work another night")
-  tab.click("Start the night")
-  expect tab.stored(:local, "switchman.logbook") == `"11"`
+  work_another_night(tab)
+  expect save_in(tab) == "11"
 }
 
 test "the ghost says that he gave up, beside his last word, and says it to a friend too" {
   tab = open_saved(ten_cases)
   flatten(tab, "lower")
   tab.click("Accept the result")
-  tab.click("Copy a link for a friend")
-  query = (tab.copied() else "").cut('?').1 else panic("the link has no query")
 
-  for reader in [tab, open_tab("/?{query}", browser: "friend")] {
+  for reader in [tab, open_tab("/?night={copy_link(tab)}", browser: "friend")] {
     expect reader.texts(css(".verdict h2")) == ["The Wayward Meddler"]
     expect reader.texts(css(".remark")) == [
       giving_up,

@@ -1,18 +1,19 @@
 import test_tabs { css, open_tab, wait }
-import ../playing { copy_link, open_after_five_cases, open_at_promised_lunch, open_saved }
+import ../playing {
+  clock_off, copy_link, open_after_five_cases, open_at_promised_lunch, open_saved, save_elsewhere,
+  save_in,
+}
 
 with test_tabs
 
 test "a friend who follows the link sees the same reckoning, and can then play their own night" {
   tab = open_after_five_cases()
-  tab.click("Clock off")
-  tab.click("End the night")
-  tab.click("Copy a link for a friend")
-  query = (tab.copied() else "").cut('?').1 else panic("the link has no query")
-  expect query
-    == "night=0-alone-upper-number-upper-stand-lower-stand-lower-promises-lower-stand-off-14f71429"
+  clock_off(tab)
+  link = copy_link(tab)
+  expect link
+    == "0-alone-upper-number-upper-stand-lower-stand-lower-promises-lower-stand-off-14f71429"
 
-  friend = open_tab("/?{query}", browser: "friend")
+  friend = open_tab("/?night={link}", browser: "friend")
   for part in [css(".verdict h2"), css(".tally dd"), css(".clause"), css("summary")] {
     expect friend.texts(part) == tab.texts(part)
   }
@@ -42,7 +43,7 @@ const long_night = "0-upper-number" + "-upper-stand".repeat(10) + "-upper-rarity
 test "a link with no rival is refused if it's cut in its last reason, but an old link still opens" {
   tab = open_saved(long_night)
   link = copy_link(tab)
-  expect tab.stored(:local, "switchman.logbook") == "\"{long_night}\""
+  expect save_in(tab) == long_night
   for whole in [link, long_night] {
     tab.visit("/?night={whole}")
     expect tab.count(css("summary")) == 12
@@ -76,7 +77,7 @@ test "a link that the browser won't copy is shown, and never outlasts its night"
     ("1-upper-rank-off", "1-alone-upper-rank-off-bd0e1881", "The Unbending Toady"),
     ("0-lower-appetite-off", "0-alone-lower-appetite-off-13a91761", "The Unbending Gourmand"),
   )
-  tab.store(:local, "switchman.logbook", "\"{saved}\"")
+  save_elsewhere(tab, saved)
   wait(1s)
   expect tab.texts(css(".verdict h2")) == [nickname]
   expect tab.count(field) == 0 or tab.value(field) == "https://page.test/?night={link}"
