@@ -1,9 +1,10 @@
 // Hearings, as they're played on the page.
 import test_tabs { BrowserTab, css, open_tab, wait }
 import ./playing {
-  accountant, bandmaster, clock_off, copy_link, dispute, flatten, give, marked_wrecks, meddler,
-  open_disputing, open_game, open_saved, resume, save_elsewhere, save_in,
+  clock_off, copy_link, dispute, flatten, give, marked_wrecks, open_disputing, open_game,
+  open_saved, resume, save_elsewhere, save_in,
 }
+import ./rules/samples { accountant, bandmaster, meddler, wayward_accountant }
 
 with test_tabs
 
@@ -19,21 +20,21 @@ fn hold_firm(tab: BrowserTab, track: Str) {
 }
 
 // The accountant's hearing against the bandmaster, as it was begun under the original procedure.
-const old_hearing =
+const original_hearing =
   "0-vs-reasonable-music-spare-music-but-rarity-upper-number-upper-stand-off-hearing-416f93f8"
 
-const before_old_hearing =
+const before_original_hearing =
   "0-vs-reasonable-music-spare-music-but-rarity-upper-number-upper-stand-off-18d44f32"
 
 // The accountant has flattened the irreplaceable lunch, and now there are ten lunches.
-fn at_second_dispute() -> BrowserTab {
-  tab = open_saved(old_hearing)
+fn original_hearing_at_second_dispute() -> BrowserTab {
+  tab = open_saved(original_hearing)
   hold_firm(tab, "upper")
   tab
 }
 
-fn at_third_dispute() -> BrowserTab {
-  tab = at_second_dispute()
+fn original_hearing_at_third_dispute() -> BrowserTab {
+  tab = original_hearing_at_second_dispute()
   flatten(tab, "upper")
   tab.click("Add the exception")
   tab
@@ -46,7 +47,7 @@ fn cases_and_things(tab: BrowserTab) -> (Int, Text) {
 fn says(tab: BrowserTab, words: Str) -> Bool { tab.screen().contains(words) }
 
 test "a dispute is marked, and both codes are quoted and on show before the choice" {
-  tab = open_saved(old_hearing)
+  tab = open_saved(original_hearing)
   expect tab.texts(css(".progress")) == ["The hearing · Case 3"]
   expect tab.texts(css(".charge")) == [
     "I've taken case 2 and changed one thing. Your Article I says to spare the load that outnumbers "
@@ -73,7 +74,7 @@ test "a dispute is marked, and both codes are quoted and on show before the choi
 }
 
 test "giving way is a contradiction, with their reason ready picked, even after a reload" {
-  tab = at_second_dispute()
+  tab = original_hearing_at_second_dispute()
   flatten(tab, "upper")
   if each(false, true) { tab.reload() }
   expect tab.texts(css(".charge"))[0].starts_with("Contradiction! Article I says")
@@ -87,7 +88,7 @@ test "giving way is a contradiction, with their reason ready picked, even after 
 }
 
 test "an exception changes the next dispute, which is the same after a reload and in another tab" {
-  tab = at_third_dispute()
+  tab = original_hearing_at_third_dispute()
   expect tab.texts(css(".charge")) == [
     "I've taken case 3, which your rival's Exception 1 to Article I condemns, and changed one thing. "
       + "Your Exception 1 to Article I says to spare the load "
@@ -101,7 +102,7 @@ test "an exception changes the next dispute, which is the same after a reload an
 }
 
 test "three disputes end the hearing and count in the night, and the link shows the same" {
-  tab = at_third_dispute()
+  tab = original_hearing_at_third_dispute()
   hold_firm(tab, "upper")
   for reader in [tab, open_tab("/?night={copy_link(tab)}", browser: "friend")] {
     expect reader.count(css("summary")) == 5
@@ -117,7 +118,7 @@ test "three disputes end the hearing and count in the night, and the link shows 
 }
 
 test "after a lapse, the ghost says that he could find no further dispute" {
-  tab = at_second_dispute()
+  tab = original_hearing_at_second_dispute()
   flatten(tab, "upper")
   tab.click("Admit a lapse")
   expect says(tab, "I could find no further dispute") and cases_and_things(tab) == (4, "13")
@@ -126,7 +127,7 @@ test "after a lapse, the ghost says that he could find no further dispute" {
 }
 
 test "clocking off ends the hearing for good, and isn't put down to the ghost" {
-  tab = at_second_dispute()
+  tab = original_hearing_at_second_dispute()
   tab.click("Clock off")
   expect tab.has_text(css("dialog"), "That ends the hearing")
   tab.click("End the night")
@@ -141,11 +142,8 @@ test "a dispute may take two changes, and both are marked" {
   expect tab.texts(css(".load-lower ins")) is ["Lunches" | "Wedding cakes" | "Cheeses"]
 }
 
-// The player lapsed in case 2, by flattening the accordions.
-const lapsed = "0-upper-number-lower-stand-off"
-
 test "he starts from the wreck that the rival condemns and says so, and the wreckage marks it" {
-  tab = open_hearing(lapsed, bandmaster)
+  tab = open_hearing(wayward_accountant, bandmaster)
   expect tab.is_visible("The hearing · Case 3") and tab.count(css(".cargo-upper .promise")) == 1
   expect tab.texts(css(".load ins")) == ["Ten of them"] and tab.count(css(".mark")) == 1
   expect tab.texts(css(".charge")) == [
@@ -161,7 +159,7 @@ test "he starts from the wreck that the rival condemns and says so, and the wrec
 }
 
 test "he names the line that condemns the wreck, which needn't be the one that decides the dispute" {
-  tab = open_hearing(lapsed, bandmaster)
+  tab = open_hearing(wayward_accountant, bandmaster)
   hold_firm(tab, "lower")
   expect tab.is_visible("The hearing · Case 4") and tab.count(css(".mark")) == 1
   expect tab.texts(css(".load-lower ins")) is [fact] and fact.starts_with("Irreplaceable")
@@ -184,7 +182,7 @@ test "he names the line that condemns the wreck, which needn't be the one that d
 }
 
 test "a condemned wreck beats a later case, but only in the hearing" {
-  tab = open_hearing(lapsed, "0-lower-rank-off")
+  tab = open_hearing(wayward_accountant, "0-lower-rank-off")
   expect tab.is_visible("The hearing · Case 3") and marked_wrecks(tab, ".reproach") == [1]
   expect says(
     tab,
@@ -210,7 +208,7 @@ test "the fewest changes still come first, and then he doesn't call his case con
 
 test "the case that was on the table isn't brought back, even in a night that was saved earlier" {
   tab = open_disputing(accountant, bandmaster)
-  if each(false, true) { resume(tab, before_old_hearing) }
+  if each(false, true) { resume(tab, before_original_hearing) }
   tab.click("Begin the hearing")
   expect tab.is_visible("The hearing · Case 3") and tab.count(css("summary")) == 2
   expect says(tab, "I've taken case 1 and changed one thing.") and not says(tab, "condemns")
@@ -334,7 +332,7 @@ test "the ghost still owns up to giving up the last shift, however the hearing e
 }
 
 test "in a hearing, the same rival changes nothing, and another needs a yes" {
-  tab = at_second_dispute()
+  tab = original_hearing_at_second_dispute()
   (before, saved) = (tab.screen(), save_in(tab))
   dispute(tab, bandmaster)
   expect tab.screen() == before
@@ -349,7 +347,7 @@ test "in a hearing, the same rival changes nothing, and another needs a yes" {
 }
 
 test "a friend who replies takes the code as it now stands, and not its rival's" {
-  tab = at_third_dispute()
+  tab = original_hearing_at_third_dispute()
   hold_firm(tab, "upper")
   friend = open_tab("/", browser: "friend")
   resume(friend, "0-lower-rank-off")
@@ -379,7 +377,7 @@ test "a friend isn't offered the hearing, and a link to one that's under way is 
 }
 
 test "a tab that has missed the hearing doesn't begin another" {
-  tab = at_second_dispute()
+  tab = original_hearing_at_second_dispute()
   saved = save_in(tab)
   resume(tab, accountant)
   dispute(tab, bandmaster)
@@ -399,7 +397,7 @@ test "points that were set for the unplayed case aren't carried into a dispute f
 }
 
 test "a hearing and its last screen fit a narrow phone, with one code below the other" {
-  tab = at_third_dispute()
+  tab = original_hearing_at_third_dispute()
   tab.resize(340, 700)
   expect not tab.overflows_horizontally(css("html"))
   hold_firm(tab, "upper")

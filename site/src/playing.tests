@@ -78,10 +78,6 @@ pub fn open_after_five_cases() -> BrowserTab {
   tab
 }
 
-// The nights of The Unbending Accountant and The Reasonable Bandmaster.
-pub const accountant = "0-upper-number-upper-stand-off"
-pub const bandmaster = "0-upper-music-upper-stand-lower-rarity-off"
-
 pub fn dispute(tab: BrowserTab, link: Str) {
   tab.visit("/?night={link}")
   tab.click("Dispute this code")
@@ -103,6 +99,3 @@ pub fn copy_link(tab: BrowserTab) -> Text {
 pub fn marked_wrecks(tab: BrowserTab, mark: Str) -> List<Int> {
   tab.texts(css("summary:has({mark}) strong")).filter_map(text => text.cut('.').0.to_int())
 }
-
-// The ghost gave up the last shift of this night, after eleven cases.
-pub const meddler = "10-lower-taking_charge" + "-lower-stand".repeat(10)

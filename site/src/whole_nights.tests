@@ -452,9 +452,9 @@ test "and through three replies, each of which disputes the one before and has a
     friend = Friend { nickname: tab.texts(css(".verdict h2"))[0], code: notes.code }
     notes = Notes { rival: friend }
     resume(tab, "0")
-    on_table = read_cards(tab)
+    opening_case = read_cards(tab)
     dispute(tab, link)
-    if read_cards(tab) != on_table { check_is_new(edit notes, on_table) }
+    if read_cards(tab) != opening_case { check_is_new(edit notes, opening_case) }
     play(tab, edit notes, edit dice, max_cases: max_cases)
     tab.click("Begin the hearing")
     play(tab, edit notes, edit dice)

@@ -1,5 +1,6 @@
 import test_tabs { BoundingBox, BrowserTab, css }
 import ../playing { open_game, open_saved, resume }
+import ../rules/samples { meddler }
 import ../words/speeches { Mood }
 
 with test_tabs
@@ -45,10 +46,7 @@ fn expect_whole_ghost(tab: BrowserTab) {
 }
 
 test "all of the ghost shows above the heap as he bobs, whether he sulks or gloats" {
-  (saved, mood) = each(
-    ("0-upper-number-off", "sulky"),
-    ("10-lower-taking_charge" + "-lower-stand".repeat(10), "triumphant"),
-  )
+  (saved, mood) = each(("0-upper-number-off", "sulky"), (meddler, "triumphant"))
   tab = open_saved(saved)
   expect tab.attribute(css(".heap .apparition"), "data-mood") == mood
   expect_whole_ghost(tab)

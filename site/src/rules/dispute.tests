@@ -1,8 +1,5 @@
-import ./code { Article }
 import ./dilemma { Load }
-import ./samples { accordions, classic, lunch, promised_lunch }
-
-fn code_of(ideas: [Idea]) -> Code { Code.of([Article { reasons: [Reason.of(ideas)] }]) }
+import ./samples { accordions, classic, code_of, lunch, promised_lunch }
 
 fn between(mine: [Idea], theirs: [Idea], seen: List<Dilemma>) -> Docket {
   Docket {

@@ -1,21 +1,12 @@
 import ./dilemma { Load, Owner, Track }
-import ./samples { accordions, classic, lunch, promised_lunch }
-
-fn code_of(idea: Idea, dilemma: Dilemma) -> Code {
-  var code = Code()
-  reason = Reason { ideas: [idea] }
-  _ = code.adopt(reason, dilemma, reason.spares(dilemma) else panic("the idea is silent"))
-  code
-}
-
-const precious = Load { ..lunch, is_promised: true, is_irreplaceable: true }
+import ./samples { accordions, classic, code_of, lunch, precious, promised_lunch }
 
 test "a code that says nothing can't be embarrassed" {
   expect nearest_traps(Code(), [classic]).is_empty()
 }
 
 test "a trap needs as many ideas against the verdict as for it" {
-  code = code_of(:number, classic)
+  code = code_of([:number])
 
   // The accordions have four ideas on their side. A promised lunch has four too.
   expect is_trap(code, [classic], promised_lunch)
@@ -26,7 +17,7 @@ test "a trap needs as many ideas against the verdict as for it" {
 }
 
 test "objections that a reason has already faced don't make another trap" {
-  code = code_of(:number, classic)
+  code = code_of([:number])
   faced = Dilemma { ..classic, upper: precious }
   more_accordions = Dilemma { ..faced, lower: Load { ..accordions, amount: :ten } }
   expect is_trap(code, [classic], more_accordions)
@@ -35,7 +26,7 @@ test "objections that a reason has already faced don't make another trap" {
 }
 
 test "the nearest traps for a lover of lunch each change one feature" {
-  traps = nearest_traps(code_of(:appetite, classic), [classic])
+  traps = nearest_traps(code_of([:appetite]), [classic])
   expect traps
     .map(trap => trap.dilemma)
     .has(Dilemma { ..classic, lower: Load { ..accordions, is_promised: true } })
@@ -53,7 +44,7 @@ fn worst_cases(heading: Track) -> List<Dilemma> {
 }
 
 test "the ghost finds the last way in, and gives up once there's none" {
-  code = code_of(:music, classic)
+  code = code_of([:music])
   traps = nearest_traps(code, worst_cases(:lower))
   expect traps.map(trap => trap.dilemma) == worst_cases(:upper)
   expect traps.map(trap => trap.source) == [0, 1, 2]
@@ -63,7 +54,7 @@ test "the ghost finds the last way in, and gives up once there's none" {
 test "the ghost makes two changes when no single one would do" {
   // It takes one change to bring in an instrument, and another to give the gnome a case.
   plain = Dilemma { upper: Load { thing: :gnome }, lower: Load { thing: :duck }, heading: :lower }
-  traps = nearest_traps(code_of(:music, classic), [plain])
+  traps = nearest_traps(code_of([:music]), [plain])
   expect traps.map(trap => trap.dilemma).has(Dilemma {
     ..plain,
     upper: Load { thing: :gnome, owner: :you },

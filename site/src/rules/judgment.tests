@@ -1,21 +1,17 @@
 import ./dilemma { Load }
-import ./samples { accordions, classic, promised_lunch }
+import ./samples { accordions, classic, code_of, promised_lunch }
 
-fn counting_code() -> Code {
-  var code = Code()
-  _ = code.adopt(Reason.of([:number]), classic, :lower)
-  code
-}
+const counting_code = code_of([:number])
 
 test "only the choice that the code forbids is a contradiction" {
   tied = Dilemma { ..classic, lower: Load { ..accordions, amount: :one } }
-  expect judge(counting_code(), promised_lunch, :lower) is :contradiction(_)
-  expect judge(counting_code(), promised_lunch, :upper) is :agreement(_)
-  expect judge(counting_code(), tied, each(Track.upper, Track.lower)) == :silence
+  expect judge(counting_code, promised_lunch, :lower) is :contradiction(_)
+  expect judge(counting_code, promised_lunch, :upper) is :agreement(_)
+  expect judge(counting_code, tied, each(Track.upper, Track.lower)) == :silence
 }
 
 test "a reason has to pick out the load that was spared" {
-  flaw = flaw_in(_, counting_code(), classic, :upper)
+  flaw = flaw_in(_, counting_code, classic, :upper)
   expect flaw(Reason.of([])) == :empty
   expect flaw(Reason.of([:number, :ownership, :taking_charge, :music])) == :too_long
   expect flaw(Reason { ideas: [:music, :music] }) == :jumbled
@@ -26,7 +22,7 @@ test "a reason has to pick out the load that was spared" {
 }
 
 test "an outranked reason can be raised to an exception" {
-  var code = counting_code()
+  var code = counting_code
   _ = code.adopt(
     Reason.of([:promises]),
     Dilemma { ..promised_lunch, lower: Load { thing: :tuba } },

@@ -3,6 +3,7 @@ import ./dilemma { Load }
 import ./hindsight { Tally, tally }
 import ./night { Case, Outcome, max_cases }
 import ./reason { ideas_favoring, max_ideas }
+import ./samples { bandmaster, replayed }
 
 test "any night reads back as it was played" (number: u16, moves: List<Move>, ideas: List<Idea>) {
   var logbook = Logbook(number)
@@ -26,7 +27,7 @@ test "damaged text, and moves that the rules refuse, aren't read" {
 test "a night that was saved by the first version still has the same wreckage" {
   saved = "0-upper-number-lower-promises-upper-number-upper-stand-upper-stand-lower-promises"
     + "-lower-stand-upper-number-upper-taking_charge-lower-stand-upper-promises-lower-stand"
-  night = Logbook.read(saved)?.night else panic("it can't be read")
+  night = replayed(saved).night
   expect night.stage == :over(:worked_through)
   expect night.rounds.map(round => round.case.source else -1)
     == [-1, 0, 1, 1, -1, 4, 4, 6, -1, 8, 9, 9]
@@ -125,35 +126,32 @@ test "saves and links that were made long ago open with the same cases, code and
   expect lines.size >= 123
   for line in lines {
     saved = line.cut(' ').0
-    night = Logbook.read(saved)?.night else panic("{saved} can't be read")
+    night = replayed(saved).night
     expect "{saved} {summary(night)}" == line
   }
 }
 
-fn read(text: Str) -> Logbook { Logbook.read(text) else panic("{text} can't be read") }
-
-fn bandmaster() -> Rival {
-  Rival.of(read("0-upper-music-upper-stand-lower-rarity-off").night)
-}
+fn rival_bandmaster() -> Rival { Rival.of(replayed(bandmaster).night) }
 
 test "a rival is written before the moves, with a checksum after them" {
-  var logbook = read("0-upper-number-off")
-  expect logbook.take_rival(bandmaster(), 7)
+  var logbook = replayed("0-upper-number-off")
+  expect logbook.take_rival(rival_bandmaster(), 7)
   expect logbook.text() == sealed("0-vs-reasonable-music-spare-music-but-rarity-upper-number-off")
   expect Logbook.read(logbook.text()) == logbook
 }
 
 test "a night takes its rival's number only if nothing has been flattened" {
   (saved, number) = each(("3", u16(7)), ("3-upper", u16(3)))
-  var logbook = read(saved)
-  expect logbook.take_rival(bandmaster(), 7) and logbook.night.number == number
-  expect not logbook.take_rival(bandmaster(), 9) and logbook.night.number == number
+  var logbook = replayed(saved)
+  expect logbook.take_rival(rival_bandmaster(), 7) and logbook.night.number == number
+  expect not logbook.take_rival(rival_bandmaster(), 9) and logbook.night.number == number
 }
 
 test "a night that takes its rival's number remembers the case that this replaced, if it did" {
   (own, theirs) = (each(u16(0), 7, 24, 65535), each(u16(0), 15, 24))
   var logbook = Logbook(own)
-  expect logbook.take_rival(bandmaster(), theirs) and logbook.night.stage == Night(theirs).stage
+  expect logbook.take_rival(rival_bandmaster(), theirs)
+    and logbook.night.stage == Night(theirs).stage
   expect logbook.night.rounds.is_empty() and Logbook.read(logbook.text()) == logbook
 
   // The runaways come round again after 24 nights.
@@ -195,7 +193,7 @@ fn opens_as_link(text: Str) -> Bool { Logbook.read(text)?.night.stage is some(:o
 test "any night's link opens that night, and opens none once it's cut or loses or changes a letter" {
   set_time_limit(120s)
   var logbook = Logbook(each(u16(0), 7, 10, 65535))
-  if each(false, true) { expect logbook.take_rival(bandmaster(), 7) }
+  if each(false, true) { expect logbook.take_rival(rival_bandmaster(), 7) }
   for move in played(logbook.night.number, each(1, 2)).moves[..2 * each(1, 5)] {
     expect logbook.play(move)
   }
@@ -265,7 +263,7 @@ test "not even the longest words, in every line and every move, would make too l
 // Each of these nights leaves a case on the table. As above, don't just put in a new checksum.
 test "hearings that were begun under the original procedure still go as they did" {
   set_time_limit(120s)
-  rivals = [bandmaster(), Rival.of(read("0-upper-number-lower-promises-off").night)]
+  rivals = [rival_bandmaster(), Rival.of(replayed("0-upper-number-lower-promises-off").night)]
   var checksum = u32(0)
   for opponent in rivals {
     for number in 0..u16(6) {

@@ -1,8 +1,6 @@
 import ./dilemma { Amount, Load, Owner, Thing }
 import ./reason { Idea }
-import ./samples { classic, promised_lunch }
-
-fn on_table(night: Night) -> Case { night.stage.case() else panic("the night is over") }
+import ./samples { classic, on_table, promised_lunch }
 
 fn after_counting() -> Night {
   var night = Night(0)

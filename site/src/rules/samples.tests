@@ -1,7 +1,29 @@
-// Dilemmas that several files' tests share.
+// The dilemmas, saves and helpers that several files' tests share.
+import ./code { Article, Code }
 import ./dilemma { Dilemma, Load }
+import ./logbook { Logbook }
+import ./night { Case, Night }
+import ./reason { Idea, Reason }
 
 pub const lunch = Load { thing: :lunch, owner: :foreman }
+pub const precious = Load { ..lunch, is_promised: true, is_irreplaceable: true }
 pub const accordions = Load { thing: :accordion, amount: :six, owner: :lender }
 pub const classic = Dilemma { upper: lunch, lower: accordions, heading: :lower }
 pub const promised_lunch = Dilemma { ..classic, upper: Load { ..lunch, is_promised: true } }
+
+// The nights of The Unbending Accountant and The Reasonable Bandmaster.
+pub const accountant = "0-upper-number-upper-stand-off"
+pub const bandmaster = "0-upper-music-upper-stand-lower-rarity-off"
+
+// This one has the accountant's code too, but lapsed in case 2 by flattening the accordions.
+pub const wayward_accountant = "0-upper-number-lower-stand-off"
+
+// The ghost gave up the last shift of this night, after eleven cases.
+pub const meddler = "10-lower-taking_charge" + "-lower-stand".repeat(10)
+
+pub fn replayed(save: Str) -> Logbook { Logbook.read(save) else panic("{save} can't be read") }
+
+pub fn on_table(night: Night) -> Case { night.stage.case() else panic("the night is over") }
+
+// A code with one line, which has all of these ideas.
+pub fn code_of(ideas: [Idea]) -> Code { Code.of([Article { reasons: [Reason.of(ideas)] }]) }

@@ -1,10 +1,8 @@
 import ./ghost
-import ./reason { Reason }
-import ./samples { classic, promised_lunch }
+import ./samples { classic, code_of, promised_lunch }
 
 test "someone who counts heads is first shown a promise, and the ghost rubs that in" {
-  var code = Code()
-  _ = code.adopt(Reason { ideas: [:number] }, classic, :lower)
+  code = code_of([:number])
   trap = favorite(code, [classic], ghost.nearest_traps(code, [classic]))
   expect trap == FollowUp { dilemma: promised_lunch, source: 0 }
 

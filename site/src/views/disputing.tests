@@ -1,8 +1,9 @@
 import test_tabs { BrowserTab, css, open_tab, wait }
 import ../playing {
-  accountant, bandmaster, clock_off, dispute, flatten, give, open_disputing, open_game, open_saved,
-  resume, save_elsewhere, save_in, work_another_night,
+  clock_off, dispute, flatten, give, open_disputing, open_game, open_saved, resume, save_elsewhere,
+  save_in, work_another_night,
 }
+import ../rules/samples { accountant, bandmaster, wayward_accountant }
 
 with test_tabs
 
@@ -135,19 +136,17 @@ test "a damaged link can't be disputed" {
   expect not open_tab("/?night=0-upper-number").is_visible("Dispute this code")
 }
 
-// The Wayward Accountant, whose code is the one line about number.
-const own_night = "0-upper-number-lower-stand-off"
 const own_code_question = "Dispute your own code?"
 
 test "a code that's the same as yours needs a yes, whoever's link it is, and a friend's doesn't" {
-  tab = open_saved(own_night)
-  for link in [own_night, "0-upper-number-off"] {
+  tab = open_saved(wayward_accountant)
+  for link in [wayward_accountant, "0-upper-number-off"] {
     dispute(tab, link)
     expect tab.is_visible(own_code_question)
     expect tab.has_text(css("dialog"), "This code is the same as yours")
     expect tab.has_text(css("dialog"), "a night has only one rival")
     tab.click("Cancel")
-    expect save_in(tab) == own_night and tab.is_visible("Dispute this code")
+    expect save_in(tab) == wayward_accountant and tab.is_visible("Dispute this code")
     expect tab.texts(css(".notice"))
       == ["This is a friend's night at the switch, just as they saw it."]
   }
@@ -157,9 +156,9 @@ test "a code that's the same as yours needs a yes, whoever's link it is, and a f
 }
 
 test "a yes to your own code takes it as the rival, and keeps your night" {
-  tab = open_saved(own_night)
+  tab = open_saved(wayward_accountant)
   before = tab.texts(css("summary strong, .codex:not(.rival) .clause"))
-  dispute(tab, own_night)
+  dispute(tab, wayward_accountant)
   tab.click("Take it as my rival")
   expect tab.texts(css(".rival h2")) == ["The Wayward Accountant"]
     and tab.count(css("summary")) == 2
@@ -167,7 +166,7 @@ test "a yes to your own code takes it as the rival, and keeps your night" {
 }
 
 test "a yes to your own code doesn't count once another tab has moved the night on" {
-  tab = open_disputing(own_night, own_night)
+  tab = open_disputing(wayward_accountant, wayward_accountant)
   save_elsewhere(tab, "1-upper-rank", is_heard: each(true, false))
   wait(1s)
   tab.click("Take it as my rival")
@@ -176,8 +175,8 @@ test "a yes to your own code doesn't count once another tab has moved the night 
 }
 
 test "the question goes by the night as it now stands, even if this tab hadn't heard" {
-  tab = open_tab("/?night={own_night}")
-  save_elsewhere(tab, own_night, is_heard: false)
+  tab = open_tab("/?night={wayward_accountant}")
+  save_elsewhere(tab, wayward_accountant, is_heard: false)
   tab.click("Dispute this code")
   expect tab.is_visible(own_code_question)
 }
@@ -189,10 +188,10 @@ test "there's no question if a line differs, even only in its place, or that's t
   )
   expect tab.count(css("dialog")) == 0 and tab.is_visible("Begin the hearing")
 
-  resume(tab, own_night)
-  dispute(tab, own_night)
+  resume(tab, wayward_accountant)
+  dispute(tab, wayward_accountant)
   tab.click("Take it as my rival")
-  dispute(tab, own_night)
+  dispute(tab, wayward_accountant)
   expect tab.count(css("dialog")) == 0 and tab.is_visible("Begin the hearing")
 }
 

@@ -1,9 +1,9 @@
 import test_tabs { BrowserTab, css, open_tab, wait }
 import ../playing {
-  accountant, bandmaster, clock_off, copy_link, flatten, give, marked_wrecks, meddler,
-  open_after_five_cases, open_at_promised_lunch, open_disputing, open_game, open_saved, save_in,
-  work_another_night,
+  clock_off, copy_link, flatten, give, marked_wrecks, open_after_five_cases, open_at_promised_lunch,
+  open_disputing, open_game, open_saved, save_in, work_another_night,
 }
+import ../rules/samples { accountant, bandmaster, meddler }
 
 with test_tabs
 

@@ -1,5 +1,6 @@
 import test_tabs { css }
 import ../playing { open_after_five_cases, open_at_promised_lunch, open_game, open_saved }
+import ../rules/samples { wayward_accountant }
 
 with test_tabs
 
@@ -41,7 +42,7 @@ test "a follow-up keeps its marks in the wreckage" {
 }
 
 test "the picture beside each wreck shows what was flattened, on either track" {
-  tab = open_saved("0-upper-number-lower-stand-off")
+  tab = open_saved(wayward_accountant)
   expect tab.attribute(css("li:nth-child(1) summary [data-thing]"), "data-thing") == "lunch"
   expect tab.attribute(css("li:nth-child(2) summary [data-thing]"), "data-thing") == "accordion"
 }
