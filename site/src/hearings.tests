@@ -73,7 +73,7 @@ test "a dispute is marked, and both codes are quoted and on show before the choi
   ]
 }
 
-test "giving way is a contradiction, with their reason ready picked, even after a reload" {
+test "giving way is a contradiction, with the rival's reason ready picked, even after a reload" {
   tab = original_hearing_at_second_dispute()
   flatten(tab, "upper")
   if each(false, true) { tab.reload() }
@@ -142,7 +142,7 @@ test "a dispute may take two changes, and both are marked" {
   expect tab.texts(css(".load-lower ins")) is ["Lunches" | "Wedding cakes" | "Cheeses"]
 }
 
-test "he starts from the wreck that the rival condemns and says so, and the wreckage marks it" {
+test "the ghost starts from a wreck that the rival condemns and says so, and the wreckage marks it" {
   tab = open_hearing(wayward_accountant, bandmaster)
   expect tab.is_visible("The hearing · Case 3") and tab.count(css(".cargo-upper .promise")) == 1
   expect tab.texts(css(".load ins")) == ["Ten of them"] and tab.count(css(".mark")) == 1
@@ -158,7 +158,7 @@ test "he starts from the wreck that the rival condemns and says so, and the wrec
   expect marked_wrecks(tab, ".reproach") == [2]
 }
 
-test "he names the line that condemns the wreck, which needn't be the one that decides the dispute" {
+test "the ghost names the line that condemns the wreck, even if another decides the dispute" {
   tab = open_hearing(wayward_accountant, bandmaster)
   hold_firm(tab, "lower")
   expect tab.is_visible("The hearing · Case 4") and tab.count(css(".mark")) == 1
@@ -198,15 +198,15 @@ test "a condemned wreck beats a later case, but only in the hearing" {
   expect tab.count(css(".reproach")) == 0 and not says(tab, "rival's")
 }
 
-// The owner has ruled on this very example. A dispute from wreck 3 would take two changes.
-test "the fewest changes still come first, and then he doesn't call his case condemned" {
+// A dispute from wreck 3 would take two changes.
+test "the fewest changes beat a condemned wreck, and the ghost calls no other wreck condemned" {
   tab = open_hearing("0-upper-music-upper-stand-lower-stand-off", "0-upper-number-off")
   expect marked_wrecks(tab, ".reproach") == [3]
   expect says(tab, "I've taken case 2 and changed one thing.")
     and not tab.has_text(css(".speech"), "condemn")
 }
 
-test "the case that was on the table isn't brought back, even in a night that was saved earlier" {
+test "a hearing doesn't bring back the case that was clocked off from, even in an old save" {
   tab = open_disputing(accountant, bandmaster)
   if each(false, true) { resume(tab, before_original_hearing) }
   tab.click("Begin the hearing")
@@ -216,7 +216,7 @@ test "the case that was on the table isn't brought back, even in a night that wa
   expect tab.count(css(".mark")) == 1 and tab.count(css(".scene .promise")) == 0
 }
 
-test "he makes a further change rather than bring it back" {
+test "the ghost makes a further change rather than bring back the case that was clocked off from" {
   tab = open_hearing("0-upper-number-off", "0-upper-number-lower-promises-off")
   expect tab.is_visible("The hearing · Case 2")
     and says(tab, "I've taken case 1 and changed two things.")
@@ -226,7 +226,7 @@ test "he makes a further change rather than bring it back" {
 
 const first_runaway: List<Text> = ["The foreman's lunch", "Six borrowed accordions"]
 
-test "nor is the case that a rival's night replaced, whether it was looked at or not" {
+test "a hearing doesn't bring back the replaced case, whether it was looked at or not" {
   tab = if each(true, false) { open_game() } else { open_tab("/?night=15-upper-number-off") }
   dispute(tab, "15-upper-number-off")
   flatten(tab, "upper")
@@ -251,12 +251,12 @@ test "nor is the case that a rival's night replaced, whether it was looked at or
   expect friend.texts(css(".wreckage")) == tab.texts(css(".wreckage"))
 }
 
-test "a night that already had its rival goes on as it did, even with the replaced case" {
+test "an old save with a rival and no former number keeps its cases, even the replaced one" {
   tab = open_saved("15-vs-unbending-number-spare-number-upper-appetite-off-trial-14d2fb82")
   expect tab.is_visible("The hearing · Case 2") and tab.texts(css(".load h2")) == first_runaway
 }
 
-test "a hearing that was already begun keeps its cases, in a save and in a link" {
+test "a hearing under the original procedure keeps its cases, in a save and in a link" {
   tab = open_saved(
     "0-vs-reasonable-music-spare-music-but-rarity-upper-number-lower-stand-off-hearing-c75d681f"
   )
@@ -317,7 +317,7 @@ test "a hearing against the same code ends at once" {
   expect not says(tab, "I gave up") and not tab.is_visible("Begin the hearing")
 }
 
-test "the ghost still owns up to giving up the last shift, however the hearing ends" {
+test "the ghost owns up to giving up the last shift, however the hearing ends" {
   tab = open_hearing(meddler, "0-upper-number-off")
   is_played = each(true, false)
   if is_played {

@@ -440,7 +440,7 @@ test "an onlooker agrees with all that the page says, through each of the 24 nig
   check_last_screen(tab, notes)
 }
 
-test "and through three replies, each of which disputes the one before and has a hearing" {
+test "an onlooker agrees with all that the page says, through three replies with their hearings" {
   set_time_limit(120s)
   number = each(0..6)
   var dice = random.new(100 + number), notes = Notes {}

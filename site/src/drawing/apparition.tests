@@ -52,7 +52,7 @@ test "all of the ghost shows above the heap as he bobs, whether he sulks or gloa
   expect_whole_ghost(tab)
 }
 
-test "all of him shows in every mood at the junction" {
+test "all of the ghost shows in every mood at the junction" {
   mood = each(Mood.all)
   tab = open_saved(match mood {
     :watchful => "0"
@@ -65,7 +65,7 @@ test "all of him shows in every mood at the junction" {
   expect_whole_ghost(tab)
 }
 
-test "all of him shows above a heap of any height" {
+test "all of the ghost shows above a heap of any height" {
   set_time_limit(120s)
   tab = open_game()
   for cases in 1..=12 {
@@ -78,7 +78,7 @@ test "all of him shows above a heap of any height" {
 
 const old_saves: [u8] = embed "../rules/old_saves.txt"
 
-test "and above the tallest, which has the three layers of a hearing too" {
+test "all of the ghost shows above the tallest heap, which has a hearing's three layers too" {
   tallest = old_saves.utf8_lossy().lines().first_where(line => line.words().list()[1] == "15")
     else panic("no save has fifteen cases")
   tab = open_saved(tallest.cut(' ').0)

@@ -18,7 +18,7 @@ fn next(docket: Docket) -> FollowUp { docket.next_dispute() else panic("there's 
 
 const ten_lunches = Dilemma { ..classic, upper: Load { ..lunch, amount: :ten } }
 
-test "both codes have to speak, and spare different loads, in a case that's new" {
+test "a dispute is a new case where both codes speak, and spare different loads" {
   docket = between([:number], [:music], [classic])
   expect docket.is_dispute(ten_lunches) and not docket.is_dispute(promised_lunch)
   expect not docket.is_dispute(Dilemma { ..classic, upper: Load { ..lunch, amount: :six } })
@@ -60,7 +60,7 @@ test "a condemned wreck beats the greatest lead, which settles ties among them" 
   expect next(Docket { ..docket, procedure, is_condemned }).source == source
 }
 
-test "he uses another case if a condemned wreck would take more changes, or gives no dispute" {
+test "the ghost passes over a condemned wreck that would take more changes, or gives no dispute" {
   ducks = Dilemma { ..classic, lower: Load { ..accordions, thing: :duck } }
   strays = Dilemma { upper: Load { thing: :duck }, lower: Load { thing: :gnome }, heading: :lower }
   (condemned, changes) = each<(Dilemma, Int?)>((ducks, 2), (strays, none))
@@ -71,7 +71,7 @@ test "he uses another case if a condemned wreck would take more changes, or give
   expect next(docket) == FollowUp { dilemma: ten_lunches, source: 0 }
 }
 
-test "originally, a case that was left on the table was only passed over for one that tied with it" {
+test "under the original procedure, the case that was clocked off from only loses a tie" {
   tied = between([:music], [:ownership], [classic])
   first = next(tied).dilemma
   second = next(Docket { ..tied, procedure: :original, unplayed: first.mirrored() }).dilemma
@@ -82,14 +82,14 @@ test "originally, a case that was left on the table was only passed over for one
     == ten_lunches
 }
 
-test "now it never comes back, even upside down" {
+test "under the revised procedure, the case that was clocked off from is no dispute, either way up" {
   unplayed = each(ten_lunches, ten_lunches.mirrored())
   docket = Docket { ..between([:number], [:music], [classic, promised_lunch]), unplayed }
   expect next(docket).dilemma
     == Dilemma { ..classic, upper: Load { ..promised_lunch.upper, amount: :ten } }
 }
 
-test "and even if he then finds no dispute" {
+test "the ghost finds no dispute rather than bring back the case that was clocked off from" {
   // No other dispute is within three changes.
   docket = between([:ownership, :promises, :rarity], [:taking_charge, :rank], [classic])
   only = Dilemma {
@@ -102,7 +102,7 @@ test "and even if he then finds no dispute" {
   expect Docket { ..docket, unplayed: only }.next_dispute() is none
 }
 
-test "he makes three changes if he has to, but not four" {
+test "the ghost makes three changes for a dispute if he has to, but not four" {
   plain = Dilemma { upper: Load { thing: :gnome }, lower: Load { thing: :duck }, heading: :lower }
   expect distance(plain, next(between([:promises, :music], [:rank], [plain])).dilemma) == 3
   expect between([:promises, :music], [:rarity, :rank], [plain]).next_dispute() is none

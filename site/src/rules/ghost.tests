@@ -43,7 +43,7 @@ fn worst_cases(heading: Track) -> List<Dilemma> {
   })
 }
 
-test "the ghost finds the last way in, and gives up once there's none" {
+test "the ghost finds the last traps that are left, and gives up once there are none" {
   code = code_of([:music])
   traps = nearest_traps(code, worst_cases(:lower))
   expect traps.map(trap => trap.dilemma) == worst_cases(:upper)
@@ -64,7 +64,7 @@ test "the ghost makes two changes when no single one would do" {
   expect traps.all(trap => distance(plain, trap.dilemma) == 2)
 }
 
-test "the ghost doesn't make four changes" {
+test "the ghost doesn't make four changes for a trap" {
   // It takes two to bring in a promised instrument, and two more to give the gnome a case.
   plain = Dilemma { upper: Load { thing: :gnome }, lower: Load { thing: :duck }, heading: :lower }
   trap = Dilemma {

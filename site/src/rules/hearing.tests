@@ -50,7 +50,7 @@ test "the next dispute goes by the code as it now stands, and the third is the l
   expect score(night.rounds) == Score { held_firm: 2, gave_way: 1 }
 }
 
-test "after a lapse, every pair of reasons has been heard" {
+test "the ghost gives up the hearing once every pair of reasons has been heard" {
   var night = original_hearing_at_second_dispute()
   expect night.flatten(:upper) and night.stand()
   expect night.hearing_ending() == :ghost_gave_up
@@ -74,7 +74,7 @@ test "the case that the player clocked off from is kept in mind" {
   expect night.clock_off() and night.unplayed == Dilemma { ..classic, upper: precious }
 }
 
-test "he starts from a wreck that the rival condemns, even one of the hearing's own" {
+test "the ghost starts from a wreck that the rival condemns, even one of the hearing's own" {
   var night = begun(wayward_accountant, bandmaster)
   ten_promised = Dilemma { ..classic, upper: Load { ..promised_lunch.upper, amount: :ten } }
   expect dilemma_and_source(night) == (ten_promised, 1)

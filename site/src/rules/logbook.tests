@@ -24,7 +24,7 @@ test "damaged text, and moves that the rules refuse, aren't read" {
 }
 
 // People's saved nights and links only keep their meaning while the ghost makes the same choices.
-test "a night that was saved by the first version still has the same wreckage" {
+test "a pinned save of a whole night opens with its pinned wreckage" {
   saved = "0-upper-number-lower-promises-upper-number-upper-stand-upper-stand-lower-promises"
     + "-lower-stand-upper-number-upper-taking_charge-lower-stand-upper-promises-lower-stand"
   night = replayed(saved).night
@@ -77,7 +77,7 @@ fn played(number: u16, patience: Int) -> Logbook {
 
 // The night above only has three of the runaways, and few of the ghost's ties. If this fails, some
 // saved nights and links have changed their meaning, so don't just put in the new checksum.
-test "every night's cases are still those of the first version, and read back from its text" {
+test "the cases of 72 whole nights match their pinned checksum, and each night reads back" {
   var checksum = u32(0)
   for number in 0..u16(24) {
     for patience in [1, 2, 12] {
@@ -120,7 +120,7 @@ fn summary(night: Night) -> Text {
 
 // The test above writes its saves afresh, so it can't see a word change its spelling. These are
 // kept as they were written. Add lines if you like, but never change one.
-test "saves and links that were made long ago open with the same cases, code and totals" {
+test "each save and link in old_saves.txt opens with its pinned cases, code and totals" {
   set_time_limit(120s)
   lines = old_saves.utf8_lossy().lines()
   expect lines.size >= 123
@@ -261,7 +261,7 @@ test "not even the longest words, in every line and every move, would make too l
 }
 
 // Each of these nights leaves a case on the table. As above, don't just put in a new checksum.
-test "hearings that were begun under the original procedure still go as they did" {
+test "48 hearings under the original procedure match their pinned checksum" {
   set_time_limit(120s)
   rivals = [rival_bandmaster(), Rival.of(replayed("0-upper-number-lower-promises-off").night)]
   var checksum = u32(0)

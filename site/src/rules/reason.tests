@@ -4,7 +4,7 @@ import ./samples { accordions, classic, lunch }
 expect ideas_favoring(classic, :upper) == [:leaving_alone, :rank, :appetite]
 expect ideas_favoring(classic, :lower) == [:number, :ownership, :taking_charge, :music]
 
-test "the remaining ideas each go by their own feature" {
+test "promises, rarity, fair warning, self-interest and the lever each go by their own feature" {
   heirloom = Load { thing: :gnome, owner: :you, is_promised: true, is_irreplaceable: true }
   stray = Load { thing: :duck, is_trespassing: true }
   dilemma = Dilemma { upper: heirloom, lower: stray, heading: :upper }

@@ -106,7 +106,7 @@ test "another idea can make a reason decide more cases, so the page doesn't call
   expect tab.has_text(css("legend"), "Pick up to") and not tab.has_text(css("legend"), "narrower")
 }
 
-test "an idea that was picked in a night that's since been replaced doesn't stick" {
+test "an idea that was picked doesn't stick once another tab has started afresh" {
   tab = open_game()
   dispute(tab, "0-lower-rank-off")
   flatten(tab, "upper")

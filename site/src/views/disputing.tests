@@ -50,7 +50,7 @@ test "a night that's under way keeps its case, and a rival with nothing to say i
     == ["Your rival: The code of The Unbending Bandmaster is silent about this case."]
 }
 
-test "a first crash that hasn't been explained counts as played" {
+test "a night keeps its number on taking a rival, even if its one crash isn't explained yet" {
   tab = open_disputing("0-upper", toady)
   expect tab.texts(css(".charge")) == ["So much for the foreman's lunch. Now tell me why."]
   expect tab.has_text(css(".opinion"), "Toady objects")
@@ -91,7 +91,7 @@ test "a different rival needs a yes, which starts their night's number afresh" {
   expect tab.count(css(".clause")) == 0 and tab.is_visible("Rival: The Unbending Toady")
 }
 
-test "so does a save that can't be read, even one that this tab hadn't heard of" {
+test "a rival only replaces an unreadable save after a yes, even if this tab hadn't heard of it" {
   tab = open_tab("/?night={bandmaster}")
   save_elsewhere(tab, "0-upper-luck", is_heard: each(true, false))
   tab.click("Dispute this code")
@@ -174,14 +174,14 @@ test "a yes to your own code doesn't count once another tab has moved the night 
   expect tab.is_visible(asking.too_late) and tab.is_visible("Dispute this code")
 }
 
-test "the question goes by the night as it now stands, even if this tab hadn't heard" {
+test "your own code is judged by the night as it now stands, even if this tab hadn't heard" {
   tab = open_tab("/?night={wayward_accountant}")
   save_elsewhere(tab, wayward_accountant, is_heard: false)
   tab.click("Dispute this code")
   expect tab.is_visible(own_code_question)
 }
 
-test "there's no question if a line differs, even only in its place, or that's the rival already" {
+test "a code needs no yes if a line differs from yours, even in its place, or it's already the rival" {
   tab = open_disputing(
     "0-upper-number-upper-music-off",
     each("0-upper-music-upper-number-off", "0-upper-number-off"),
@@ -195,7 +195,7 @@ test "there's no question if a line differs, even only in its place, or that's t
   expect tab.count(css("dialog")) == 0 and tab.is_visible("Begin the hearing")
 }
 
-test "the same code is taken with no question while the shifts are still on" {
+test "your own code is taken with no question while the shifts are still on" {
   tab = open_disputing("0-upper-number-lower-stand", "0-upper-number-off")
   expect tab.count(css("dialog")) == 0 and tab.is_visible("Rival: The Unbending Accountant")
 }

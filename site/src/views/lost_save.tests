@@ -22,7 +22,7 @@ test "a save that can't be replayed is kept, with a notice, until a move replace
   expect save_in(tab) == "0-upper" and not tab.is_visible(notice)
 }
 
-test "there's no notice on a first visit, or with a night that has only just begun" {
+test "there's no notice of a lost save on a first visit, or with a night that has only just begun" {
   expect not open_game().is_visible(notice)
   expect not open_saved("0").is_visible(notice)
 }

@@ -39,7 +39,7 @@ test "a player can think better of clocking off, and can't do it with a wreck un
   expect tab.is_disabled("Clock off")
 }
 
-test "someone who never touches the lever gets through twelve cases, and then starts afresh" {
+test "someone who never touches the lever gets through twelve cases, and then works another night" {
   tab = open_game()
   flatten(tab, "lower")
   give(tab, ["Leaving things alone"])
@@ -95,18 +95,18 @@ fn summing_up(tab: BrowserTab) -> (Int, Text, Bool) {
   (tab.count(css("summary")), tab.texts(css(".tally dd"))[0], tab.is_visible(giving_up))
 }
 
-test "he says so when he finds no follow-up at all in the last shift" {
+test "the ghost says that he gave up when he finds no follow-up at all in the last shift" {
   expect summing_up(open_saved("{seven_cases}-lower-stand")) == (8, "54", true)
 }
 
-test "he doesn't say so when the player clocks off, even in the last shift" {
+test "the ghost doesn't say that he gave up when the player clocks off, even in the last shift" {
   (saved, cases, things) = each((ten_cases, 10, "41"), (seven_cases, 7, "52"))
   tab = open_saved(saved)
   clock_off(tab)
   expect summing_up(tab) == (cases, things, false)
 }
 
-test "he doesn't say so when the last shift was a full one, though he gave up on an earlier one" {
+test "the ghost doesn't say at dawn that he gave up, if that was only in an earlier shift" {
   tab = open_saved("{seven_cases}-upper-promises" + "-lower-stand".repeat(3))
   expect summing_up(tab) == (11, "59", false)
 }

@@ -35,7 +35,7 @@ test "obeying the code isn't a contradiction" {
   expect tab.attribute(css(".apparition"), "data-mood") == "sulky"
 }
 
-test "defying the code is, and then the ghost goes after the exception" {
+test "defying the code is a contradiction, and then the ghost goes after the exception" {
   tab = open_at_promised_lunch()
   flatten(tab, "lower")
   expect tab.texts(css(".charge")) == [

@@ -52,7 +52,7 @@ test "however the page learns that the night has changed, it shows what a reload
   expect shown == on_show(tab)
 }
 
-test "but what's been picked stays if the night hasn't changed" {
+test "what's been picked stays if the same night is saved again" {
   tab = open_saved(each(lookalikes))
   pick_something(tab)
   picked = on_show(tab)
