@@ -2,9 +2,11 @@
 import test_tabs { BrowserTab, css, open_tab, wait }
 import ./playing {
   clock_off, copy_link, dispute, flatten, give, marked_wrecks, open_disputing, open_game,
-  open_saved, resume, save_elsewhere, save_in,
+  open_saved, remark, resume, save_elsewhere, save_in,
 }
-import ./rules/samples { accountant, bandmaster, meddler, wayward_accountant }
+import ./rules/samples {
+  accountant, accountant_with_rival, bandmaster, meddler, wayward_accountant,
+}
 
 with test_tabs
 
@@ -22,9 +24,6 @@ fn hold_firm(tab: BrowserTab, track: Str) {
 // The accountant's hearing against the bandmaster, as it was begun under the original procedure.
 const original_hearing =
   "0-vs-reasonable-music-spare-music-but-rarity-upper-number-upper-stand-off-hearing-416f93f8"
-
-const before_original_hearing =
-  "0-vs-reasonable-music-spare-music-but-rarity-upper-number-upper-stand-off-18d44f32"
 
 // The accountant has flattened the irreplaceable lunch, and now there are ten lunches.
 fn original_hearing_at_second_dispute() -> BrowserTab {
@@ -135,6 +134,23 @@ test "clocking off ends the hearing for good, and isn't put down to the ghost" {
   expect not says(tab, "could find no") and not tab.is_visible("Begin the hearing")
 }
 
+test "the ghost has a new goad for each of a hearing's three disputes" {
+  tab = open_hearing(accountant, bandmaster)
+  expect says(tab, "I've taken case 1 and changed")
+  expect remark(tab) == "Order in the tunnel! Will you hold firm, or give way?"
+  hold_firm(tab, "upper")
+  expect says(tab, "I've taken case 1 and changed")
+  expect remark(tab) == "One of you is wrong, and I don't much mind which."
+
+  expect tab.texts(css(".load-upper h2")) == ["The foreman's ten lunches"]
+  flatten(tab, "upper")
+  tab.click("Add the exception")
+  expect tab.is_visible("The hearing · Case 5")
+  expect tab.texts(css(".charge"))[0]
+    .starts_with("I've taken case 3, which your rival's Exception 1 to Article I condemns,")
+  expect remark(tab) == "Last chance to stay friends."
+}
+
 test "a dispute may take two changes, and both are marked" {
   tab = open_hearing("0-upper-music-off", "0-upper-ownership-off")
   expect tab.count(css(".mark")) == 2 and says(tab, "I've taken case 1 and changed two things.")
@@ -208,7 +224,7 @@ test "the fewest changes beat a condemned wreck, and the ghost calls no other wr
 
 test "a hearing doesn't bring back the case that was clocked off from, even in an old save" {
   tab = open_disputing(accountant, bandmaster)
-  if each(false, true) { resume(tab, before_original_hearing) }
+  if each(false, true) { resume(tab, accountant_with_rival) }
   tab.click("Begin the hearing")
   expect tab.is_visible("The hearing · Case 3") and tab.count(css("summary")) == 2
   expect says(tab, "I've taken case 1 and changed one thing.") and not says(tab, "condemns")
@@ -249,6 +265,21 @@ test "a hearing doesn't bring back the replaced case, whether it was looked at o
   }
 
   expect friend.texts(css(".wreckage")) == tab.texts(css(".wreckage"))
+}
+
+test "starting afresh replaces no case, so a hearing may present the one that was on the table" {
+  tab = open_game()
+  dispute(tab, "0-lower-rank-off")
+  expect tab.texts(css(".load h2")) == first_runaway
+  dispute(tab, "15-upper-number-off")
+  tab.click("Start the night")
+  expect save_in(tab) == "15-vs-unbending-number-spare-number-48066aae"
+
+  flatten(tab, "upper")
+  give(tab, ["Appetite"])
+  clock_off(tab)
+  tab.click("Begin the hearing")
+  expect tab.is_visible("The hearing · Case 2") and tab.texts(css(".load h2")) == first_runaway
 }
 
 test "an old save with a rival and no former number keeps its cases, even the replaced one" {

@@ -95,6 +95,9 @@ pub fn copy_link(tab: BrowserTab) -> Text {
   (tab.copied() else "").cut_text("?night=").1 else panic("the link has no night")
 }
 
+// The teasing that ends the ghost's speech at the junction.
+pub fn remark(tab: BrowserTab) -> Text { tab.texts(css(".speech .remark")).join(" ") }
+
 // The numbers of the wrecks that have this mark.
 pub fn marked_wrecks(tab: BrowserTab, mark: Str) -> List<Int> {
   tab.texts(css("summary:has({mark}) strong")).filter_map(text => text.cut('.').0.to_int())

@@ -15,6 +15,10 @@ pub const promised_lunch = Dilemma { ..classic, upper: Load { ..lunch, is_promis
 pub const accountant = "0-upper-number-upper-stand-off"
 pub const bandmaster = "0-upper-music-upper-stand-lower-rarity-off"
 
+// The accountant's night once it has taken the bandmaster as its rival.
+pub const accountant_with_rival =
+  "0-vs-reasonable-music-spare-music-but-rarity-upper-number-upper-stand-off-18d44f32"
+
 // This one has the accountant's code too, but lapsed in case 2 by flattening the accordions.
 pub const wayward_accountant = "0-upper-number-lower-stand-off"
 

@@ -1,7 +1,7 @@
 import test_tabs { BrowserTab, css, open_tab, wait }
 import ../playing {
-  clock_off, dispute, flatten, give, open_disputing, open_game, open_saved, resume, save_elsewhere,
-  save_in, work_another_night,
+  clock_off, copy_link, dispute, flatten, give, open_disputing, open_game, open_saved, resume,
+  save_elsewhere, save_in, work_another_night,
 }
 import ../rules/samples { accountant, bandmaster, wayward_accountant }
 
@@ -89,6 +89,32 @@ test "a different rival needs a yes, which starts their night's number afresh" {
   tab.click("Start the night")
   expect tab.texts(css(".load h2")) == toadys_runaway and tab.is_visible("Shift 1 of 3 · Case 1")
   expect tab.count(css(".clause")) == 0 and tab.is_visible("Rival: The Unbending Toady")
+}
+
+test "the same code is another rival under another nickname, and the same one under the same" {
+  tab = open_disputing("0-lower-rank", "0-upper-number-off")
+  dispute(tab, wayward_accountant)
+  expect is_asking(tab)
+  expect tab.has_text(
+    css("dialog"),
+    "Your night already has a different rival, The Unbending Accountant.",
+  )
+  tab.click("Cancel")
+
+  dispute(tab, accountant)
+  expect tab.count(css("dialog")) == 0 and tab.is_visible("Rival: The Unbending Accountant")
+  expect save_in(tab) == "0-vs-unbending-number-spare-number-lower-rank-b94396a1"
+}
+
+test "a former number is in the night's link, and isn't carried into the next night" {
+  tab = open_game()
+  dispute(tab, "15-upper-number-off")
+  flatten(tab, "upper")
+  give(tab, ["Appetite"])
+  clock_off(tab)
+  expect copy_link(tab) == "15-was-0-vs-unbending-number-spare-number-upper-appetite-off-c631fbf3"
+  work_another_night(tab)
+  expect save_in(tab) == "16"
 }
 
 test "a rival only replaces an unreadable save after a yes, even if this tab hadn't heard of it" {

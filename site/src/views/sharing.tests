@@ -3,6 +3,7 @@ import ../playing {
   clock_off, copy_link, open_after_five_cases, open_at_promised_lunch, open_saved, save_elsewhere,
   save_in,
 }
+import ../rules/samples { accountant_with_rival }
 
 with test_tabs
 
@@ -35,6 +36,30 @@ test "a link that's damaged or cut short says so" {
   for text in ["0-upper-numb", "0-upper-number", "nonsense"] {
     expect open_tab("/?night={text}").is_visible("This link has been run over")
   }
+}
+
+test "a link with a rival says whose code can be disputed" {
+  expect open_tab("/?night={accountant_with_rival}").texts(css(".notice")) == [
+    "This is a friend's night at the switch, just as they saw it. "
+      + "So “your code” is theirs, and that's the one you can dispute.",
+  ]
+}
+
+test "a link with a former number opens with its own nickname and its rival's" {
+  tab = open_tab("/?night=15-was-0-vs-unbending-rank-spare-rank-upper-number-off-c5242b73")
+  expect tab.texts(css(".verdict h2")) == ["The Unbending Accountant"]
+  expect tab.texts(css(".rival h2")) == ["The Unbending Toady"]
+}
+
+// All but the last have the right checksum.
+test "a link that mixes spellings, or whose former number is no night's, has been run over" {
+  link = each(
+    "15-was-0-alone-upper-number-off-517eec7f",
+    "0-alone-vs-unbending-rank-spare-rank-upper-number-off-ae24d208",
+    "15-was-70000-vs-unbending-rank-spare-rank-upper-number-off-69c95589",
+    "15-was-0-upper-number-off",
+  )
+  expect open_tab("/?night={link}").is_visible("This link has been run over")
 }
 
 // Cut at its dot, this is still a whole night, whose exception has lost an idea.

@@ -1,5 +1,5 @@
 import test_tabs { css }
-import ../playing { flatten, give, open_at_promised_lunch, open_game, open_saved }
+import ../playing { flatten, give, open_at_promised_lunch, open_game, open_saved, remark }
 
 with test_tabs
 
@@ -100,4 +100,29 @@ test "when the ghost gives up on a shift, he says so, and the next one starts ea
     "I could find nothing new to embarrass you with on that last one. Don't get used to it.",
   ]
   expect tab.attribute(css(".apparition"), "data-mood") == "sulky" and tab.count(css(".mark")) == 0
+}
+
+test "lapses and exceptions both move the ghost's gloating on" {
+  tab = open_saved("0-upper-number")
+  flatten(tab, "lower")
+  expect remark(tab) == "Oh, I haven't felt so alive since I was."
+  tab.click("Admit a lapse")
+  expect remark(tab)
+    == "So the code stands, even if you don't. The museum has asked to be kept informed."
+
+  flatten(tab, "lower")
+  expect remark(tab) == "Your own words, in your own handwriting."
+  give(tab, ["Promises"])
+  flatten(tab, "upper")
+  expect remark(tab) == "No doubt this case is different. They always are."
+}
+
+test "an accepted result moves the ghost's grumbling on" {
+  tab = open_saved("0-upper-number")
+  flatten(tab, "upper")
+  expect remark(tab) == "You actually did it. I'd hoped for more squirming."
+  tab.click("Accept the result")
+  expect remark(tab) == "Still comfortable? The museum has asked to be kept informed."
+  flatten(tab, "upper")
+  expect remark(tab) == "Consistent. I've seen it ruin better switchmen than you."
 }
