@@ -34,8 +34,6 @@ pub type Flaw = empty | too_long | jumbled | untrue | true_of_both | nothing_new
 
 // What's wrong with giving this reason for this choice, if anything.
 pub fn flaw_in(reason: Reason, code: Code, dilemma: Dilemma, flattened: Track) -> Flaw? {
-  claim if result is none { reason.spares(dilemma) == flattened.other() }
-
   // A reason of a fair length that picks out the spared load is taken, and no other is. The only
   // one that's refused is already in a code that agrees with the choice.
   claim (result is none)

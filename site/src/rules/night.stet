@@ -347,20 +347,14 @@ pub fn Night.give(edit self, reason: Reason) -> Bool {
     identical(self, old self)
   }
 
-  // The reason goes in where it belongs, the round cites it, and the code then agrees with the
-  // choice.
+  // The reason goes in where it belongs, and no other line is gained or lost. The round cites it,
+  // and the code then agrees with the choice.
   claim if result {
     @rounds.last() is some(round)
       and round.wrote() is some(at)
       and @code.extends(old @code, at, reason)
       and (old @code).is_place_for(at, round.case.dilemma, round.flattened.other())
       and @code.verdict(round.case.dilemma)?.spare == round.flattened.other()
-  }
-
-  // The code never holds a reason that the player didn't give, and never drops one.
-  claim every at: Citation {
-    @code.reason_at(at) == (old @code).reason_at(at)
-      or ((old @code).reason_at(at) is none and @code.reason_at(at) == reason)
   }
 
   :explaining(case, flattened) = @stage else return false

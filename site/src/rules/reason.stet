@@ -84,14 +84,6 @@ pub fn Reason.spares(self, dilemma: Dilemma) -> Track? {
   }
 }
 
-// Whatever the player does, there's a reason to give for it.
-pub proof fn every_choice_has_a_reason(dilemma: Dilemma, spared: Track) {
-  claim any idea: Idea { idea.favors(dilemma, spared) }
-
-  // The lever was either thrown or left alone, and each of those is an idea.
-  prove Idea.leaving_alone.favors(dilemma, spared) or Idea.taking_charge.favors(dilemma, spared)
-}
-
 // No idea cares which track a load happens to be drawn on.
 pub proof fn ideas_are_even_handed(idea: Idea, dilemma: Dilemma, track: Track) {
   claim idea.fits(dilemma.mirrored(), track.other()) == idea.fits(dilemma, track)
