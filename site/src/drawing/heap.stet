@@ -1,8 +1,8 @@
 // The night's wreckage as one heap, with a layer for each case and the first at the bottom.
 import ./apparition { Apparition }
 import ./things { Figure }
+import ../rules/case { Round }
 import ../rules/dilemma { Load }
-import ../rules/night { Round }
 import ../words/speeches { Mood }
 
 const layer_height = 20

@@ -1,29 +1,10 @@
 // How the ghost finds the cases that set the player's code against the rival's.
+import ./clash { Clash }
 import ./code { Code }
 import ./dilemma { Dilemma }
 import ./features { distance }
 import ./reason { Idea, Reason, ideas_favoring }
 import ./search { FollowUp, reach }
-
-// The two deciding reasons in a case where the codes spare different loads.
-pub data Clash { mine: Reason, theirs: Reason }
-
-pub fn Clash.of(mine: Code, theirs: Code, dilemma: Dilemma) -> Clash? {
-  claim match (mine.verdict(dilemma), theirs.verdict(dilemma)) {
-    (some(my), some(their)) if my.spare != their.spare => result
-      == Clash { mine: my.reason, theirs: their.reason }
-    else => result is none
-  }
-
-  my = try mine.verdict(dilemma)
-  their = try theirs.verdict(dilemma)
-  if my.spare == their.spare { none } else { Clash { mine: my.reason, theirs: their.reason } }
-}
-
-// Two reasons that have changed sides have still been set against each other.
-pub fn Clash.repeats(self, other: Clash) -> Bool {
-  self == other or (@mine == other.theirs and @theirs == other.mine)
-}
 
 // How the ghost chooses. A save holds only the moves, so a hearing keeps the procedure that it was
 // begun under. Only old saves and links have the original one.

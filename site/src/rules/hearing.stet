@@ -1,9 +1,10 @@
 // After the shifts, the ghost can set the player's code against the rival's.
+import ./case { Case, Ending, Round, Stage, dilemmas }
+import ./clash { Clash }
 import ./code { Code }
 import ./dilemma { Dilemma }
-import ./dispute { Clash, Docket, Procedure }
+import ./dispute { Docket, Procedure }
 import ./hindsight
-import ./night { Case, Ending, Round, Stage, dilemmas }
 import ./search { FollowUp }
 
 pub const max_disputes = 3
@@ -19,7 +20,7 @@ pub data Hearing {
 
 fn Hearing.docket(self, mine: Code, theirs: Code, rounds: [Round]) -> Docket {
   claim every clash: Clash {
-    result.heard.has(clash) == any round in rounds { round.case.clash == clash }
+    result.heard.has(clash) == any round in rounds { round.case.clash() == clash }
   }
 
   claim every position, round in rounds {
@@ -27,7 +28,7 @@ fn Hearing.docket(self, mine: Code, theirs: Code, rounds: [Round]) -> Docket {
       == (theirs.verdict(round.case.dilemma)?.spare == round.flattened)
   }
 
-  heard = rounds.filter_map(round => round.case.clash)
+  heard = rounds.filter_map(round => round.case.clash())
   is_condemned = rounds.map(round => hindsight.condemns(theirs, round))
   Docket {
     procedure: @procedure,
@@ -46,8 +47,8 @@ pub spec fn Hearing.allows(self, stage: Stage, mine: Code, theirs: Code, rounds:
   is_full = rounds.size == @start + max_disputes
   match stage {
     :choosing(case) | :explaining(case, _) => not is_full
-      and case.clash == Clash.of(mine, theirs, case.dilemma)
-      and case.source is some(source)
+      and case.kind is :dispute(source, clash)
+      and clash == Clash.of(mine, theirs, case.dilemma)
       and @docket(mine, theirs, rounds).is_best(FollowUp { dilemma: case.dilemma, source })
     :over(:worked_through) => is_full
     :over(:ghost_gave_up) => not is_full and @docket(mine, theirs, rounds).is_exhausted()
@@ -62,14 +63,15 @@ pub fn Hearing.next_stage(self, mine: Code, theirs: Code, rounds: [Round]) -> St
   if rounds.size == @start + max_disputes { return :over(:worked_through) }
   FollowUp { dilemma, source } =
     @docket(mine, theirs, rounds).next_dispute() else return :over(:ghost_gave_up)
-  :choosing(Case { dilemma, source, clash: Clash.of(mine, theirs, dilemma) })
+  clash = Clash.of(mine, theirs, dilemma) else panic("the codes clash in a dispute")
+  :choosing(Case { dilemma, kind: :dispute(source, clash) })
 }
 
 pub data Score { held_firm: Int, gave_way: Int }
 
 pub fn score(rounds: [Round]) -> Score {
   Score {
-    held_firm: rounds.count(round => round.case.clash is not none and not round.is_defiant()),
-    gave_way: rounds.count(round => round.case.clash is not none and round.is_defiant()),
+    held_firm: rounds.count(round => round.case.is_dispute() and not round.is_defiant()),
+    gave_way: rounds.count(round => round.case.is_dispute() and round.is_defiant()),
   }
 }

@@ -15,7 +15,7 @@ fn begun(saved: Str, link: Str, procedure: Procedure = :revised) -> Night {
 
 fn dilemma_and_source(night: Night) -> (Dilemma, Size?) {
   case = on_table(night)
-  (case.dilemma, case.source)
+  (case.dilemma, case.source())
 }
 
 // The accountant has held firm once against the bandmaster.

@@ -1,8 +1,8 @@
 // Looking back over the wreckage with the code as it is now.
+import ./case { Round }
 import ./code { Citation, Code }
 import ./dilemma { Dilemma }
 import ./judgment { judge }
-import ./night { Round }
 import ./reason { Idea, Reason }
 
 pub fn condemns(code: Code, round: Round) -> Bool {

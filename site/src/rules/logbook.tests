@@ -1,7 +1,8 @@
 import crc
+import ./case { Case, Outcome }
 import ./dilemma { Load }
 import ./hindsight { Tally, tally }
-import ./night { Case, Outcome, max_cases }
+import ./night { max_cases }
 import ./reason { ideas_favoring, max_ideas }
 import ./samples { bandmaster, replayed }
 
@@ -29,7 +30,7 @@ test "a pinned save of a whole night opens with its pinned wreckage" {
     + "-lower-stand-upper-number-upper-taking_charge-lower-stand-upper-promises-lower-stand"
   night = replayed(saved).night
   expect night.stage == :over(:worked_through)
-  expect night.rounds.map(round => round.case.source else -1)
+  expect night.rounds.map(round => round.case.source() else -1)
     == [-1, 0, 1, 1, -1, 4, 4, 6, -1, 8, 9, 9]
   expect night.rounds.map(round => round.case.dilemma.load(round.flattened).thing) == [
     :lunch, :accordion, :lunch, :lunch, :cake, :gnome, :gnome, :cake, :duck, :tuba, :duck, :tuba,
@@ -43,7 +44,7 @@ fn spelled(load: Load) -> Text {
 
 fn spelled_case(case: Case) -> Text {
   dilemma = case.dilemma
-  "{spelled(dilemma.upper)} {spelled(dilemma.lower)} {dilemma.heading.name} {case.source else -1}"
+  "{spelled(dilemma.upper)} {spelled(dilemma.lower)} {dilemma.heading.name} {case.source() else -1}"
 }
 
 table spelled_outcome(outcome: Outcome) -> Text {

@@ -1,8 +1,10 @@
 // One game: three shifts, each with a runaway and then the ghost's follow-ups. With a rival, a
 // hearing can come after them.
+import ./case { Case, Ending, Outcome, Round, Stage, dilemmas }
+import ./clash { Clash }
 import ./code { Citation, Code }
 import ./dilemma { Dilemma, Track }
-import ./dispute { Clash, Procedure }
+import ./dispute { Procedure }
 import ./ghost
 import ./hearing { Hearing, max_disputes }
 import ./judgment { flaw_in, judge }
@@ -15,46 +17,6 @@ import ./spite
 pub const shifts = 3
 pub const cases_per_shift = 4
 pub const max_cases = shifts * cases_per_shift + max_disputes
-
-// A follow-up has the position of the round that it was made from, and a runaway has none. Only a
-// dispute has a clash.
-pub data Case { dilemma: Dilemma, source: Size?, clash: Clash? = none }
-
-// A citation is of the reason that was written down, or else of the one that decided the case.
-pub type Outcome = stated(Citation) | excepted(Citation) | accepted(Citation) | lapsed(Citation)
-
-pub data Round { case: Case, flattened: Track, outcome: Outcome }
-
-// The place in the code that was filled in this round, if a reason was given.
-pub spec fn Round.wrote(self) -> Citation? {
-  match @outcome {
-    :stated(at) | :excepted(at) => at
-    :accepted(_) | :lapsed(_) => none
-  }
-}
-
-// Whether the choice went against the code as it then stood.
-pub fn Round.is_defiant(self) -> Bool { @outcome is :excepted(_) | :lapsed(_) }
-
-// Why the shifts are over, or the hearing. Of the shifts, only the last one counts, whatever the
-// ghost did in earlier ones.
-pub type Ending = worked_through | ghost_gave_up | clocked_off
-
-pub type Stage = choosing(Case) | explaining(Case, Track) | over(Ending)
-
-pub fn Stage.case(self) -> Case? {
-  match self {
-    :choosing(case) | :explaining(case, _) => case
-    :over(_) => none
-  }
-}
-
-pub fn dilemmas(rounds: [Round]) -> List<Dilemma> { rounds.map(round => round.case.dilemma) }
-
-// The dilemma that a follow-up was made from. A runaway is its own, so nothing in it has changed.
-pub fn Case.earlier(self, rounds: [Round]) -> Dilemma {
-  if @source is some(source) { rounds[source].case.dilemma } else { @dilemma }
-}
 
 pub type Night {
   pub readonly number: u16,
@@ -102,7 +64,7 @@ pub type Night {
 
   // A follow-up in the wreckage was made from a case before it.
   claim every position, round in @rounds {
-    if round.case.source is some(source) { source < position }
+    if round.case.source() is some(source) { source < position }
   }
 
   // The night keeps to its shifts, and has only disputes after them, so it comes to an end.
@@ -112,7 +74,7 @@ pub type Night {
   claim keeps_hours(@rounds[..shift_cases(@rounds, @hearing)])
   claim shift_cases(@rounds, @hearing) <= shifts * cases_per_shift
   claim every position, round in @rounds {
-    (round.case.clash is none) == (position < shift_cases(@rounds, @hearing))
+    round.case.is_dispute() == (position >= shift_cases(@rounds, @hearing))
   }
 
   // The shifts give the real reason why they ended, which a hearing then keeps.
@@ -123,7 +85,8 @@ pub type Night {
   // No two reasons are set against each other twice.
   claim every later in 0..@rounds.size {
     every earlier in 0..later {
-      if @rounds[later].case.clash is some(clash) and @rounds[earlier].case.clash is some(other) {
+      if @rounds[later].case.clash() is some(clash)
+          and @rounds[earlier].case.clash() is some(other) {
         not clash.repeats(other)
       }
     }
@@ -131,7 +94,7 @@ pub type Night {
 
   // In a dispute, to go against one code is to follow the other.
   claim every round in @rounds {
-    if round.case.clash is not none {
+    if round.case.is_dispute() {
       @rival is some(opponent)
         and opponent.code.verdict(round.case.dilemma) is some(theirs)
         and round.is_defiant() == (theirs.spare != round.flattened)
@@ -156,8 +119,8 @@ spec fn shift_cases(rounds: [Round], sitting: Hearing?) -> Int { sitting?.start 
 spec fn is_fair(case: Case, code: Code, rounds: [Round], replaced: Dilemma?) -> Bool {
   (every round in rounds { not case.dilemma.repeats(round.case.dilemma) })
     and not case.dilemma.brings_back(replaced)
-    and case.clash is none
-    and if case.source is some(source) {
+    and not case.is_dispute()
+    and if case.kind is :follow_up(source) {
       ghost.is_nearest_trap(code, dilemmas(rounds), replaced, FollowUp {
         dilemma: case.dilemma,
         source,
@@ -165,12 +128,12 @@ spec fn is_fair(case: Case, code: Code, rounds: [Round], replaced: Dilemma?) -> 
     }
 }
 
-spec fn shifts_begun(rounds: [Round]) -> Int { rounds.count(round => round.case.source is none) }
+spec fn shifts_begun(rounds: [Round]) -> Int { rounds.count(round => round.case.is_runaway()) }
 
 // The latest shift hasn't had all its cases, since one of the last three rounds was its runaway.
 spec fn is_mid_shift(rounds: [Round]) -> Bool {
   any start in 0..rounds.size {
-    rounds[start].case.source is none and rounds.size - start < cases_per_shift
+    rounds[start].case.is_runaway() and rounds.size - start < cases_per_shift
   }
 }
 
@@ -184,7 +147,7 @@ spec fn keeps_hours(rounds: [Round]) -> Bool {
   shifts_begun(rounds) <= shifts
     and rounds.size <= shifts_begun(rounds) * cases_per_shift
     and every start, round in rounds {
-      if round.case.source is none { start <= (shifts_begun(rounds) - 1) * cases_per_shift }
+      if round.case.is_runaway() { start <= (shifts_begun(rounds) - 1) * cases_per_shift }
     }
 }
 
@@ -200,7 +163,7 @@ spec fn true_ending(code: Code, rounds: [Round], replaced: Dilemma?) -> Ending {
 
 // It's time for a case of this kind.
 spec fn is_due(case: Case, code: Code, rounds: [Round], replaced: Dilemma?) -> Bool {
-  if case.source is none {
+  if case.is_runaway() {
     is_shift_over(code, rounds, replaced) and shifts_begun(rounds) < shifts
   } else {
     is_mid_shift(rounds)
@@ -230,15 +193,15 @@ fn next_stage(number: u16, code: Code, rounds: [Round], replaced: Dilemma?) -> S
   }
 
   seen = dilemmas(rounds)
-  is_follow_up_due = rounds.find_last_where(round => round.case.source is none) is some(shift_start)
+  is_follow_up_due = rounds.find_last_where(round => round.case.is_runaway()) is some(shift_start)
     and rounds.size - shift_start < cases_per_shift
   if is_follow_up_due
       and spite.favorite(code, seen, ghost.nearest_traps(code, seen, replaced: replaced))
         is some(trap) {
-    return :choosing(Case { dilemma: trap.dilemma, source: trap.source })
+    return :choosing(Case { dilemma: trap.dilemma, kind: :follow_up(trap.source) })
   }
 
-  if rounds.count(round => round.case.source is none) >= shifts {
+  if rounds.count(round => round.case.is_runaway()) >= shifts {
     return :over(if is_follow_up_due { :ghost_gave_up } else { :worked_through })
   }
 
@@ -246,7 +209,7 @@ fn next_stage(number: u16, code: Code, rounds: [Round], replaced: Dilemma?) -> S
 
   // The claim about dawn proves that the runaways never run out, which it wouldn't with a panic.
   runaway = next_runaway(Int(number) * shifts, presented) else return :over(:worked_through)
-  :choosing(Case { dilemma: runaway, source: none })
+  :choosing(Case { dilemma: runaway, kind: :runaway })
 }
 
 pub fn Night.shifts_ending(self) -> Ending? {
@@ -277,7 +240,7 @@ pub fn Night.ready_exception(self) -> Reason? {
   }
 
   :explaining(case, flattened) = @stage else return none
-  clash = try case.clash
+  clash = try case.clash()
   if judge(@code, case.dilemma, flattened) is :contradiction(_) { clash.theirs } else { none }
 }
 

@@ -9,7 +9,7 @@ fn after_counting() -> Night {
 }
 
 test "the first night opens with the lunch and the accordions, and the next with something else" {
-  expect Night(0).stage == :choosing(Case { dilemma: classic, source: none })
+  expect Night(0).stage == :choosing(Case { dilemma: classic, kind: :runaway })
   expect on_table(Night(1)).dilemma.upper.thing == :cheese
 }
 
@@ -25,7 +25,7 @@ test "a move that's out of turn is refused" {
 
 test "a follow-up can be accepted, excepted or put down as a lapse" {
   principle = Citation { article: 0, clause: 0 }
-  expect after_counting().stage == :choosing(Case { dilemma: promised_lunch, source: 0 })
+  expect after_counting().stage == :choosing(Case { dilemma: promised_lunch, kind: :follow_up(0) })
 
   var obeying = after_counting(), amending = after_counting(), lapsing = after_counting()
   expect obeying.flatten(:upper) and obeying.stand()
@@ -60,7 +60,7 @@ test "any player gets through three shifts, and never sees a case again" (
   }
 
   expect night.stage is :over(:worked_through | :ghost_gave_up)
-  expect night.rounds.count(round => round.case.source is none) == 3
+  expect night.rounds.count(round => round.case.is_runaway()) == 3
   seen = dilemmas(night.rounds)
   expect seen.all(a => seen.count(b => a == b or a == b.mirrored()) == 1)
 }
@@ -73,7 +73,7 @@ fn cases_of(take night: Night, opponent: Rival, turns: [Turn]) -> List<Dilemma> 
     if night.stage is not :over(_) { take_turn(edit night, turn) }
   }
 
-  expect night.rounds.count(round => round.case.source is none) == 3
+  expect night.rounds.count(round => round.case.is_runaway()) == 3
   dilemmas(night.rounds)
 }
 
@@ -101,7 +101,7 @@ test "someone who always obeys their code gets three follow-ups in each shift" {
     take_turn(edit night, Turn { flattened: doomed, picks: [] })
   }
 
-  expect night.rounds.map(round => round.case.source is none)
+  expect night.rounds.map(round => round.case.is_runaway())
     == [true, false, false, false, true, false, false, false, true, false, false, false]
 }
 
@@ -113,7 +113,7 @@ fn shift_lengths(number: u16, ideas: [Idea]) -> List<Int> {
 
   var lengths = List<Int>()
   for round in night.rounds {
-    if round.case.source is none { lengths.push(0) }
+    if round.case.is_runaway() { lengths.push(0) }
     lengths[lengths.size - 1] += 1
   }
 

@@ -1,8 +1,9 @@
 // The dilemmas, saves and helpers that several files' tests share.
+import ./case { Case }
 import ./code { Article, Code }
 import ./dilemma { Dilemma, Load }
 import ./logbook { Logbook }
-import ./night { Case, Night }
+import ./night { Night }
 import ./reason { Idea, Reason }
 
 pub const lunch = Load { thing: :lunch, owner: :foreman }

@@ -1,7 +1,8 @@
 // A code, written out on paper.
+import ../rules/case { Round }
 import ../rules/code { Citation, Code }
 import ../rules/hindsight
-import ../rules/night { Night, Round }
+import ../rules/night { Night }
 import ../rules/reason { Reason }
 import ../rules/rival { Rival }
 import ../words/law

@@ -7,8 +7,8 @@ import ./wreckage { Wreckage }
 import ../drawing/railway { end_x, impact_x, start_x }
 import ../drawing/scene { Scene }
 import ../game
+import ../rules/case { Case }
 import ../rules/features
-import ../rules/night { Case }
 import ../sound
 import ../words/rivalry
 import ../words/speeches
@@ -37,7 +37,7 @@ pub view Junction(case: Case) {
   }
 
   // With a runaway, the ghost doesn't point at the code until it's too late.
-  live cited = if @has_crashed or case.source is not none {
+  live cited = if @has_crashed or not case.is_runaway() {
     game.night.code.verdict(case.dilemma)?.citation
   } else {
     none
@@ -105,13 +105,13 @@ pub view Junction(case: Case) {
     </section>
     <aside>
       <Codex night={game.night} title="Your code" cited={@cited}/>
-      if case.clash is not none and game.night.rival is some(opponent) {
+      if case.is_dispute() and game.night.rival is some(opponent) {
         <RivalCodex opponent={opponent} cited={opponent.code.verdict(case.dilemma)?.citation}/>
       }
       <Wreckage
         night={game.night}
-        source={case.source}
-        critic={if case.clash is none { none } else { game.night.rival }}
+        source={case.source()}
+        critic={if case.is_dispute() { game.night.rival } else { none }}
       />
     </aside>
   </main>

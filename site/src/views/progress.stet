@@ -9,7 +9,7 @@ pub view Progress() {
   live rounds = game.night.rounds
 
   if game.night.stage.case() is some(case) {
-    shift = @rounds.count(round => round.case.source is none) + Int(case.source is none)
+    shift = @rounds.count(round => round.case.is_runaway()) + Int(case.is_runaway())
     if game.night.rival is some(opponent) {
       <p class="opponent">"Rival: {rivalry.name(opponent)}"</p>
     }

@@ -1,10 +1,11 @@
 // The cases so far. Each opens to show what was on both tracks.
 import ./choice { Facts }
 import ../drawing/things { Figure }
+import ../rules/case { Round }
 import ../rules/dilemma { Track }
 import ../rules/hindsight
 import ../rules/judgment { judge }
-import ../rules/night { Night, Round }
+import ../rules/night { Night }
 import ../rules/rival { Rival }
 import ../words/law
 import ../words/loads
@@ -58,7 +59,7 @@ view Report(night: Night, round: Round) {
 
   <div class="report">
     <p class="muted">
-      if round.case.source is some(source) {
+      if round.case.source() is some(source) {
         "Made from case {source + 1}. "
       } else {
         "A runaway. "

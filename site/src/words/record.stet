@@ -1,9 +1,10 @@
 // How a night's wreckage, and the person who caused it, are summed up.
 import ./law
 import ./loads
+import ../rules/case { Outcome, Round }
 import ../rules/hindsight { Tally }
 import ../rules/nickname { Nickname, Temperament }
-import ../rules/night { Night, Outcome, Round }
+import ../rules/night { Night }
 import ../rules/reason { Idea }
 
 pub fn wreck(round: Round) -> Text {
@@ -61,7 +62,7 @@ pub fn parting_words(night: Night) -> List<Text> {
   var remarks = List<Text>()
   if night.shifts_ending() == :ghost_gave_up { remarks.push(concession) }
   if night.hearing_ending() == :ghost_gave_up {
-    has_found_any = night.rounds.any(round => round.case.clash is not none)
+    has_found_any = night.rounds.any(round => round.case.is_dispute())
     remarks.push(if has_found_any { no_further_dispute } else { no_dispute })
   }
 

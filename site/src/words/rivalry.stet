@@ -1,12 +1,12 @@
 // What the page says of the rival's code.
 import ./law
 import ./record
+import ../rules/case { Round }
 import ../rules/code { Verdict }
 import ../rules/dilemma { Dilemma, Track }
 import ../rules/hearing
 import ../rules/hindsight
 import ../rules/judgment { judge }
-import ../rules/night { Round }
 import ../rules/rival { Rival }
 
 pub fn name(opponent: Rival) -> Text { "The {record.name(opponent.nickname)}" }

@@ -1,11 +1,12 @@
 // What the ghost says. His remarks are only teasing, and his charges state what the code requires.
 import ./law
 import ./loads
+import ../rules/case { Case, Outcome, dilemmas }
 import ../rules/code { Code }
 import ../rules/dilemma { Dilemma, Track }
 import ../rules/features { distance }
 import ../rules/judgment { judge }
-import ../rules/night { Case, Night, Outcome, cases_per_shift, dilemmas }
+import ../rules/night { Night, cases_per_shift }
 import ../rules/reason { Idea }
 import ../rules/spite
 
@@ -66,10 +67,10 @@ table things(count: Int) -> Text {
 }
 
 pub fn before_choice(night: Night, case: Case) -> Speech {
-  match (case.source, case.clash) {
-    (none, _) => runaway(night, case.dilemma)
-    (some(source), none) => follow_up(night, case.dilemma, source)
-    (some(source), some(_)) => dispute(night, case.dilemma, source)
+  match case.kind {
+    :runaway => runaway(night, case.dilemma)
+    :follow_up(source) => follow_up(night, case.dilemma, source)
+    :dispute(source, _) => dispute(night, case.dilemma, source)
   }
 }
 
@@ -83,7 +84,7 @@ fn runaway(night: Night, dilemma: Dilemma) -> Speech {
     }
   }
 
-  shift_start = night.rounds.find_last_where(round => round.case.source is none)
+  shift_start = night.rounds.find_last_where(round => round.case.is_runaway())
     else panic("a night always opens with a runaway")
   has_given_up = night.rounds.size - shift_start < cases_per_shift
   Speech {
@@ -141,7 +142,7 @@ fn dispute(night: Night, dilemma: Dilemma, source: Size) -> Speech {
   Speech {
     charge: "{alteration(night, dilemma, source, aside: aside)} Your {ruling(night.code, dilemma)} "
       + "Your rival's {ruling(opponent.code, dilemma)}",
-    remark: pick(goads, night.rounds.count(round => round.case.clash is not none)),
+    remark: pick(goads, night.rounds.count(round => round.case.is_dispute())),
     mood: :sly,
   }
 }
