@@ -1,21 +1,15 @@
-// One game: three shifts, each with a runaway and then the ghost's follow-ups. With a rival, a
-// hearing can come after them.
+// One game, and the moves that it allows. Its cases come from the timetable of shifts, and then
+// from the hearing, if there's a rival.
 import ./case { Case, Ending, Outcome, Round, Stage, dilemmas }
-import ./clash { Clash }
 import ./code { Citation, Code }
 import ./dilemma { Dilemma, Track }
 import ./dispute { Procedure }
-import ./ghost
 import ./hearing { Hearing, max_disputes }
 import ./judgment { flaw_in, judge }
 import ./reason { Reason }
 import ./rival { Rival }
-import ./runaways { next_runaway }
-import ./search { FollowUp, reach }
-import ./spite
+import ./timetable { cases_per_shift, is_dawn, is_due, is_fair, keeps_hours, shifts, true_ending }
 
-pub const shifts = 3
-pub const cases_per_shift = 4
 pub const max_cases = shifts * cases_per_shift + max_disputes
 
 pub type Night {
@@ -115,61 +109,6 @@ pub type Night {
 
 spec fn shift_cases(rounds: [Round], sitting: Hearing?) -> Int { sitting?.start else rounds.size }
 
-// The case is new, and if it's a follow-up, then no trap could be made with fewer changes.
-spec fn is_fair(case: Case, code: Code, rounds: [Round], replaced: Dilemma?) -> Bool {
-  (every round in rounds { not case.dilemma.repeats(round.case.dilemma) })
-    and not case.dilemma.brings_back(replaced)
-    and not case.is_dispute()
-    and if case.kind is :follow_up(source) {
-      ghost.is_nearest_trap(code, dilemmas(rounds), replaced, FollowUp {
-        dilemma: case.dilemma,
-        source,
-      })
-    }
-}
-
-spec fn shifts_begun(rounds: [Round]) -> Int { rounds.count(round => round.case.is_runaway()) }
-
-// The latest shift hasn't had all its cases, since one of the last three rounds was its runaway.
-spec fn is_mid_shift(rounds: [Round]) -> Bool {
-  any start in 0..rounds.size {
-    rounds[start].case.is_runaway() and rounds.size - start < cases_per_shift
-  }
-}
-
-// A shift only ends when it's had all its cases, or when no trap at all is within reach.
-spec fn is_shift_over(code: Code, rounds: [Round], replaced: Dilemma?) -> Bool {
-  not is_mid_shift(rounds) or ghost.has_no_trap_under(code, dilemmas(rounds), replaced, reach + 1)
-}
-
-// There haven't been too many shifts, and none has started later than full ones would have let it.
-spec fn keeps_hours(rounds: [Round]) -> Bool {
-  shifts_begun(rounds) <= shifts
-    and rounds.size <= shifts_begun(rounds) * cases_per_shift
-    and every start, round in rounds {
-      if round.case.is_runaway() { start <= (shifts_begun(rounds) - 1) * cases_per_shift }
-    }
-}
-
-spec fn is_dawn(code: Code, rounds: [Round], replaced: Dilemma?) -> Bool {
-  shifts_begun(rounds) == shifts and is_shift_over(code, rounds, replaced)
-}
-
-// If it's dawn in the middle of a shift, then no trap at all was within reach.
-spec fn true_ending(code: Code, rounds: [Round], replaced: Dilemma?) -> Ending {
-  if not is_dawn(code, rounds, replaced) { return :clocked_off }
-  if is_mid_shift(rounds) { :ghost_gave_up } else { :worked_through }
-}
-
-// It's time for a case of this kind.
-spec fn is_due(case: Case, code: Code, rounds: [Round], replaced: Dilemma?) -> Bool {
-  if case.is_runaway() {
-    is_shift_over(code, rounds, replaced) and shifts_begun(rounds) < shifts
-  } else {
-    is_mid_shift(rounds)
-  }
-}
-
 // The first night is number 0. Each starts with the runaways that the night before didn't reach.
 pub fn Night.new(number: u16, replaced: Dilemma? = none) -> Night {
   claim result.number == number and result.stage is :choosing(_) and result.rival is none
@@ -177,39 +116,13 @@ pub fn Night.new(number: u16, replaced: Dilemma? = none) -> Night {
   claim result.replaced == replaced
 
   code = Code()
-  Night { number, code, rounds: [], stage: next_stage(number, code, [], replaced), replaced }
-}
-
-fn next_stage(number: u16, code: Code, rounds: [Round], replaced: Dilemma?) -> Stage {
-  proved require keeps_hours(rounds)
-
-  claim result is not :explaining(_, _)
-  claim if result.case() is some(case) {
-    is_fair(case, code, rounds, replaced) and is_due(case, code, rounds, replaced)
+  Night {
+    number,
+    code,
+    rounds: [],
+    stage: timetable.next_stage(number, code, [], replaced),
+    replaced,
   }
-
-  claim if result is :over(ending) {
-    is_dawn(code, rounds, replaced) and ending == true_ending(code, rounds, replaced)
-  }
-
-  seen = dilemmas(rounds)
-  is_follow_up_due = rounds.find_last_where(round => round.case.is_runaway()) is some(shift_start)
-    and rounds.size - shift_start < cases_per_shift
-  if is_follow_up_due
-      and spite.favorite(code, seen, ghost.nearest_traps(code, seen, replaced: replaced))
-        is some(trap) {
-    return :choosing(Case { dilemma: trap.dilemma, kind: :follow_up(trap.source) })
-  }
-
-  if rounds.count(round => round.case.is_runaway()) >= shifts {
-    return :over(if is_follow_up_due { :ghost_gave_up } else { :worked_through })
-  }
-
-  presented = if replaced is some(gone) { seen + [gone] } else { seen }
-
-  // The claim about dawn proves that the runaways never run out, which it wouldn't with a panic.
-  runaway = next_runaway(Int(number) * shifts, presented) else return :over(:worked_through)
-  :choosing(Case { dilemma: runaway, kind: :runaway })
 }
 
 pub fn Night.shifts_ending(self) -> Ending? {
@@ -419,6 +332,6 @@ fn Night.record(edit self, round: Round, take code: Code) {
   @stage = if @hearing is some(sitting) and @rival is some(opponent) {
     sitting.next_stage(@code, opponent.code, @rounds)
   } else {
-    next_stage(@number, @code, @rounds, @replaced)
+    timetable.next_stage(@number, @code, @rounds, @replaced)
   }
 }

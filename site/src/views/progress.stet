@@ -2,14 +2,14 @@
 import icons { Icon }
 import ./asking
 import ../game
-import ../rules/night { shifts }
+import ../rules/timetable { shift_of, shifts }
 import ../words/rivalry
 
 pub view Progress() {
   live rounds = game.night.rounds
 
   if game.night.stage.case() is some(case) {
-    shift = @rounds.count(round => round.case.is_runaway()) + Int(case.is_runaway())
+    shift = shift_of(case, @rounds)
     if game.night.rival is some(opponent) {
       <p class="opponent">"Rival: {rivalry.name(opponent)}"</p>
     }

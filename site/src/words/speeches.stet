@@ -6,9 +6,10 @@ import ../rules/code { Code }
 import ../rules/dilemma { Dilemma, Track }
 import ../rules/features { distance }
 import ../rules/judgment { judge }
-import ../rules/night { Night, cases_per_shift }
+import ../rules/night { Night }
 import ../rules/reason { Idea }
 import ../rules/spite
+import ../rules/timetable
 
 pub type Mood = watchful | sly | sulky | triumphant
 
@@ -84,9 +85,7 @@ fn runaway(night: Night, dilemma: Dilemma) -> Speech {
     }
   }
 
-  shift_start = night.rounds.find_last_where(round => round.case.is_runaway())
-    else panic("a night always opens with a runaway")
-  has_given_up = night.rounds.size - shift_start < cases_per_shift
+  has_given_up = timetable.has_room_in_shift(night.rounds)
   Speech {
     charge: "A new shift, and a runaway that's none of my doing. It's {choice}.",
     remark: if has_given_up {
