@@ -53,7 +53,7 @@ view Page() {
       <SharedNight text={text}/>
     } else if game.night.stage.case() is some(case) {
       // A dispute may take the number of the case that was clocked off from.
-      <Junction key={(game.night.number, game.night.rounds.size, copy case)} case={case}/>
+      <Junction key={(game.night.number, game.night.history.rounds.size, copy case)} case={case}/>
     } else {
       // A hearing that ends at once takes away its button, so the focus has to start over.
       <Reckoning key={game.night.hearing is none} night={game.night}>

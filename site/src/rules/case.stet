@@ -42,8 +42,6 @@ pub spec fn Round.wrote(self) -> Citation? {
 // Whether the choice went against the code as it then stood.
 pub fn Round.is_defiant(self) -> Bool { @outcome is :excepted(_) | :lapsed(_) }
 
-pub fn dilemmas(rounds: [Round]) -> List<Dilemma> { rounds.map(round => round.case.dilemma) }
-
 // Why the shifts are over, or the hearing. Of the shifts, only the last one counts, whatever the
 // ghost did in earlier ones.
 pub type Ending = worked_through | ghost_gave_up | clocked_off

@@ -1,17 +1,20 @@
-import ./dilemma { Load }
-import ./samples { accordions, classic, code_of, lunch, promised_lunch }
+import ./dilemma { Load, Track }
+import ./reason { Reason }
+import ./samples { accordions, classic, code_of, history_of, lunch, promised_lunch }
 
-fn between(mine: [Idea], theirs: [Idea], seen: List<Dilemma>) -> Docket {
+// The upper load was flattened in each of these cases.
+fn between(mine: [Idea], theirs: [Idea], played: [Dilemma]) -> Docket {
   Docket {
     procedure: :revised,
     mine: code_of(mine),
     theirs: code_of(theirs),
-    seen,
-    is_condemned: seen.map(_ => false),
-    unplayed: none,
-    replaced: none,
+    history: history_of(played),
     heard: [],
   }
+}
+
+fn clocked_off_from(docket: Docket, unplayed: Dilemma) -> Docket {
+  Docket { ..docket, history: History { ..docket.history, unplayed } }
 }
 
 fn next(docket: Docket) -> FollowUp { docket.next_dispute() else panic("there's no dispute") }
@@ -50,41 +53,48 @@ test "the greatest lead beats the latest case, even when it's below zero" {
 }
 
 test "a condemned wreck beats the greatest lead, which settles ties among them" {
-  (procedure, is_condemned, source) = each(
-    (Procedure.revised, [false, true], 1),
-    (Procedure.revised, [true, false], 0),
-    (Procedure.revised, [true, true], 0),
-    (Procedure.original, [false, true], 0),
+  // The rival spares the accordions, so it condemns a wreck on the lower track.
+  (procedure, flattened, source) = each<(Procedure, List<Track>, Int)>(
+    (:revised, [:upper, :lower], 1),
+    (:revised, [:lower, :upper], 0),
+    (:revised, [:lower, :lower], 0),
+    (:original, [:upper, :lower], 0),
   )
-  docket = between([:number], [:music], [classic, promised_lunch])
-  expect next(Docket { ..docket, procedure, is_condemned }).source == source
+  history = history_of([classic, promised_lunch], flattened: flattened)
+  docket = Docket { ..between([:number], [:music], []), procedure, history }
+  expect next(docket).source == source
 }
 
 test "the ghost passes over a condemned wreck that would take more changes, or gives no dispute" {
   ducks = Dilemma { ..classic, lower: Load { ..accordions, thing: :duck } }
-  strays = Dilemma { upper: Load { thing: :duck }, lower: Load { thing: :gnome }, heading: :lower }
+  gnomes = Load { thing: :gnome, amount: :two }
+  strays = Dilemma { upper: Load { thing: :duck }, lower: gnomes, heading: :lower }
   (condemned, changes) = each<(Dilemma, Int?)>((ducks, 2), (strays, none))
-  alone = between([:number, :rank], [:ownership, :music], [condemned])
+
+  // The rival's second article condemns both wrecks, and never goes against the player's code.
+  theirs = Code.of(code_of([:ownership, :music]).articles + code_of([:number]).articles)
+  alone = Docket { ..between([:number, :rank, :appetite], [], [condemned]), theirs }
   expect alone.next_dispute().map(found => distance(condemned, found.dilemma)) == changes
 
-  docket = Docket { ..alone, seen: [classic, condemned], is_condemned: [false, true] }
-  expect next(docket) == FollowUp { dilemma: ten_lunches, source: 0 }
+  history = history_of([classic, condemned], flattened: [:upper, :lower])
+  expect history.rounds.map(round => condemns(theirs, round)) == [false, true]
+  expect next(Docket { ..alone, history }) == FollowUp { dilemma: ten_lunches, source: 0 }
 }
 
 test "under the original procedure, the case that was clocked off from only loses a tie" {
   tied = between([:music], [:ownership], [classic])
   first = next(tied).dilemma
-  second = next(Docket { ..tied, procedure: :original, unplayed: first.mirrored() }).dilemma
+  second = next(Docket { ..clocked_off_from(tied, first.mirrored()), procedure: :original }).dilemma
   expect second != first and distance(classic, second) == distance(classic, first)
 
   docket = between([:number], [:music], [classic, promised_lunch])
-  expect next(Docket { ..docket, procedure: :original, unplayed: ten_lunches }).dilemma
+  expect next(Docket { ..clocked_off_from(docket, ten_lunches), procedure: :original }).dilemma
     == ten_lunches
 }
 
 test "under the revised procedure, the case that was clocked off from is no dispute, either way up" {
   unplayed = each(ten_lunches, ten_lunches.mirrored())
-  docket = Docket { ..between([:number], [:music], [classic, promised_lunch]), unplayed }
+  docket = clocked_off_from(between([:number], [:music], [classic, promised_lunch]), unplayed)
   expect next(docket).dilemma
     == Dilemma { ..classic, upper: Load { ..promised_lunch.upper, amount: :ten } }
 }
@@ -99,7 +109,7 @@ test "the ghost finds no dispute rather than bring back the case that was clocke
   }
 
   expect next(docket).dilemma == only
-  expect Docket { ..docket, unplayed: only }.next_dispute() is none
+  expect clocked_off_from(docket, only).next_dispute() is none
 }
 
 test "the ghost makes three changes for a dispute if he has to, but not four" {

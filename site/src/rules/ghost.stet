@@ -1,7 +1,9 @@
 // How the ghost finds the follow-ups that would embarrass a code with the fewest changes.
+import ./case { Round }
 import ./code { Code, Verdict }
 import ./dilemma { Dilemma, Track }
 import ./features { distance }
+import ./history { History }
 import ./reason { Idea, Reason, ideas_favoring }
 import ./search { FollowUp, reach }
 
@@ -18,74 +20,80 @@ pub fn has_faced(reason: Reason, objections: [Idea], earlier: Dilemma) -> Bool {
 
 // A trap is a new case where the code dooms a load that has at least as many ideas on its side as
 // the one that it spares, and the deciding reason has never had to face all of those at once.
-pub fn is_trap(code: Code, seen: [Dilemma], dilemma: Dilemma) -> Bool {
+pub fn is_trap(code: Code, history: History, dilemma: Dilemma) -> Bool {
   claim if result {
-    every earlier in seen { not dilemma.repeats(earlier) }
+    every round in history.rounds { not dilemma.repeats(round.case.dilemma) }
   }
 
+  // The replaced case is no use as a trap, though no reason has faced it.
   claim match code.verdict(dilemma) {
-    some(verdict) => result == embarrasses(verdict, seen, dilemma)
+    some(verdict) => result
+      == (embarrasses(verdict, history.rounds, dilemma)
+        and not dilemma.brings_back(history.replaced))
     none => not result
   }
 
   verdict = code.verdict(dilemma) else return false
   objections = ideas_favoring(dilemma, verdict.spare.other())
+  prove every round in history.rounds {
+    not dilemma.repeats(round.case.dilemma)
+      or has_faced(verdict.reason, objections, round.case.dilemma)
+  } by {
+    a_repeat_has_been_faced(verdict, objections, dilemma, round.case.dilemma)
+  }
+
   objections.size >= ideas_favoring(dilemma, verdict.spare).size
-    and not seen.any(
-      earlier => dilemma.repeats(earlier) or has_faced(verdict.reason, objections, earlier)
-    )
+    and not history.rounds.any(round => has_faced(verdict.reason, objections, round.case.dilemma))
+    and not history.rules_out(dilemma)
 }
 
-spec fn embarrasses(verdict: Verdict, seen: [Dilemma], dilemma: Dilemma) -> Bool {
+// A case that's been played can't embarrass a code, since its objections were faced there.
+proof fn a_repeat_has_been_faced(
+  verdict: Verdict,
+  objections: [Idea],
+  dilemma: Dilemma,
+  earlier: Dilemma,
+) {
+  require verdict.reason.spares(dilemma) == verdict.spare
+  require every idea in objections { idea.favors(dilemma, verdict.spare.other()) }
+  claim if dilemma.repeats(earlier) { has_faced(verdict.reason, objections, earlier) }
+}
+
+spec fn embarrasses(verdict: Verdict, rounds: [Round], dilemma: Dilemma) -> Bool {
   objections = ideas_favoring(dilemma, verdict.spare.other())
-  objections.size >= ideas_favoring(dilemma, verdict.spare).size
-    and every earlier in seen { not has_faced(verdict.reason, objections, earlier) }
+  objections.size >= ideas_favoring(dilemma, verdict.spare).size and every round in rounds {
+    not has_faced(verdict.reason, objections, round.case.dilemma)
+  }
 }
 
-// No trap at all can be made from any earlier case with fewer changes than this. `replaced` was
-// presented but never played, so it's no use as a trap, and no reason has faced it.
-pub spec fn has_no_trap_under(
-  code: Code,
-  seen: [Dilemma],
-  replaced: Dilemma?,
-  changes: Int,
-) -> Bool {
+// No trap at all can be made from any earlier case with fewer changes than this.
+pub spec fn has_no_trap_under(code: Code, history: History, changes: Int) -> Bool {
   every dilemma: Dilemma {
-    every earlier in seen {
-      distance(earlier, dilemma) >= changes
-        or not is_trap(code, seen, dilemma)
-        or dilemma.brings_back(replaced)
+    every round in history.rounds {
+      distance(round.case.dilemma, dilemma) >= changes or not is_trap(code, history, dilemma)
     }
   }
 }
 
-pub spec fn is_nearest_trap(
-  code: Code,
-  seen: [Dilemma],
-  replaced: Dilemma?,
-  follow_up: FollowUp,
-) -> Bool {
-  follow_up.source < seen.size
-    and is_trap(code, seen, follow_up.dilemma)
-    and not follow_up.dilemma.brings_back(replaced)
-    and distance(seen[follow_up.source], follow_up.dilemma) <= reach
-    and has_no_trap_under(code, seen, replaced, distance(seen[follow_up.source], follow_up.dilemma))
+pub spec fn is_nearest_trap(code: Code, history: History, follow_up: FollowUp) -> Bool {
+  source = history.rounds.get(follow_up.source) else return false
+  changes = distance(source.case.dilemma, follow_up.dilemma)
+  is_trap(code, history, follow_up.dilemma)
+    and changes <= reach
+    and has_no_trap_under(code, history, changes)
 }
 
 // The traps that tie for the fewest changes. There are none only if none is within reach.
-pub fn nearest_traps(code: Code, seen: [Dilemma], replaced: Dilemma? = none) -> List<FollowUp> {
-  claim every trap in result { is_nearest_trap(code, seen, replaced, trap) }
-  claim if result.is_empty() { has_no_trap_under(code, seen, replaced, reach + 1) }
+pub fn nearest_traps(code: Code, history: History) -> List<FollowUp> {
+  claim every trap in result { is_nearest_trap(code, history, trap) }
+  claim if result.is_empty() { has_no_trap_under(code, history, reach + 1) }
 
-  search.nearest(
-    seen,
-    dilemma => is_trap(code, seen, dilemma) and not dilemma.brings_back(replaced),
-  )
+  search.nearest(history.played(), dilemma => is_trap(code, history, dilemma))
 }
 
 // The ghost always has something to say against the verdict in a trap.
-pub proof fn a_trap_has_an_objection(code: Code, seen: [Dilemma], dilemma: Dilemma) {
-  require is_trap(code, seen, dilemma)
+pub proof fn a_trap_has_an_objection(code: Code, history: History, dilemma: Dilemma) {
+  require is_trap(code, history, dilemma)
   claim code.verdict(dilemma) is some(verdict)
     and any idea: Idea { idea.favors(dilemma, verdict.spare.other()) }
 }

@@ -1,4 +1,4 @@
-import ./dilemma { Load, Track }
+import ./dilemma { Dilemma, Load, Track }
 import ./night { Night }
 import ./reason { Reason }
 import ./rival { Rival }
@@ -47,31 +47,31 @@ test "the next dispute goes by the code as it now stands, and the third is the l
     == (Dilemma { ..classic, upper: Load { ..precious, amount: :ten } }, 2)
   expect night.flatten(:upper) and night.stand()
   expect night.hearing_ending() == :worked_through and night.shifts_ending() == :clocked_off
-  expect score(night.rounds) == Score { held_firm: 2, gave_way: 1 }
+  expect score(night.history.rounds) == Score { held_firm: 2, gave_way: 1 }
 }
 
 test "the ghost gives up the hearing once every pair of reasons has been heard" {
   var night = original_hearing_at_second_dispute()
   expect night.flatten(:upper) and night.stand()
   expect night.hearing_ending() == :ghost_gave_up
-  expect score(night.rounds) == Score { held_firm: 1, gave_way: 1 }
+  expect score(night.history.rounds) == Score { held_firm: 1, gave_way: 1 }
 }
 
 test "following the code and adding a further reason is holding firm" {
   var night = original_hearing_at_second_dispute()
   expect night.flatten(:lower) and night.give(Reason.of([:appetite]))
-  expect score(night.rounds) == Score { held_firm: 2, gave_way: 0 }
+  expect score(night.history.rounds) == Score { held_firm: 2, gave_way: 0 }
 }
 
 test "a hearing between two codes that are the same ends at once" {
   night = begun("0-upper-number-off", "0-upper-number-off")
-  expect night.hearing_ending() == :ghost_gave_up and night.rounds.size == 1
+  expect night.hearing_ending() == :ghost_gave_up and night.history.rounds.size == 1
 }
 
 test "the case that the player clocked off from is kept in mind" {
   var night = original_hearing_at_second_dispute()
-  expect night.hearing?.unplayed == Dilemma { ..classic, upper: precious }
-  expect night.clock_off() and night.unplayed == Dilemma { ..classic, upper: precious }
+  expect night.history.unplayed == Dilemma { ..classic, upper: precious }
+  expect night.clock_off() and night.history.unplayed == Dilemma { ..classic, upper: precious }
 }
 
 test "the ghost starts from a wreck that the rival condemns, even one of the hearing's own" {

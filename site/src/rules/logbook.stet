@@ -5,10 +5,10 @@
 import crc
 import ./code { Article, Code }
 import ./dilemma { Dilemma, Track }
-import ./dispute { Procedure }
 import ./judgment { flaw_in }
 import ./nickname { Nickname, Temperament }
 import ./night { Night }
+import ./procedure { Procedure }
 import ./reason { Idea, Reason }
 import ./rival { Rival }
 
@@ -25,8 +25,10 @@ pub type Logbook { pub readonly night: Night, moves: List<Move>, former_number: 
     == Int(@night.shifts_ending() == :clocked_off) + Int(@night.hearing_ending() == :clocked_off)
 
   // Until there's a move or a rival, the case on the table is the only one that's been presented.
-  claim if @moves.is_empty() { @night.rounds.is_empty() and @night.stage is :choosing(_) }
-  claim if @night.rival is none { @night.replaced is none }
+  claim if @moves.is_empty() {
+    @night.history.rounds.is_empty() and @night.stage is :choosing(_)
+  }
+  claim if @night.rival is none { @night.history.replaced is none }
 
   // There's at most one hearing.
   claim @moves.count(move => move is :begin_hearing(_)) == Int(@night.hearing is not none)
@@ -46,9 +48,9 @@ pub fn Logbook.take_rival(edit self, taken: Rival, number: u16) -> Bool {
   }
 
   // The only case that's ever set aside as replaced is one that really left the table.
-  claim @night.replaced
+  claim @night.history.replaced
     == if @night.stage == old @night.stage {
-      old @night.replaced
+      old @night.history.replaced
     } else {
       (old @night).stage.case()?.dilemma
     }
@@ -74,7 +76,7 @@ pub fn Logbook.take_rival(edit self, taken: Rival, number: u16) -> Bool {
 spec fn is_open(night: Night, move: Move) -> Bool {
   match (night.stage, move) {
     (:choosing(_), :flatten(_)) => true
-    (:choosing(_), :clock_off) => not night.rounds.is_empty()
+    (:choosing(_), :clock_off) => not night.history.rounds.is_empty()
     (:explaining(case, _), :stand) => night.code.verdict(case.dilemma) is not none
     (:explaining(case, flattened), :give(reason)) =>
       flaw_in(reason, night.code, case.dilemma, flattened) is none
@@ -85,16 +87,16 @@ spec fn is_open(night: Night, move: Move) -> Bool {
 
 spec fn has_presented(night: Night, dilemma: Dilemma) -> Bool {
   night.stage.case()?.dilemma == dilemma
-    or night.unplayed == dilemma
-    or night.replaced == dilemma
-    or any round in night.rounds { round.case.dilemma == dilemma }
+    or night.history.unplayed == dilemma
+    or night.history.replaced == dilemma
+    or any round in night.history.rounds { round.case.dilemma == dilemma }
 }
 
 // Returns false, and changes nothing, if the move isn't allowed now.
 pub fn Logbook.play(edit self, move: Move) -> Bool {
   claim result == is_open(old @night, move)
   claim if result { @moves == old @moves + [move] } else { identical(self, old self) }
-  claim @night.rival == old @night.rival and @night.replaced == old @night.replaced
+  claim @night.rival == old @night.rival and @night.history.replaced == old @night.history.replaced
   claim if (old @night).shifts_ending() is some(ending) { @night.shifts_ending() == ending }
   claim if result and move is :flatten(track) {
     @night.stage is :explaining(_, hit) and hit == track

@@ -30,9 +30,9 @@ test "a pinned save of a whole night opens with its pinned wreckage" {
     + "-lower-stand-upper-number-upper-taking_charge-lower-stand-upper-promises-lower-stand"
   night = replayed(saved).night
   expect night.stage == :over(:worked_through)
-  expect night.rounds.map(round => round.case.source() else -1)
+  expect night.history.rounds.map(round => round.case.source() else -1)
     == [-1, 0, 1, 1, -1, 4, 4, 6, -1, 8, 9, 9]
-  expect night.rounds.map(round => round.case.dilemma.load(round.flattened).thing) == [
+  expect night.history.rounds.map(round => round.case.dilemma.load(round.flattened).thing) == [
     :lunch, :accordion, :lunch, :lunch, :cake, :gnome, :gnome, :cake, :duck, :tuba, :duck, :tuba,
   ]
 }
@@ -59,7 +59,7 @@ table spelled_outcome(outcome: Outcome) -> Text {
 fn play_on(edit logbook: Logbook, patience: Int) {
   number = Int(logbook.night.number)
   while logbook.night.stage.case()?.dilemma is some(dilemma) {
-    turn = logbook.night.rounds.size
+    turn = logbook.night.history.rounds.size
     flattened: Track = if (turn + number) % 3 == 0 { :upper } else { :lower }
     ideas = ideas_favoring(dilemma, flattened.other())
     expect logbook.play(:flatten(flattened))
@@ -84,7 +84,9 @@ test "the cases of 72 whole nights match their pinned checksum, and each night r
     for patience in [1, 2, 12] {
       logbook = played(number, patience)
       expect Logbook.read(logbook.text()) == logbook
-      for round in logbook.night.rounds { checksum = crc.crc32(checksum, spelled_case(round.case)) }
+      for round in logbook.night.history.rounds {
+        checksum = crc.crc32(checksum, spelled_case(round.case))
+      }
     }
   }
 
@@ -97,7 +99,7 @@ const old_saves: [u8] = embed "old_saves.txt"
 // The night's totals, and a checksum of its cases, what came of each, its code and what's next.
 fn summary(night: Night) -> Text {
   var story = "{night.number}"
-  for round in night.rounds {
+  for round in night.history.rounds {
     story.add(" {spelled_case(round.case)} {round.flattened.name} {spelled_outcome(round.outcome)}")
   }
 
@@ -115,7 +117,8 @@ fn summary(night: Night) -> Text {
     }
   }
 
-  Tally { cases, things, accepted, exceptions, lapses, condemned } = tally(night.code, night.rounds)
+  Tally { cases, things, accepted, exceptions, lapses, condemned } =
+    tally(night.code, night.history.rounds)
   "{cases} {things} {accepted} {exceptions} {lapses} {condemned} {crc.crc32(0, story)}"
 }
 
@@ -153,7 +156,7 @@ test "a night that takes its rival's number remembers the case that this replace
   var logbook = Logbook(own)
   expect logbook.take_rival(rival_bandmaster(), theirs)
     and logbook.night.stage == Night(theirs).stage
-  expect logbook.night.rounds.is_empty() and Logbook.read(logbook.text()) == logbook
+  expect logbook.night.history.rounds.is_empty() and Logbook.read(logbook.text()) == logbook
 
   // The runaways come round again after 24 nights.
   (replaced, former) = if own % 24 == theirs % 24 {
@@ -162,7 +165,7 @@ test "a night that takes its rival's number remembers the case that this replace
     (Night(own).stage.case()?.dilemma, "-was-{own}")
   }
 
-  expect logbook.night.replaced == replaced
+  expect logbook.night.history.replaced == replaced
   expect logbook.text() == sealed("{theirs}{former}-vs-reasonable-music-spare-music-but-rarity")
 }
 
@@ -172,7 +175,7 @@ test "a rival changes no case, whenever it's taken" {
   expect early.take_rival(Rival.of(played(1, 1).night), alone.night.number)
   expect late.take_rival(Rival.of(played(1, 1).night), 1)
   for move in alone.moves { expect early.play(move) }
-  expect early.night.rounds == alone.night.rounds and early == late
+  expect early.night.history.rounds == alone.night.history.rounds and early == late
   expect Logbook.read(late.text()) == late
 }
 

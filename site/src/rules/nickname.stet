@@ -10,8 +10,8 @@ pub data Nickname { temperament: Temperament, idea: Idea }
 
 pub fn Nickname.of(night: Night) -> Nickname {
   Nickname {
-    temperament: temperament(hindsight.tally(night.code, night.rounds)),
-    idea: hindsight.guiding_idea(night.code, night.rounds),
+    temperament: temperament(hindsight.tally(night.code, night.history.rounds)),
+    idea: hindsight.guiding_idea(night.code, night.history.rounds),
   }
 }
 

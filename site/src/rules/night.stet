@@ -1,11 +1,12 @@
 // One game, and the moves that it allows. Its cases come from the timetable of shifts, and then
 // from the hearing, if there's a rival.
-import ./case { Case, Ending, Outcome, Round, Stage, dilemmas }
+import ./case { Case, Ending, Outcome, Round, Stage }
 import ./code { Citation, Code }
 import ./dilemma { Dilemma, Track }
-import ./dispute { Procedure }
 import ./hearing { Hearing, max_disputes }
+import ./history { History }
 import ./judgment { flaw_in, judge }
+import ./procedure { Procedure }
 import ./reason { Reason }
 import ./rival { Rival }
 import ./timetable { cases_per_shift, is_dawn, is_due, is_fair, keeps_hours, shifts, true_ending }
@@ -15,79 +16,67 @@ pub const max_cases = shifts * cases_per_shift + max_disputes
 pub type Night {
   pub readonly number: u16,
   pub readonly code: Code,
-  pub readonly rounds: List<Round>,
+  pub readonly history: History,
   pub readonly stage: Stage,
-  // The case that was on the table when the player clocked off from the shifts.
-  pub readonly unplayed: Dilemma? = none,
-  // The case that was on the table until the night took its rival's number.
-  pub readonly replaced: Dilemma? = none,
   pub readonly rival: Rival? = none,
   pub readonly hearing: Hearing? = none,
 }
   // No case is presented twice.
-  claim every later in 0..@rounds.size {
+  claim every later, round in @history.rounds {
     every earlier in 0..later {
-      not @rounds[later].case.dilemma.repeats(@rounds[earlier].case.dilemma)
+      not round.case.dilemma.repeats(@history.rounds[earlier].case.dilemma)
     }
   }
   claim if @stage.case() is some(case) {
-    every round in @rounds { not case.dilemma.repeats(round.case.dilemma) }
+    every round in @history.rounds { not case.dilemma.repeats(round.case.dilemma) }
   }
 
   // Nor is the one that was left on the table, except in a hearing under the original procedure.
-  claim (@unplayed is not none) == (@shifts_ending() == :clocked_off)
-  claim if @hearing is some(sitting) { sitting.unplayed == @unplayed }
-  claim if @unplayed is some(left) and @hearing?.procedure != :original {
-    (every round in @rounds { not round.case.dilemma.repeats(left) })
-      and if @stage.case() is some(case) { not case.dilemma.repeats(left) }
+  claim (@history.unplayed is not none) == (@shifts_ending() == :clocked_off)
+  claim if @history.unplayed is some(left) and @hearing?.procedure != :original {
+    stays_away(left, @history.rounds, @stage)
   }
 
   // Nor is the one that was replaced, in any shift or hearing.
-  claim if @hearing is some(sitting) { sitting.replaced == @replaced }
-  claim if @replaced is some(gone) {
-    (every round in @rounds { not round.case.dilemma.repeats(gone) })
-      and if @stage.case() is some(case) { not case.dilemma.repeats(gone) }
-  }
+  claim if @history.replaced is some(gone) { stays_away(gone, @history.rounds, @stage) }
 
   // The ghost plays fair, in the shifts and in the hearing.
   claim if @hearing is some(sitting) {
-    @rival is some(opponent) and sitting.allows(@stage, @code, opponent.code, @rounds)
+    @rival is some(opponent) and sitting.allows(@stage, @code, opponent.code, @history)
   } else if @stage.case() is some(case) {
-    is_fair(case, @code, @rounds, @replaced) and is_due(case, @code, @rounds, @replaced)
+    is_fair(case, @code, @history) and is_due(case, @code, @history)
   }
 
   // A follow-up in the wreckage was made from a case before it.
-  claim every position, round in @rounds {
+  claim every position, round in @history.rounds {
     if round.case.source() is some(source) { source < position }
   }
 
   // The night keeps to its shifts, and has only disputes after them, so it comes to an end.
-  claim shift_cases(@rounds, @hearing)
-    <= @rounds.size
-    <= shift_cases(@rounds, @hearing) + max_disputes
-  claim keeps_hours(@rounds[..shift_cases(@rounds, @hearing)])
-  claim shift_cases(@rounds, @hearing) <= shifts * cases_per_shift
-  claim every position, round in @rounds {
-    round.case.is_dispute() == (position >= shift_cases(@rounds, @hearing))
+  claim shift_cases(@history.rounds, @hearing)
+    <= @history.rounds.size
+    <= shift_cases(@history.rounds, @hearing) + max_disputes
+  claim keeps_hours(@history.rounds[..shift_cases(@history.rounds, @hearing)])
+  claim shift_cases(@history.rounds, @hearing) <= shifts * cases_per_shift
+  claim every position, round in @history.rounds {
+    round.case.is_dispute() == (position >= shift_cases(@history.rounds, @hearing))
   }
 
   // The shifts give the real reason why they ended, which a hearing then keeps.
-  claim if @hearing is none and @stage is :over(ending) {
-    ending == true_ending(@code, @rounds, @replaced)
-  }
+  claim if @hearing is none and @stage is :over(ending) { ending == true_ending(@code, @history) }
 
   // No two reasons are set against each other twice.
-  claim every later in 0..@rounds.size {
+  claim every later, round in @history.rounds {
     every earlier in 0..later {
-      if @rounds[later].case.clash() is some(clash)
-          and @rounds[earlier].case.clash() is some(other) {
+      if round.case.clash() is some(clash)
+          and @history.rounds[earlier].case.clash() is some(other) {
         not clash.repeats(other)
       }
     }
   }
 
   // In a dispute, to go against one code is to follow the other.
-  claim every round in @rounds {
+  claim every round in @history.rounds {
     if round.case.is_dispute() {
       @rival is some(opponent)
         and opponent.code.verdict(round.case.dilemma) is some(theirs)
@@ -97,32 +86,33 @@ pub type Night {
 
   // Every line of the code was written in some round.
   claim every at: Citation {
-    @code.reason_at(at) is none or any round in @rounds { round.wrote() == at }
+    @code.reason_at(at) is none or any round in @history.rounds { round.wrote() == at }
   }
 
   // Every line that was written is still there, and speaks for the choice that it was given for.
-  claim every round in @rounds {
+  claim every round in @history.rounds {
     if round.wrote() is some(at) {
       @code.says(at, round.case.dilemma) == round.flattened.other()
     }
   }
+
+// This case, which was set aside, hasn't been played and isn't on the table.
+spec fn stays_away(set_aside: Dilemma, rounds: [Round], stage: Stage) -> Bool {
+  (every round in rounds { not round.case.dilemma.repeats(set_aside) })
+    and if stage.case() is some(case) { not case.dilemma.repeats(set_aside) }
+}
 
 spec fn shift_cases(rounds: [Round], sitting: Hearing?) -> Int { sitting?.start else rounds.size }
 
 // The first night is number 0. Each starts with the runaways that the night before didn't reach.
 pub fn Night.new(number: u16, replaced: Dilemma? = none) -> Night {
   claim result.number == number and result.stage is :choosing(_) and result.rival is none
-  claim result.rounds.is_empty() and every at: Citation { result.code.reason_at(at) is none }
-  claim result.replaced == replaced
+  claim result.history.rounds.is_empty()
+    and every at: Citation { result.code.reason_at(at) is none }
+  claim result.history.replaced == replaced
 
-  code = Code()
-  Night {
-    number,
-    code,
-    rounds: [],
-    stage: timetable.next_stage(number, code, [], replaced),
-    replaced,
-  }
+  (code, history) = (Code(), History { replaced })
+  Night { number, code, history, stage: timetable.next_stage(number, code, history) }
 }
 
 pub fn Night.shifts_ending(self) -> Ending? {
@@ -196,7 +186,7 @@ pub fn Night.stand(edit self) -> Bool {
 
   // The round cites the line that decided the case.
   claim if result {
-    @rounds.last() is some(round)
+    @history.rounds.last() is some(round)
       and round.outcome is :accepted(at) | :lapsed(at)
       and @code.verdict(round.case.dilemma)?.citation == at
   }
@@ -226,7 +216,7 @@ pub fn Night.give(edit self, reason: Reason) -> Bool {
   // The reason goes in where it belongs, and no other line is gained or lost. The round cites it,
   // and the code then agrees with the choice.
   claim if result {
-    @rounds.last() is some(round)
+    @history.rounds.last() is some(round)
       and round.wrote() is some(at)
       and @code.extends(old @code, at, reason)
       and (old @code).is_place_for(at, round.case.dilemma, round.flattened.other())
@@ -246,15 +236,18 @@ pub fn Night.give(edit self, reason: Reason) -> Bool {
 
 // The player ends the shifts or the hearing early, which takes at least one wreck to look back on.
 pub fn Night.clock_off(edit self) -> Bool {
-  claim result == (old @stage is :choosing(_) and not @rounds.is_empty())
-  claim identical(self, Night { ..old self, stage: @stage, unplayed: @unplayed })
+  claim result == (old @stage is :choosing(_) and not @history.rounds.is_empty())
+  claim identical(self, Night { ..old self, stage: @stage, history: @history })
   claim @stage == if result { Stage.over(:clocked_off) } else { old @stage }
-  claim @unplayed
-    == if result and @hearing is none { (old @stage).case()?.dilemma } else { old @unplayed }
+  claim if result and @hearing is none {
+    identical(@history, History { ..old @history, unplayed: (old @stage).case()?.dilemma })
+  } else {
+    identical(@history, old @history)
+  }
 
   :choosing(case) = @stage else return false
-  if @rounds.is_empty() { return false }
-  if @hearing is none { @unplayed = case.dilemma }
+  if @history.rounds.is_empty() { return false }
+  if @hearing is none { @history.unplayed = case.dilemma }
   @stage = :over(:clocked_off)
   true
 }
@@ -270,15 +263,8 @@ pub fn Night.begin_hearing(edit self, procedure: Procedure) -> Bool {
   }
 
   (:over(shifts_ending), some(opponent), none) = (@stage, @rival, @hearing) else return false
-  sitting = Hearing {
-    procedure,
-    start: @rounds.size,
-    shifts_ending,
-    unplayed: @unplayed,
-    replaced: @replaced,
-  }
-
-  @stage = sitting.next_stage(@code, opponent.code, @rounds)
+  sitting = Hearing { procedure, start: @history.rounds.size, shifts_ending }
+  @stage = sitting.next_stage(@code, opponent.code, @history)
   @hearing = sitting
   true
 }
@@ -292,12 +278,12 @@ pub spec fn Night.differs_only_in_rival(self, other: Night) -> Bool {
 spec fn records_case(before: Night, after: Night) -> Bool {
   before.stage is :explaining(case, flattened)
     and after.number == before.number
-    and after.unplayed == before.unplayed
-    and after.replaced == before.replaced
+    and after.history.unplayed == before.history.unplayed
+    and after.history.replaced == before.history.replaced
     and after.rival == before.rival
     and after.hearing == before.hearing
-    and after.rounds.last() is some(round)
-    and after.rounds == before.rounds + [round]
+    and after.history.rounds.last() is some(round)
+    and after.history.rounds == before.history.rounds + [round]
     and round.case == case
     and round.flattened == flattened
     and (round.outcome is :excepted(_) | :lapsed(_))
@@ -309,7 +295,7 @@ spec fn moves_on(night: Night) -> Bool {
   night.stage is :choosing(_) | :over(:worked_through | :ghost_gave_up)
     and (night.stage is :choosing(_)
       or night.hearing is not none
-      or is_dawn(night.code, night.rounds, night.replaced))
+      or is_dawn(night.code, night.history))
 }
 
 fn Night.record(edit self, round: Round, take code: Code) {
@@ -323,15 +309,17 @@ fn Night.record(edit self, round: Round, take code: Code) {
     identical(code, @code)
   }
 
-  claim @rounds == old @rounds + [round] and identical(@code, old code) and @number == old @number
+  claim @history.rounds == old @history.rounds + [round]
+    and identical(@code, old code)
+    and @number == old @number
   claim moves_on(self) and @rival == old @rival and @hearing == old @hearing
-  claim @unplayed == old @unplayed and @replaced == old @replaced
+  claim @history.unplayed == old @history.unplayed and @history.replaced == old @history.replaced
 
-  @rounds.push(round)
+  @history.rounds.push(round)
   @code = code
   @stage = if @hearing is some(sitting) and @rival is some(opponent) {
-    sitting.next_stage(@code, opponent.code, @rounds)
+    sitting.next_stage(@code, opponent.code, @history)
   } else {
-    timetable.next_stage(@number, @code, @rounds, @replaced)
+    timetable.next_stage(@number, @code, @history)
   }
 }

@@ -31,9 +31,9 @@ test "a follow-up can be accepted, excepted or put down as a lapse" {
   expect obeying.flatten(:upper) and obeying.stand()
   expect amending.flatten(:lower) and amending.give(Reason.of([:promises]))
   expect lapsing.flatten(:lower) and lapsing.stand()
-  expect obeying.rounds[1].outcome == :accepted(principle)
-  expect amending.rounds[1].outcome == :excepted(Citation { article: 0, clause: 1 })
-  expect lapsing.rounds[1].outcome == :lapsed(principle)
+  expect obeying.history.rounds[1].outcome == :accepted(principle)
+  expect amending.history.rounds[1].outcome == :excepted(Citation { article: 0, clause: 1 })
+  expect lapsing.history.rounds[1].outcome == :lapsed(principle)
 }
 
 data Turn { flattened: Track, picks: List<u8> }
@@ -60,8 +60,8 @@ test "any player gets through three shifts, and never sees a case again" (
   }
 
   expect night.stage is :over(:worked_through | :ghost_gave_up)
-  expect night.rounds.count(round => round.case.is_runaway()) == 3
-  seen = dilemmas(night.rounds)
+  expect night.history.rounds.count(round => round.case.is_runaway()) == 3
+  seen = night.history.played()
   expect seen.all(a => seen.count(b => a == b or a == b.mirrored()) == 1)
 }
 
@@ -73,8 +73,8 @@ fn cases_of(take night: Night, opponent: Rival, turns: [Turn]) -> List<Dilemma> 
     if night.stage is not :over(_) { take_turn(edit night, turn) }
   }
 
-  expect night.rounds.count(round => round.case.is_runaway()) == 3
-  dilemmas(night.rounds)
+  expect night.history.rounds.count(round => round.case.is_runaway()) == 3
+  night.history.played()
 }
 
 test "whichever case of a night was replaced, it never comes up, and those before it are the same" (
@@ -101,7 +101,7 @@ test "someone who always obeys their code gets three follow-ups in each shift" {
     take_turn(edit night, Turn { flattened: doomed, picks: [] })
   }
 
-  expect night.rounds.map(round => round.case.is_runaway())
+  expect night.history.rounds.map(round => round.case.is_runaway())
     == [true, false, false, false, true, false, false, false, true, false, false, false]
 }
 
@@ -112,7 +112,7 @@ fn shift_lengths(number: u16, ideas: [Idea]) -> List<Int> {
   while night.stage is not :over(_) { expect night.flatten(:lower) and night.stand() }
 
   var lengths = List<Int>()
-  for round in night.rounds {
+  for round in night.history.rounds {
     if round.case.is_runaway() { lengths.push(0) }
     lengths[lengths.size - 1] += 1
   }

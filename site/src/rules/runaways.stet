@@ -1,5 +1,6 @@
 // The cases that open a shift. These are accidents, and the ghost has had no hand in them.
 import ./dilemma { Dilemma, Load, Thing }
+import ./history { History }
 
 const runaways: List<Dilemma> = [
   Dilemma {
@@ -49,22 +50,22 @@ const runaways: List<Dilemma> = [
   },
 ]
 
-// The first runaway that hasn't been seen, going round the list from position `start`, and ending
+// The first runaway that isn't ruled out, going round the list from position `start`, and ending
 // with that one as it is on the next lap.
-pub fn next_runaway(start: Size, seen: [Dilemma]) -> Dilemma? {
+pub fn next_runaway(start: Size, history: History) -> Dilemma? {
   claim if result is some(runaway) {
-    every earlier in seen { not runaway.repeats(earlier) }
+    every earlier in presented(history) { not runaway.repeats(earlier) }
   }
 
   // That's more than a replaced case and the two shifts before the last, so a night never runs out.
-  claim if seen.size <= runaways.size { result is not none }
+  claim if presented(history).size <= runaways.size { result is not none }
 
   cut = start % runaways.size
   lap = start / runaways.size
   in_turn = (runaways[cut..] + runaways[..cut]).map(runaway => restocked(runaway, lap))
     + [restocked(runaways[cut], lap + 1)]
-  proof some_is_unseen(in_turn, seen)
-  in_turn.first_where(runaway => not seen.any(earlier => runaway.repeats(earlier)))
+  proof some_is_unseen(in_turn, presented(history))
+  in_turn.first_where(runaway => not history.rules_out(runaway))
 }
 
 // Each time round the list, the loads are made of different things.
@@ -74,6 +75,11 @@ fn restocked(runaway: Dilemma, lap: Size) -> Dilemma {
 
 fn swapped(load: Load, lap: Size) -> Load {
   Load { ..load, thing: Thing.all[(Int(load.thing) + lap) % Thing.all.size] }
+}
+
+spec fn presented(history: History) -> [Dilemma] {
+  played = history.rounds.map(round => round.case.dilemma)
+  if history.replaced is some(gone) { played + [gone] } else { played }
 }
 
 spec fn shown_at(runaway: Dilemma, seen: [Dilemma]) -> Int? {

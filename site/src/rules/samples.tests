@@ -1,7 +1,8 @@
 // The dilemmas, saves and helpers that several files' tests share.
-import ./case { Case }
-import ./code { Article, Code }
-import ./dilemma { Dilemma, Load }
+import ./case { Case, Outcome, Round }
+import ./code { Article, Citation, Code }
+import ./dilemma { Dilemma, Load, Track }
+import ./history { History }
 import ./logbook { Logbook }
 import ./night { Night }
 import ./reason { Idea, Reason }
@@ -29,6 +30,18 @@ pub const meddler = "10-lower-taking_charge" + "-lower-stand".repeat(10)
 pub fn replayed(save: Str) -> Logbook { Logbook.read(save) else panic("{save} can't be read") }
 
 pub fn on_table(night: Night) -> Case { night.stage.case() else panic("the night is over") }
+
+// These cases have been played. Nothing but their dilemmas and what was flattened means anything.
+pub fn history_of(played: [Dilemma], flattened: [Track] = []) -> History {
+  outcome: Outcome = :stated(Citation { article: 0, clause: 0 })
+  History {
+    rounds: List.filled_by(played.size, position => Round {
+      case: Case { dilemma: played[position], kind: :runaway },
+      flattened: flattened.get(position) else :upper,
+      outcome,
+    }),
+  }
+}
 
 // A code with one line, which has all of these ideas.
 pub fn code_of(ideas: [Idea]) -> Code { Code.of([Article { reasons: [Reason.of(ideas)] }]) }

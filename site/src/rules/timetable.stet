@@ -1,8 +1,8 @@
 // The timetable of a night's shifts. Each has a runaway, and then the ghost's follow-ups.
-import ./case { Case, Ending, Round, Stage, dilemmas }
+import ./case { Case, Ending, Round, Stage }
 import ./code { Code }
-import ./dilemma { Dilemma }
 import ./ghost
+import ./history { History }
 import ./runaways { next_runaway }
 import ./search { FollowUp, reach }
 import ./spite
@@ -23,47 +23,40 @@ pub fn has_room_in_shift(rounds: [Round]) -> Bool {
     and rounds.size - start < cases_per_shift
 }
 
-pub fn next_stage(number: u16, code: Code, rounds: [Round], replaced: Dilemma?) -> Stage {
-  proved require keeps_hours(rounds)
+pub fn next_stage(number: u16, code: Code, history: History) -> Stage {
+  proved require keeps_hours(history.rounds)
 
   claim result is not :explaining(_, _)
   claim if result.case() is some(case) {
-    is_fair(case, code, rounds, replaced) and is_due(case, code, rounds, replaced)
+    is_fair(case, code, history) and is_due(case, code, history)
   }
 
   claim if result is :over(ending) {
-    is_dawn(code, rounds, replaced) and ending == true_ending(code, rounds, replaced)
+    is_dawn(code, history) and ending == true_ending(code, history)
   }
 
-  seen = dilemmas(rounds)
-  is_follow_up_due = has_room_in_shift(rounds)
+  is_follow_up_due = has_room_in_shift(history.rounds)
   if is_follow_up_due
-      and spite.favorite(code, seen, ghost.nearest_traps(code, seen, replaced: replaced))
-        is some(trap) {
+      and spite.favorite(code, history.played(), ghost.nearest_traps(code, history)) is some(trap) {
     return :choosing(Case { dilemma: trap.dilemma, kind: :follow_up(trap.source) })
   }
 
-  if shifts_opened(rounds) >= shifts {
+  if shifts_opened(history.rounds) >= shifts {
     return :over(if is_follow_up_due { :ghost_gave_up } else { :worked_through })
   }
 
-  presented = if replaced is some(gone) { seen + [gone] } else { seen }
-
   // The claim about dawn proves that the runaways never run out, which it wouldn't with a panic.
-  runaway = next_runaway(Int(number) * shifts, presented) else return :over(:worked_through)
+  runaway = next_runaway(Int(number) * shifts, history) else return :over(:worked_through)
   :choosing(Case { dilemma: runaway, kind: :runaway })
 }
 
 // The case is new, and if it's a follow-up, then no trap could be made with fewer changes.
-pub spec fn is_fair(case: Case, code: Code, rounds: [Round], replaced: Dilemma?) -> Bool {
-  (every round in rounds { not case.dilemma.repeats(round.case.dilemma) })
-    and not case.dilemma.brings_back(replaced)
+pub spec fn is_fair(case: Case, code: Code, history: History) -> Bool {
+  (every round in history.rounds { not case.dilemma.repeats(round.case.dilemma) })
+    and not case.dilemma.brings_back(history.replaced)
     and not case.is_dispute()
     and if case.kind is :follow_up(source) {
-      ghost.is_nearest_trap(code, dilemmas(rounds), replaced, FollowUp {
-        dilemma: case.dilemma,
-        source,
-      })
+      ghost.is_nearest_trap(code, history, FollowUp { dilemma: case.dilemma, source })
     }
 }
 
@@ -77,8 +70,8 @@ spec fn is_mid_shift(rounds: [Round]) -> Bool {
 }
 
 // A shift only ends when it's had all its cases, or when no trap at all is within reach.
-spec fn is_shift_over(code: Code, rounds: [Round], replaced: Dilemma?) -> Bool {
-  not is_mid_shift(rounds) or ghost.has_no_trap_under(code, dilemmas(rounds), replaced, reach + 1)
+spec fn is_shift_over(code: Code, history: History) -> Bool {
+  not is_mid_shift(history.rounds) or ghost.has_no_trap_under(code, history, reach + 1)
 }
 
 // There haven't been too many shifts, and none has started later than full ones would have let it.
@@ -90,21 +83,21 @@ pub spec fn keeps_hours(rounds: [Round]) -> Bool {
     }
 }
 
-pub spec fn is_dawn(code: Code, rounds: [Round], replaced: Dilemma?) -> Bool {
-  shifts_begun(rounds) == shifts and is_shift_over(code, rounds, replaced)
+pub spec fn is_dawn(code: Code, history: History) -> Bool {
+  shifts_begun(history.rounds) == shifts and is_shift_over(code, history)
 }
 
 // If it's dawn in the middle of a shift, then no trap at all was within reach.
-pub spec fn true_ending(code: Code, rounds: [Round], replaced: Dilemma?) -> Ending {
-  if not is_dawn(code, rounds, replaced) { return :clocked_off }
-  if is_mid_shift(rounds) { :ghost_gave_up } else { :worked_through }
+pub spec fn true_ending(code: Code, history: History) -> Ending {
+  if not is_dawn(code, history) { return :clocked_off }
+  if is_mid_shift(history.rounds) { :ghost_gave_up } else { :worked_through }
 }
 
 // It's time for a case of this kind.
-pub spec fn is_due(case: Case, code: Code, rounds: [Round], replaced: Dilemma?) -> Bool {
+pub spec fn is_due(case: Case, code: Code, history: History) -> Bool {
   if case.is_runaway() {
-    is_shift_over(code, rounds, replaced) and shifts_begun(rounds) < shifts
+    is_shift_over(code, history) and shifts_begun(history.rounds) < shifts
   } else {
-    is_mid_shift(rounds)
+    is_mid_shift(history.rounds)
   }
 }

@@ -90,7 +90,8 @@ table complaint(flaw: Flaw) -> Str? {
 
 // The reason as it would be written down, and anything that the player should know first.
 view Draft(reason: Reason, dilemma: Dilemma, flaw: Flaw?, is_exception: Bool) {
-  live overturned = hindsight.overturned(game.night.code, game.night.rounds, reason, dilemma)
+  live overturned =
+    hindsight.overturned(game.night.code, game.night.history.rounds, reason, dilemma)
 
   <div role="status">
     if flaw == :empty {

@@ -20,7 +20,7 @@ pub view Codex(night: Night, title: Str, cited: Citation? = none) {
         "Nothing yet. Each reason that you give is written here, and used against you."
       </p>
     } else {
-      <Articles code={night.code} rounds={night.rounds} cited={cited}/>
+      <Articles code={night.code} rounds={night.history.rounds} cited={cited}/>
       <p class="small-print">
         "Earlier articles outrank later ones, and an exception outranks all that came before it in "
         "its article. Of the lines that fit one load and not the other, the top-ranking one decides."

@@ -22,7 +22,7 @@ pub view Junction(case: Case) {
   live aim = @flattened else @points
   live cart_x = if @flattened is none { start_x } else { @rolling_x else end_x }
   live has_crashed = @flattened is not none and not release.running
-  live earlier = case.earlier(game.night.rounds)
+  live earlier = case.earlier(game.night.history.rounds)
 
   live speech = if @has_crashed {
     speeches.after_crash(game.night, case.dilemma, @aim)
@@ -80,7 +80,7 @@ pub view Junction(case: Case) {
   }
 
   <main class="workings">
-    <section class="junction" aria-label="Case {game.night.rounds.size + 1}">
+    <section class="junction" aria-label="Case {game.night.history.rounds.size + 1}">
       <Scene
         dilemma={case.dilemma}
         changes={features.changes(@earlier, case.dilemma)}

@@ -6,7 +6,7 @@ import ../rules/timetable { shift_of, shifts }
 import ../words/rivalry
 
 pub view Progress() {
-  live rounds = game.night.rounds
+  live rounds = game.night.history.rounds
 
   if game.night.stage.case() is some(case) {
     shift = shift_of(case, @rounds)

@@ -10,7 +10,7 @@ import ../words/rivalry
 
 // The children are the buttons for what to do next.
 pub view Reckoning(night: Night, children: view()) {
-  live tally = hindsight.tally(night.code, night.rounds)
+  live tally = hindsight.tally(night.code, night.history.rounds)
   live nickname = record.name(Nickname.of(night))
 
   <main class="reckoning">
@@ -29,13 +29,16 @@ pub view Reckoning(night: Night, children: view()) {
         </dl>
         if night.rival is some(opponent) {
           <div class="score">
-            <p>{rivalry.condemnation(opponent, night.rounds)}</p>
-            if night.hearing is not none { <p>{rivalry.firmness(night.rounds)}</p> }
+            <p>{rivalry.condemnation(opponent, night.history.rounds)}</p>
+            if night.hearing is not none { <p>{rivalry.firmness(night.history.rounds)}</p> }
           </div>
         }
         <div class="actions">children()</div>
       </div>
-      <Heap rounds={night.rounds} mood={if @tally.condemned > 0 { :triumphant } else { :sulky }}/>
+      <Heap
+        rounds={night.history.rounds}
+        mood={if @tally.condemned > 0 { :triumphant } else { :sulky }}
+      />
     </section>
     <Codex night={night} title="The Code of the {@nickname}"/>
     if night.rival is some(opponent) { <RivalCodex opponent={opponent}/> }

@@ -16,9 +16,9 @@ import ../words/record
 pub view Wreckage(night: Night, source: Size? = none, critic: Rival? = none) {
   <section class="wreckage" aria-label="The wreckage">
     <h2>"The wreckage"</h2>
-    if night.rounds.is_empty() { <p class="muted">"None so far. It can't last."</p> }
+    if night.history.rounds.is_empty() { <p class="muted">"None so far. It can't last."</p> }
     <ol>
-      for position, round in night.rounds key position {
+      for position, round in night.history.rounds key position {
         <li class.source={source == position}>
           <Wreck night={night} position={position} round={round} critic={critic}/>
         </li>
@@ -74,7 +74,7 @@ view Report(night: Night, round: Round) {
       <p>
         "{if track == round.flattened { "Flattened" } else { "Spared" }}: {loads.name(dilemma, track)}"
       </p>
-      <Facts dilemma={dilemma} earlier={round.case.earlier(night.rounds)} track={track}/>
+      <Facts dilemma={dilemma} earlier={round.case.earlier(night.history.rounds)} track={track}/>
     }
   </div>
 }

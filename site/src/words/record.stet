@@ -57,16 +57,16 @@ pub fn parting_words(night: Night) -> List<Text> {
   claim result.has(concession) == (night.shifts_ending() == :ghost_gave_up)
   claim (result.has(no_dispute) or result.has(no_further_dispute))
     == (night.hearing_ending() == :ghost_gave_up)
-  claim result.last() == last_word(hindsight.tally(night.code, night.rounds))
+  claim result.last() == last_word(hindsight.tally(night.code, night.history.rounds))
 
   var remarks = List<Text>()
   if night.shifts_ending() == :ghost_gave_up { remarks.push(concession) }
   if night.hearing_ending() == :ghost_gave_up {
-    has_found_any = night.rounds.any(round => round.case.is_dispute())
+    has_found_any = night.history.rounds.any(round => round.case.is_dispute())
     remarks.push(if has_found_any { no_further_dispute } else { no_dispute })
   }
 
-  remarks.push(last_word(hindsight.tally(night.code, night.rounds)))
+  remarks.push(last_word(hindsight.tally(night.code, night.history.rounds)))
   remarks
 }
 

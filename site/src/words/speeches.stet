@@ -1,7 +1,7 @@
 // What the ghost says. His remarks are only teasing, and his charges state what the code requires.
 import ./law
 import ./loads
-import ../rules/case { Case, Outcome, dilemmas }
+import ../rules/case { Case, Outcome }
 import ../rules/code { Code }
 import ../rules/dilemma { Dilemma, Track }
 import ../rules/features { distance }
@@ -77,7 +77,7 @@ pub fn before_choice(night: Night, case: Case) -> Speech {
 
 fn runaway(night: Night, dilemma: Dilemma) -> Speech {
   choice = "either {loads.name(dilemma, :upper)} or {loads.name(dilemma, :lower)}"
-  if night.rounds.is_empty() {
+  if night.history.rounds.is_empty() {
     return Speech {
       charge: "That runaway cart will flatten {choice}. I'll hold it while you pick a track.",
       remark: "I was switchman here until 1887, and I've had time to think. I shall want your reasons.",
@@ -85,7 +85,7 @@ fn runaway(night: Night, dilemma: Dilemma) -> Speech {
     }
   }
 
-  has_given_up = timetable.has_room_in_shift(night.rounds)
+  has_given_up = timetable.has_room_in_shift(night.history.rounds)
   Speech {
     charge: "A new shift, and a runaway that's none of my doing. It's {choice}.",
     remark: if has_given_up {
@@ -99,14 +99,14 @@ fn runaway(night: Night, dilemma: Dilemma) -> Speech {
 
 // `aside` is anything that he has to say about the earlier case.
 fn alteration(night: Night, dilemma: Dilemma, source: Size, aside: Str = "") -> Text {
-  changes = distance(night.rounds[source].case.dilemma, dilemma)
+  changes = distance(night.history.rounds[source].case.dilemma, dilemma)
   "I've taken case {source + 1}{aside} and changed {things(changes)}."
 }
 
 fn follow_up(night: Night, dilemma: Dilemma, source: Size) -> Speech {
-  seen = dilemmas(night.rounds)
+  seen = night.history.played()
   verdict = night.code.verdict(dilemma) else panic("a trap always has a verdict")
-  last = night.rounds.last() else panic("a follow-up always follows something")
+  last = night.history.rounds.last() else panic("a follow-up always follows something")
   sore = spite.sorest_point(dilemma, verdict, seen) else panic("a trap always has an objection")
   Speech {
     charge: "{alteration(night, dilemma, source)} "
@@ -121,7 +121,7 @@ fn dispute(night: Night, dilemma: Dilemma, source: Size) -> Speech {
   // He calls the wreck condemned just when the rival's code required the other choice there, and
   // names the line that did.
   claim night.rival is some(other)
-    and night.rounds.get(source) is some(round)
+    and night.history.rounds.get(source) is some(round)
     and if other.code.verdict(round.case.dilemma) is some(verdict)
         and verdict.spare == round.flattened {
           result.charge.starts_with(
@@ -132,7 +132,7 @@ fn dispute(night: Night, dilemma: Dilemma, source: Size) -> Speech {
         }
 
   opponent = night.rival else panic("a hearing always has a rival")
-  wreck = night.rounds[source]
+  wreck = night.history.rounds[source]
   aside: Text = match judge(opponent.code, wreck.case.dilemma, wreck.flattened) {
     :contradiction(verdict) => ", which your rival's {law.title(verdict.citation)} condemns,"
     :silence | :agreement(_) => ""
@@ -141,7 +141,7 @@ fn dispute(night: Night, dilemma: Dilemma, source: Size) -> Speech {
   Speech {
     charge: "{alteration(night, dilemma, source, aside: aside)} Your {ruling(night.code, dilemma)} "
       + "Your rival's {ruling(opponent.code, dilemma)}",
-    remark: pick(goads, night.rounds.count(round => round.case.is_dispute())),
+    remark: pick(goads, night.history.rounds.count(round => round.case.is_dispute())),
     mood: :sly,
   }
 }
@@ -160,7 +160,7 @@ pub fn after_crash(night: Night, dilemma: Dilemma, flattened: Track) -> Speech {
 
   wreck = loads.name(dilemma, flattened)
   match judge(night.code, dilemma, flattened) {
-    :silence if night.rounds.is_empty() => Speech {
+    :silence if night.history.rounds.is_empty() => Speech {
       charge: "So much for {wreck}. Now tell me why.",
       remark: "Speak up. I'm writing this down.",
       mood: :watchful,
@@ -172,13 +172,16 @@ pub fn after_crash(night: Night, dilemma: Dilemma, flattened: Track) -> Speech {
     }
     :agreement(verdict) => Speech {
       charge: "You flattened {wreck}, just as {law.title(verdict.citation)} requires.",
-      remark: pick(grumbles, night.rounds.count(round => round.outcome is :accepted(_))),
+      remark: pick(grumbles, night.history.rounds.count(round => round.outcome is :accepted(_))),
       mood: :sulky,
     }
     :contradiction(verdict) => Speech {
       charge: "Contradiction! {law.title(verdict.citation)} says to spare {law.wanted_load(verdict.reason)}, "
         + "and yet you flattened {wreck}.",
-      remark: pick(gloats, night.rounds.count(round => round.outcome is :excepted(_) | :lapsed(_))),
+      remark: pick(
+        gloats,
+        night.history.rounds.count(round => round.outcome is :excepted(_) | :lapsed(_)),
+      ),
       mood: :triumphant,
     }
   }
