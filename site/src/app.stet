@@ -66,7 +66,7 @@ view Page() {
         <button class.primary={not is_on_offer} on.click={start_over()}>
           "Work another night"
         </button>
-        <ShareButton key={game.logbook.text()}/>
+        <ShareButton key={game.save_text}/>
       </Reckoning>
     }
     <dialog.ConfirmDialog/>

@@ -3,11 +3,12 @@ import json
 import storage
 import ./rules/logbook { Logbook, Move }
 import ./rules/rival { Rival }
+import ./rules/spelling
 
 const key = "switchman.logbook"
 
-// A save is a logbook's text, wrapped as a JSON string. The slot leaves the wrapping on, since it
-// would keep a copy of anything that it couldn't unwrap.
+// A save is a logbook's spelling, wrapped as a JSON string. The slot leaves the wrapping on, since
+// it would keep a copy of anything that it couldn't unwrap.
 live saved = storage.slot(key, `"0"`, from_text: text => some(Text(text)), to_text: text => text)
 
 // When a move can't be saved, the slot shows it all the same, and stops following what's stored.
@@ -19,7 +20,10 @@ pub live is_save_unreadable = @replayed is none or @is_unreadable_save_left
 pub live logbook = @replayed else Logbook(0)
 pub live night = @logbook.night
 
-fn replay(stored: Str) -> Logbook? { Logbook.read(try json.try_decode<Text>(stored)) }
+// This changes whenever anything about the night does.
+pub live save_text = spelling.save(@logbook)
+
+fn replay(stored: Str) -> Logbook? { spelling.read(try json.try_decode<Text>(stored)) }
 
 pub fn play(move: Move) {
   var next = copy @logbook
@@ -48,7 +52,7 @@ pub fn catch_up() {
 
 // If another tab has just moved, then this move was meant for a case that's gone, and is dropped.
 fn save(logbook: Logbook) {
-  (shown, next) = (copy @saved.value, json.encode(logbook.text()))
+  (shown, next) = (copy @saved.value, json.encode(spelling.save(logbook)))
   @saved.change(it => if it == shown { it = copy next })
   check_what_is_left()
 }

@@ -5,7 +5,9 @@ import ./dilemma { Dilemma, Load, Track }
 import ./history { History }
 import ./logbook { Logbook }
 import ./night { Night }
-import ./reason { Idea, Reason }
+import ./reason { Idea, Reason, ideas_favoring }
+import ./rival { Rival }
+import ./spelling
 
 pub const lunch = Load { thing: :lunch, owner: :foreman }
 pub const precious = Load { ..lunch, is_promised: true, is_irreplaceable: true }
@@ -27,7 +29,7 @@ pub const wayward_accountant = "0-upper-number-lower-stand-off"
 // The ghost gave up the last shift of this night, after eleven cases.
 pub const meddler = "10-lower-taking_charge" + "-lower-stand".repeat(10)
 
-pub fn replayed(save: Str) -> Logbook { Logbook.read(save) else panic("{save} can't be read") }
+pub fn replayed(save: Str) -> Logbook { spelling.read(save) else panic("{save} can't be read") }
 
 pub fn on_table(night: Night) -> Case { night.stage.case() else panic("the night is over") }
 
@@ -45,3 +47,27 @@ pub fn history_of(played: [Dilemma], flattened: [Track] = []) -> History {
 
 // A code with one line, which has all of these ideas.
 pub fn code_of(ideas: [Idea]) -> Code { Code.of([Article { reasons: [Reason.of(ideas)] }]) }
+
+// Plays to the next last screen, giving a reason in each case whose position is a multiple of
+// `patience`.
+pub fn play_on(edit logbook: Logbook, patience: Int) {
+  number = Int(logbook.night.number)
+  while logbook.night.stage.case()?.dilemma is some(dilemma) {
+    turn = logbook.night.history.rounds.size
+    flattened: Track = if (turn + number) % 3 == 0 { :upper } else { :lower }
+    ideas = ideas_favoring(dilemma, flattened.other())
+    expect logbook.play(:flatten(flattened))
+    if turn % patience != 0 and logbook.play(:stand) { continue }
+
+    reason = Reason.of([ideas[turn % ideas.size], ideas[number % ideas.size]])
+    expect logbook.play(:give(reason)) or logbook.play(:stand)
+  }
+}
+
+pub fn played(number: u16, patience: Int) -> Logbook {
+  var logbook = Logbook(number)
+  play_on(edit logbook, patience)
+  logbook
+}
+
+pub fn rival_bandmaster() -> Rival { Rival.of(replayed(bandmaster).night) }

@@ -47,10 +47,8 @@ pub view Junction(case: Case) {
   task show_from_top { Window.scroll("html", 0, 0) }
 
   // Another night may have this very case, so the points and the answer go by the whole save.
-  live save = game.logbook.text()
-
   task put_lever_back {
-    restart on @save
+    restart on game.save_text
 
     @points = case.dilemma.heading
   }
@@ -91,7 +89,7 @@ pub view Junction(case: Case) {
       />
       <GhostSays speech={@speech} opinion={@opinion}/>
       if @has_crashed {
-        <Answer key={@save} dilemma={case.dilemma} flattened={@aim}/>
+        <Answer key={game.save_text} dilemma={case.dilemma} flattened={@aim}/>
       } else {
         <Choice
           dilemma={case.dilemma}

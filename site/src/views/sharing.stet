@@ -7,7 +7,7 @@ import ./disputing { DisputeButton }
 import ./reckoning { Reckoning }
 import ../copier { Copier }
 import ../game
-import ../rules/logbook { Logbook }
+import ../rules/spelling
 
 pub view ShareButton() {
   // The link is only shown if the browser won't copy it.
@@ -16,7 +16,7 @@ pub view ShareButton() {
   action copy_link() {
     skip if running
 
-    link = "{window.origin}{router.url.cut('#').0.cut('?').0}?night={game.logbook.link()}"
+    link = "{window.origin}{router.url.cut('#').0.cut('?').0}?night={spelling.link(game.logbook)}"
     if await Copier.write(link) is :copied {
       toasts.show("Link copied. Let them argue.", kind: :success)
     } else {
@@ -34,7 +34,7 @@ pub view ShareButton() {
 
 // Looking at someone else's night never touches the one that's saved here.
 pub view SharedNight(text: Str) {
-  live night = Logbook.read(text)?.night
+  live night = spelling.read(text)?.night
 
   if @night is some(night) and night.stage is :over(_) {
     <p class="notice">
