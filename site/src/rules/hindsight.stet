@@ -5,11 +5,19 @@ import ./dilemma { Dilemma }
 import ./judgment { judge }
 import ./reason { Idea, Reason }
 
+// The line that required the other choice in this round, if the code does.
+pub fn condemning_line(code: Code, round: Round) -> Citation? {
+  match judge(code, round.case.dilemma, round.flattened) {
+    :contradiction(verdict) => verdict.citation
+    :silence | :agreement(_) => none
+  }
+}
+
 pub fn condemns(code: Code, round: Round) -> Bool {
   claim result
     == (code.verdict(round.case.dilemma) is some(verdict) and verdict.spare == round.flattened)
 
-  judge(code, round.case.dilemma, round.flattened) is :contradiction(_)
+  condemning_line(code, round) is not none
 }
 
 // The positions of the earlier choices that the code would turn against, if it took this reason.

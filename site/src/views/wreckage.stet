@@ -4,7 +4,6 @@ import ../drawing/things { Figure }
 import ../rules/case { Round }
 import ../rules/dilemma { Track }
 import ../rules/hindsight
-import ../rules/judgment { judge }
 import ../rules/night { Night }
 import ../rules/rival { Rival }
 import ../words/law
@@ -42,11 +41,8 @@ view Wreck(night: Night, position: Size, round: Round, critic: Rival?) {
           <small class="regret">"Your code condemns this"</small>
         }
         if critic is some(opponent)
-            and judge(opponent.code, round.case.dilemma, round.flattened)
-              is :contradiction(verdict) {
-          <small class="reproach">
-            "Your rival's code condemns this, by {law.title(verdict.citation)}"
-          </small>
+            and hindsight.condemning_line(opponent.code, round) is some(line) {
+          <small class="reproach">"Your rival's code condemns this, by {law.title(line)}"</small>
         }
       </span>
     </summary>

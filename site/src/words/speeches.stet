@@ -5,6 +5,7 @@ import ../rules/case { Case, Outcome }
 import ../rules/code { Code }
 import ../rules/dilemma { Dilemma, Track }
 import ../rules/features { distance }
+import ../rules/hindsight
 import ../rules/judgment { judge }
 import ../rules/night { Night }
 import ../rules/reason { Idea }
@@ -132,10 +133,9 @@ fn dispute(night: Night, dilemma: Dilemma, source: Size) -> Speech {
         }
 
   opponent = night.rival else panic("a hearing always has a rival")
-  wreck = night.history.rounds[source]
-  aside: Text = match judge(opponent.code, wreck.case.dilemma, wreck.flattened) {
-    :contradiction(verdict) => ", which your rival's {law.title(verdict.citation)} condemns,"
-    :silence | :agreement(_) => ""
+  aside: Text = match hindsight.condemning_line(opponent.code, night.history.rounds[source]) {
+    some(line) => ", which your rival's {law.title(line)} condemns,"
+    none => ""
   }
 
   Speech {
@@ -178,10 +178,7 @@ pub fn after_crash(night: Night, dilemma: Dilemma, flattened: Track) -> Speech {
     :contradiction(verdict) => Speech {
       charge: "Contradiction! {law.title(verdict.citation)} says to spare {law.wanted_load(verdict.reason)}, "
         + "and yet you flattened {wreck}.",
-      remark: pick(
-        gloats,
-        night.history.rounds.count(round => round.outcome is :excepted(_) | :lapsed(_)),
-      ),
+      remark: pick(gloats, night.history.rounds.count(round => round.is_defiant())),
       mood: :triumphant,
     }
   }
