@@ -52,7 +52,8 @@ view Page() {
     if @shared is some(text) {
       <SharedNight text={text}/>
     } else if game.night.stage.case() is some(case) {
-      // A dispute may take the number of the case that was clocked off from.
+      // Each case starts at the top of the screen, with its cart at rest. Its number alone won't do
+      // as a key, since a dispute may take that of the case that was clocked off from.
       <Junction key={(game.night.number, game.night.history.rounds.size, copy case)} case={case}/>
     } else {
       // A hearing that ends at once takes away its button, so the focus has to start over.

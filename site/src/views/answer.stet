@@ -1,4 +1,5 @@
 // After the crash, the player gives a reason, accepts the result or owns up to a lapse.
+import ./picks { Picks }
 import ../game
 import ../rules/dilemma { Dilemma, Track }
 import ../rules/hindsight
@@ -7,27 +8,24 @@ import ../rules/reason { Idea, Reason, max_ideas }
 import ../words/law
 import ../words/loads
 
-pub view Answer(dilemma: Dilemma, flattened: Track) {
-  var picked: List<Idea> = game.night.ready_exception()?.ideas else []
-  var wants_further_reason = false
-
+pub view Answer(dilemma: Dilemma, flattened: Track, edit picks: Picks) {
   live judgment = judge(game.night.code, dilemma, flattened)
   live is_exception = @judgment is :contradiction(_)
-  live reason = Reason.of(@picked)
+  live reason = Reason.of(@picks.ideas)
   live flaw = flaw_in(@reason, game.night.code, dilemma, flattened)
 
   fn open_ideas() {
-    @wants_further_reason = true
+    @picks.wants_further_reason = true
     Window.focus("ideas")
   }
 
-  if @judgment is :agreement(_) and not @wants_further_reason {
+  if @judgment is :agreement(_) and not @picks.wants_further_reason {
     <div class="actions">
       <button on.click={open_ideas()}>"Add a further reason"</button>
       <button class="primary" on.click={game.play(:stand)}>"Accept the result"</button>
     </div>
   } else {
-    <IdeaPicker dilemma={dilemma} spared={flattened.other()} picked={edit @picked}/>
+    <IdeaPicker dilemma={dilemma} spared={flattened.other()} picked={edit @picks.ideas}/>
     <div class="draft">
       <Draft reason={@reason} dilemma={dilemma} flaw={@flaw} is_exception={@is_exception}/>
       <div class="actions">

@@ -2,6 +2,7 @@
 import ./answer { Answer }
 import ./choice { Choice }
 import ./codex { Codex, RivalCodex }
+import ./picks { Picks }
 import ./speech { GhostSays }
 import ./wreckage { Wreckage }
 import ../drawing/railway { end_x, impact_x, start_x }
@@ -14,12 +15,11 @@ import ../words/rivalry
 import ../words/speeches
 
 pub view Junction(case: Case) {
-  // Where the player has set the points, which they can change until they let the cart go.
-  var points = case.dilemma.heading
+  var picks = Picks.untouched(game.night, case)
   var rolling_x: F64? = none
 
   live flattened = if game.night.stage is :explaining(_, track) { some(track) } else { none }
-  live aim = @flattened else @points
+  live aim = @flattened else @picks.points
   live cart_x = if @flattened is none { start_x } else { @rolling_x else end_x }
   live has_crashed = @flattened is not none and not release.running
   live earlier = case.earlier(game.night.history.rounds)
@@ -46,18 +46,19 @@ pub view Junction(case: Case) {
   // On a small screen, the last answer was given with the picture scrolled away.
   task show_from_top { Window.scroll("html", 0, 0) }
 
-  // Another night may have this very case, so the points and the answer go by the whole save.
-  task put_lever_back {
+  // This alone starts the picks over. It goes by the whole save, since another night may have this
+  // very case.
+  task start_picks_over {
     restart on game.save_text
 
-    @points = case.dilemma.heading
+    @picks = Picks.untouched(game.night, case)
   }
 
   // The choice counts at once, so nothing that interrupts the run can undo it.
   action release() {
     skip if running
 
-    game.play(:flatten(@points))
+    game.play(:flatten(@picks.points))
     sound.warm_up()
     Window.scroll_into_view("scene")
     is_animated = not Window.matches_media("(prefers-reduced-motion: reduce)")
@@ -85,18 +86,19 @@ pub view Junction(case: Case) {
         mood={@speech.mood}
         aim={@aim}
         cart_x={@cart_x}
-        on.aim={@points = value}
+        on.aim={@picks.points = value}
       />
       <GhostSays speech={@speech} opinion={@opinion}/>
       if @has_crashed {
-        <Answer key={game.save_text} dilemma={case.dilemma} flattened={@aim}/>
+        // The key only takes the focus off a button that was meant for the night as it was.
+        <Answer key={game.save_text} dilemma={case.dilemma} flattened={@aim} picks={edit @picks}/>
       } else {
         <Choice
           dilemma={case.dilemma}
           earlier={@earlier}
           aim={@aim}
           is_rolling={release.running}
-          on.aim={@points = value}
+          on.aim={@picks.points = value}
           on.release={release()}
         />
       }

@@ -60,3 +60,12 @@ test "what's been picked stays if the same night is saved again" {
   wait(1s)
   expect on_show(tab) == picked
 }
+
+test "a button of the answer loses the focus when another tab changes the night" {
+  tab = open_saved("0-upper")
+  tab.click("Number")
+  expect tab.is_focused("Number")
+  save_elsewhere(tab, "0-vs-unbending-rank-spare-rank-upper-2d5e73a6")
+  wait(1s)
+  expect tab.is_visible("Rival: The Unbending Toady") and not tab.is_focused("Number")
+}
