@@ -162,13 +162,13 @@ test "a damaged link can't be disputed" {
   expect not open_tab("/?night=0-upper-number").is_visible("Dispute this code")
 }
 
-const own_code_question = "Dispute your own code?"
+const own_code_title = "Dispute your own code?"
 
 test "a code that's the same as yours needs a yes, whoever's link it is, and a friend's doesn't" {
   tab = open_saved(wayward_accountant)
   for link in [wayward_accountant, "0-upper-number-off"] {
     dispute(tab, link)
-    expect tab.is_visible(own_code_question)
+    expect tab.is_visible(own_code_title)
     expect tab.has_text(css("dialog"), "This code is the same as yours")
     expect tab.has_text(css("dialog"), "a night has only one rival")
     tab.click("Cancel")
@@ -204,7 +204,7 @@ test "your own code is judged by the night as it now stands, even if this tab ha
   tab = open_tab("/?night={wayward_accountant}")
   save_elsewhere(tab, wayward_accountant, is_heard: false)
   tab.click("Dispute this code")
-  expect tab.is_visible(own_code_question)
+  expect tab.is_visible(own_code_title)
 }
 
 test "a code needs no yes if a line differs from yours, even in its place, or it's already the rival" {
