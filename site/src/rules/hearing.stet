@@ -14,7 +14,8 @@ pub data Hearing { procedure: Procedure, start: Size, shifts_ending: Ending }
 
 fn Hearing.docket(self, mine: Code, theirs: Code, history: History) -> Docket {
   claim every clash: Clash {
-    result.heard.has(clash) == any round in history.rounds { round.case.clash() == clash }
+    result.heard.has(clash)
+      == any round in history.rounds { round.case.kind is :dispute(_, met) and met == clash }
   }
 
   heard = history.rounds.filter_map(round => round.case.clash())

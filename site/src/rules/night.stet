@@ -47,9 +47,9 @@ pub type Night {
     is_fair(case, @code, @history) and is_due(case, @code, @history)
   }
 
-  // A follow-up in the wreckage was made from a case before it.
+  // A follow-up or a dispute in the wreckage was made from a case before it.
   claim every position, round in @history.rounds {
-    if round.case.source() is some(source) { source < position }
+    if round.case.kind is :follow_up(source) | :dispute(source, _) { source < position }
   }
 
   // The night keeps to its shifts, and has only disputes after them, so it comes to an end.
@@ -59,7 +59,7 @@ pub type Night {
   claim keeps_hours(@history.rounds[..shift_cases(@history.rounds, @hearing)])
   claim shift_cases(@history.rounds, @hearing) <= shifts * cases_per_shift
   claim every position, round in @history.rounds {
-    round.case.is_dispute() == (position >= shift_cases(@history.rounds, @hearing))
+    (round.case.kind is :dispute(..)) == (position >= shift_cases(@history.rounds, @hearing))
   }
 
   // The shifts give the real reason why they ended, which a hearing then keeps.
@@ -68,8 +68,8 @@ pub type Night {
   // No two reasons are set against each other twice.
   claim every later, round in @history.rounds {
     every earlier in 0..later {
-      if round.case.clash() is some(clash)
-          and @history.rounds[earlier].case.clash() is some(other) {
+      if round.case.kind is :dispute(_, clash)
+          and @history.rounds[earlier].case.kind is :dispute(_, other) {
         not clash.repeats(other)
       }
     }
@@ -77,7 +77,7 @@ pub type Night {
 
   // In a dispute, to go against one code is to follow the other.
   claim every round in @history.rounds {
-    if round.case.is_dispute() {
+    if round.case.kind is :dispute(..) {
       @rival is some(opponent)
         and opponent.code.verdict(round.case.dilemma) is some(theirs)
         and round.is_defiant() == (theirs.spare != round.flattened)
@@ -143,7 +143,7 @@ pub fn Night.ready_exception(self) -> Reason? {
   }
 
   :explaining(case, flattened) = @stage else return none
-  clash = try case.clash()
+  :dispute(_, clash) = case.kind else return none
   if judge(@code, case.dilemma, flattened) is :contradiction(_) { clash.theirs } else { none }
 }
 

@@ -54,18 +54,18 @@ pub fn next_stage(number: u16, code: Code, history: History) -> Stage {
 pub spec fn is_fair(case: Case, code: Code, history: History) -> Bool {
   (every round in history.rounds { not case.dilemma.repeats(round.case.dilemma) })
     and not case.dilemma.brings_back(history.replaced)
-    and not case.is_dispute()
+    and case.kind is not :dispute(..)
     and if case.kind is :follow_up(source) {
       ghost.is_nearest_trap(code, history, FollowUp { dilemma: case.dilemma, source })
     }
 }
 
-spec fn shifts_begun(rounds: [Round]) -> Int { rounds.count(round => round.case.is_runaway()) }
+spec fn shifts_begun(rounds: [Round]) -> Int { rounds.count(round => round.case.kind is :runaway) }
 
 // The latest shift hasn't had all its cases, since one of the last three rounds was its runaway.
 spec fn is_mid_shift(rounds: [Round]) -> Bool {
   any start in 0..rounds.size {
-    rounds[start].case.is_runaway() and rounds.size - start < cases_per_shift
+    rounds[start].case.kind is :runaway and rounds.size - start < cases_per_shift
   }
 }
 
@@ -79,7 +79,7 @@ pub spec fn keeps_hours(rounds: [Round]) -> Bool {
   shifts_begun(rounds) <= shifts
     and rounds.size <= shifts_begun(rounds) * cases_per_shift
     and every start, round in rounds {
-      if round.case.is_runaway() { start <= (shifts_begun(rounds) - 1) * cases_per_shift }
+      if round.case.kind is :runaway { start <= (shifts_begun(rounds) - 1) * cases_per_shift }
     }
 }
 
@@ -95,7 +95,7 @@ pub spec fn true_ending(code: Code, history: History) -> Ending {
 
 // It's time for a case of this kind.
 pub spec fn is_due(case: Case, code: Code, history: History) -> Bool {
-  if case.is_runaway() {
+  if case.kind is :runaway {
     is_shift_over(code, history) and shifts_begun(history.rounds) < shifts
   } else {
     is_mid_shift(history.rounds)
