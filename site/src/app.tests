@@ -36,3 +36,30 @@ test "pressing things at random never breaks the page" {
   set_time_limit(120s)
   open_game().run_random_steps(100)
 }
+
+test "the example in README.md runs as shown" {
+  tab = open_game()
+  tab.click("Throw the lever")
+  tab.click("Flatten the foreman's lunch")
+  wait(3s)
+  tab.click("Number")
+  tab.click("Write it in my code")
+  expect tab.texts(css(".charge")) == [
+    "I've taken case 1 and changed one thing. Article I says to spare the load that outnumbers the "
+      + "other, so you must flatten the foreman's lunch.",
+  ]
+
+  tab.click("Flatten six borrowed accordions")
+  wait(3s)
+  expect tab.texts(css(".charge")) == [
+    "Contradiction! Article I says to spare the load that outnumbers the other, and yet you "
+      + "flattened six borrowed accordions.",
+  ]
+
+  tab.click("Promises")
+  tab.click("Add the exception")
+  expect tab.texts(css(".charge")) == [
+    "I've taken case 2 and changed one thing. Exception 1 to Article I says to spare the load that I "
+      + "promised to protect, so you must flatten six borrowed accordions.",
+  ]
+}
